@@ -1,0 +1,157 @@
+// Exact geometry on a grid of whole decimetres, with x to the east and y to the north. The net
+// moves in floats, but whether it touches something is decided here, where nothing is rounded.
+part proofs/shapes
+
+pub data Point { x: Int, y: Int }
+
+// A rectangle that includes its sides.
+pub data Bounds { west: Int, east: Int, south: Int, north: Int }
+  where west <= east and south <= north
+
+pub spec fn holds(bounds: Bounds, x: Int, y: Int) -> Bool {
+  bounds.west <= x <= bounds.east and bounds.south <= y <= bounds.north
+}
+
+// The square that reaches `margin` from a point on each side.
+pub fn Bounds.around(point: Point, margin: Size) -> Bounds {
+  Bounds {
+    west: point.x - margin,
+    east: point.x + margin,
+    south: point.y - margin,
+    north: point.y + margin,
+  }
+}
+
+// The smallest rectangle that holds both.
+pub fn Bounds.joined(self, other: Bounds) -> Bounds {
+  Bounds {
+    west: min(@west, other.west),
+    east: max(@east, other.east),
+    south: min(@south, other.south),
+    north: max(@north, other.north),
+  }
+}
+
+// The corners of a polygon, with the first one repeated at the end.
+pub type Ring = List<Point> where it.size >= 2 and it[0] == it[it.size - 1]
+
+pub type Shape = disc(center: Point, radius: Size) | polygon(Ring)
+
+// Whether a point is in a shape or on its rim. It's in a polygon if a ray from it crosses an odd
+// number of edges.
+pub spec fn covers(shape: Shape, x: Int, y: Int) -> Bool {
+  match shape {
+    :disc(center, radius) =>
+      (x - center.x) * (x - center.x) + (y - center.y) * (y - center.y) <= radius * radius
+    :polygon(ring) => is_crossed_oddly(ring, ring.size, x, y)
+      or any i in 1..ring.size { is_on_edge(ring[i - 1], ring[i], x, y) }
+  }
+}
+
+// Positive if the point is to the left of the line from a to b, and zero if it's on that line.
+pub spec fn side(a: Point, b: Point, x: Int, y: Int) -> Int {
+  (b.x - a.x) * (y - a.y) - (b.y - a.y) * (x - a.x)
+}
+
+pub spec fn is_on_edge(a: Point, b: Point, x: Int, y: Int) -> Bool {
+  side(a, b, x, y) == 0
+    and min(a.x, b.x) <= x <= max(a.x, b.x)
+    and min(a.y, b.y) <= y <= max(a.y, b.y)
+}
+
+// Whether a ray that goes east from the point crosses the edge from a to b.
+pub spec fn is_crossed(a: Point, b: Point, x: Int, y: Int) -> Bool {
+  (a.y <= y < b.y and side(a, b, x, y) > 0) or (b.y <= y < a.y and side(a, b, x, y) < 0)
+}
+
+// Whether that ray crosses an odd number of the edges between the first `count` corners.
+pub spec fn is_crossed_oddly(ring: [Point], count: Int, x: Int, y: Int) -> Bool {
+  if count < 2 or count > ring.size { return false }
+  is_crossed_oddly(ring, count - 1, x, y) != is_crossed(ring[count - 2], ring[count - 1], x, y)
+}
+
+// Whether the shape and the rectangle have anything in common.
+pub fn Shape.touches(self, bounds: Bounds) -> Bool {
+  claim if not result {
+    every x in bounds.west..=bounds.east {
+      every y in bounds.south..=bounds.north { not covers(self, x, y) }
+    }
+  }
+
+  match self {
+    :disc(center, radius) => disc_touches(center, radius, bounds)
+    :polygon(ring) => polygon_touches(ring, bounds)
+  }
+}
+
+fn disc_touches(center: Point, radius: Size, bounds: Bounds) -> Bool {
+  claim if not result {
+    every x in bounds.west..=bounds.east {
+      every y in bounds.south..=bounds.north { not covers(:disc(center, radius), x, y) }
+    }
+  }
+
+  across = max(max(bounds.west - center.x, center.x - bounds.east), 0)
+  up = max(max(bounds.south - center.y, center.y - bounds.north), 0)
+  prove every x in bounds.west..=bounds.east {
+    across * across <= (x - center.x) * (x - center.x)
+  } by {
+    squares_grow(across, x - center.x)
+  }
+
+  prove every y in bounds.south..=bounds.north { up * up <= (y - center.y) * (y - center.y) } by {
+    squares_grow(up, y - center.y)
+  }
+
+  across * across + up * up <= radius * radius
+}
+
+// A rectangle that meets no edge is all inside or all outside, so one of its corners decides.
+fn polygon_touches(ring: Ring, bounds: Bounds) -> Bool {
+  claim if not result {
+    every x in bounds.west..=bounds.east {
+      every y in bounds.south..=bounds.north { not covers(:polygon(ring), x, y) }
+    }
+  }
+
+  corner = Point { x: bounds.west, y: bounds.south }
+  var is_inside = false
+  for i in 1..ring.size {
+    invariant is_inside == is_crossed_oddly(ring, i, corner.x, corner.y)
+    invariant every j in 1..i { misses(ring[j - 1], ring[j], bounds) }
+
+    a = ring[i - 1]
+    b = ring[i]
+    if edge_touches(a, b, bounds) { return true }
+    if (a.y > corner.y) != (b.y > corner.y) and turn(a, b, corner) == (b.y - a.y).sign() {
+      is_inside = not is_inside
+    }
+  }
+
+  prove every x in bounds.west..=bounds.east {
+    every y in bounds.south..=bounds.north { covers(:polygon(ring), x, y) == is_inside }
+  } by {
+    all_in_or_all_out(ring, bounds, x, y)
+  }
+
+  is_inside
+}
+
+fn edge_touches(a: Point, b: Point, bounds: Bounds) -> Bool {
+  claim result == not misses(a, b, bounds)
+
+  if max(a.x, b.x) < bounds.west or min(a.x, b.x) > bounds.east { return false }
+  if max(a.y, b.y) < bounds.south or min(a.y, b.y) > bounds.north { return false }
+  turns = turn(a, b, Point { x: bounds.west, y: bounds.south })
+    + turn(a, b, Point { x: bounds.east, y: bounds.south })
+    + turn(a, b, Point { x: bounds.west, y: bounds.north })
+    + turn(a, b, Point { x: bounds.east, y: bounds.north })
+  turns.abs() != 4
+}
+
+// 1 if the point is to the left of the line from a to b, -1 if it's to the right, and 0 on it.
+fn turn(a: Point, b: Point, point: Point) -> Int {
+  claim result == side(a, b, point.x, point.y).sign()
+
+  ((b.x - a.x) * (point.y - a.y) - (b.y - a.y) * (point.x - a.x)).sign()
+}
