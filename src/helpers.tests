@@ -1,6 +1,8 @@
 // Values that the tests of several modules build.
 import time
 import ./calendar { Closure, LocalTime }
+import ./hazards { Frame, Hazard, Track }
+import ./shapes { Point }
 
 pub fn at(text: Str) -> LocalTime { LocalTime.read(text) else panic("not a time") }
 
@@ -10,4 +12,18 @@ pub fn closure(name: Str, first: Str, last: Str) -> Closure {
     first: time.Date.parse(first) else panic("not a date"),
     last: time.Date.parse(last) else panic("not a date"),
   }
+}
+
+// A net of two links that lies from y = 0 to y = 200, and moves east from x = 0 by 100 a step.
+pub fn eastward(steps: Size) -> Track {
+  var frames = List<Frame>()
+  for step in 0..=steps {
+    frames.push([0, 100, 200].map(y => Point { x: step * 100, y }))
+  }
+
+  Track { frames }
+}
+
+pub fn snag(name: Str, x: Int, y: Int) -> Hazard {
+  Hazard { kind: :snag, name, shape: :disc(Point { x, y }, 1) }
 }
