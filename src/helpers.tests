@@ -27,3 +27,7 @@ pub fn eastward(steps: Size) -> Track {
 pub fn snag(name: Str, x: Int, y: Int) -> Hazard {
   Hazard { kind: :snag, name, shape: :disc(Point { x, y }, 1) }
 }
+
+pub fn is_close(value: F64, expected: F64, tolerance: F64 = 1e-6) -> Bool {
+  (value - expected).abs() <= tolerance
+}

@@ -1,0 +1,71 @@
+// The height of the water and the strength of the tidal current, from a table of highs and lows.
+import json { Json }
+import math { pi }
+import ./calendar { LocalTime }
+import ./mistake { Mistake }
+
+// No tide takes longer than this to rise or fall, so entries that are further apart have some left
+// out between them, and nothing is known about that time.
+const longest_rise_minutes = 14 * 60
+
+pub type Height = F64 where -20.0 <= it <= 20.0, "must be from -20 to 20"
+pub type Range = F64 where 0.1 <= it <= 20.0, "must be from 0.1 to 20"
+pub type Lag = Int where -360 <= it <= 360
+
+// A high or a low water.
+pub data Turn { time: LocalTime, height_m: Height }
+
+pub data TideTable {
+  measured_range_m: Range,       // the range of the tide on which the currents were measured
+  current_lag_minutes: Lag = 0,  // how long after half tide the current runs hardest
+  turns: List<Turn>,
+}
+
+pub Turn is Json
+pub TideTable is Json
+
+// `ebb` is 1 when the ebb runs as hard as it was measured to, and -1 when the flood does.
+pub data Tide { height_m: F64, ebb: F64 }
+
+// Fails unless the turns are in order, with highs and lows alternating.
+pub fn TideTable.validate(self) {
+  for i in 1..@turns.size {
+    turn = @turns[i]
+    if turn.time.minutes <= @turns[i - 1].time.minutes {
+      fail Mistake { message: "the tide at {turn.time} isn't later than the one before it" }
+    }
+
+    if not @follows_on(i) { continue }
+    if @fall(i) == 0.0 or (@follows_on(i - 1) and (@fall(i) > 0.0) == (@fall(i - 1) > 0.0)) {
+      fail Mistake { message: "high and low water don't alternate at {turn.time}" }
+    }
+  }
+}
+
+// The tide some minutes after `start`, or none if the table doesn't cover that time.
+pub fn TideTable.at(self, start: LocalTime, minutes: F64) -> Tide? {
+  now = F64(start.minutes) + minutes
+  (next, phase) = try @phase_at(now)
+  (current_next, current_phase) = try @phase_at(now - F64(@current_lag_minutes))
+  Tide {
+    height_m: @turns[next].height_m + @fall(next) * (1.0 + phase.cos()) / 2.0,
+    ebb: @fall(current_next) / @measured_range_m * current_phase.sin(),
+  }
+}
+
+// The index of the next turn, and an angle that goes from 0 at the last turn to pi at that one.
+fn TideTable.phase_at(self, now: F64) -> (Size, F64)? {
+  next = @turns.partition_point(turn => F64(turn.time.minutes) <= now)
+  if not @follows_on(next) { return none }
+  from = F64(@turns[next - 1].time.minutes)
+  (next, pi * (now - from) / (F64(@turns[next].time.minutes) - from))
+}
+
+// Whether the table has this turn and the one just before it.
+fn TideTable.follows_on(self, index: Int) -> Bool {
+  1 <= index < @turns.size
+    and @turns[index].time.minutes - @turns[index - 1].time.minutes <= longest_rise_minutes
+}
+
+// How far the water falls to reach this turn. A rise is negative.
+fn TideTable.fall(self, index: Int) -> F64 { @turns[index - 1].height_m - @turns[index].height_m }

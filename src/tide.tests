@@ -1,0 +1,46 @@
+import ./helpers { at, is_close }
+
+fn table_of(turns: [(Str, Height)], lag: Lag = 0) -> TideTable {
+  TideTable {
+    measured_range_m: 2.0,
+    current_lag_minutes: lag,
+    turns: turns.map(((time, height_m)) => Turn { time: at("2027-01-{time}"), height_m }),
+  }
+}
+
+fn tide_at(tides: TideTable, time: Str) -> Tide? { tides.at(at("2027-01-{time}"), 0.0) }
+
+fn is_tide(found: Tide?, height_m: F64, ebb: F64) -> Bool {
+  found is some(tide) and is_close(tide.height_m, height_m) and is_close(tide.ebb, ebb)
+}
+
+test "the current is hardest at half tide, and stronger on a bigger tide" {
+  tides = table_of([("09 00:00", 3.0), ("09 06:00", 1.0), ("09 12:00", 4.0)])
+  tides.validate()
+  expect is_tide(tide_at(tides, "09 00:00"), 3.0, 0.0)
+  expect is_tide(tide_at(tides, "09 03:00"), 2.0, 1.0)
+  expect is_tide(tide_at(tides, "09 06:00"), 1.0, 0.0)
+  expect is_tide(tide_at(tides, "09 09:00"), 2.5, -1.5)
+}
+
+test "a lag delays the current and not the height" {
+  tides = table_of([("09 00:00", 3.0), ("09 06:00", 1.0), ("09 12:00", 3.0)], 60)
+  expect is_tide(tide_at(tides, "09 04:00"), 1.5, 1.0)
+  expect is_tide(tide_at(tides, "09 06:00"), 1.0, 0.5)
+  expect tide_at(tides, "09 00:59") is none
+}
+
+test "nothing is known before the table, after it or in a gap" {
+  tides = table_of([("09 00:00", 3.0), ("09 06:00", 1.0), ("10 07:00", 0.5), ("10 13:00", 3.0)])
+  tides.validate()
+  expect tide_at(tides, each("08 23:59", "09 06:01", "10 06:59", "10 13:01")) is none
+  expect tide_at(tides, "10 07:00") is not none
+  expect tide_at(table_of([]), "09 00:00") is none
+}
+
+test "turns have to be in order, and to alternate" {
+  expect table_of([("09 06:00", 3.0), (each("09 06:00", "09 05:00"), 1.0)])
+    .validate() fails Mistake { .. }
+  expect table_of([("09 00:00", 3.0), ("09 06:00", 2.0), ("09 12:00", each(1.0, 2.0))])
+    .validate() fails Mistake { message: "high and low water don't alternate at 2027-01-09 12:00" }
+}
