@@ -1,0 +1,212 @@
+// The river as a strip of reaches between surveyed cross-sections, with the depth and the current
+// anywhere in it. Positions are in metres, with x to the east and y to the north.
+import json { Json }
+import vectors { Vec2, vec2 }
+import ./mistake { Mistake }
+import ./tide { Tide }
+
+pub type Vector = Vec2<F64>
+
+// This is wide enough for UTM coordinates.
+pub type Coordinate = F64 where -1e7 <= it <= 1e7, "must be from -10000000 to 10000000"
+pub type Position = [Coordinate; 2]
+pub type Bearing = F64 where 0.0 <= it <= 360.0, "must be from 0 to 360"
+pub type Depth = F64 where -20.0 <= it <= 500.0, "must be from -20 to 500"
+pub type Speed = F64 where 0.0 <= it <= 10.0, "must be from 0 to 10"
+
+pub fn vector_of(position: Position) -> Vector { vec2(position[0], position[1]) }
+
+// The unit vector for a compass bearing.
+pub fn heading(degrees: Bearing) -> Vector {
+  vec2(degrees.to_radians().sin(), degrees.to_radians().cos())
+}
+
+// What was measured at one spot. The depth is below the zero of the tide table, and the speeds are
+// the surface current at its hardest. A current with no bearing follows the channel.
+pub data Reading {
+  from_left_m: F64,
+  depth_m: Depth,
+  ebb_mps: Speed,
+  flood_mps: Speed,
+  ebb_toward: Bearing? = none,
+  flood_toward: Bearing? = none,
+}
+
+// A line from bank to bank. Left and right are as seen when facing the sea.
+pub data Section { left: Position, right: Position, readings: List<Reading> }
+
+pub Reading is Json
+pub Section is Json
+
+// A current is the river's own steady flow, plus a part that swings with the tide.
+data Sample { depth_m: F64, steady: Vector, tidal: Vector }
+
+Sample is vector
+
+// A section, with samples at fractions of its width that rise from 0 to 1.
+data Profile { left: Vector, right: Vector, fractions: List<F64>, samples: List<Sample> }
+
+// Reach i lies between profiles i and i + 1.
+pub type River { profiles: List<Profile> }
+
+// `along` and `across` go from 0 to 1: down the reach, and from its left bank to its right.
+pub data Spot { reach: Size, along: F64, across: F64 }
+
+pub data Water { depth_m: F64, current: Vector }
+
+// Where a point has left the charted water.
+pub type Edge = bank | chart_end
+
+// The sections have to be in order, with the one nearest to the sea last.
+pub fn River.new(sections: [Section]) -> River {
+  if sections.size < 2 {
+    fail Mistake { message: "the river needs at least two sections" }
+  }
+
+  for i in 1..sections.size {
+    if not is_convex_reach(sections[i - 1], sections[i]) {
+      fail Mistake {
+        message: "sections {i} and {i + 1} don't enclose a reach: list sections toward the sea, "
+          + "take left and right facing the sea, and add a section at a sharp bend",
+      }
+    }
+  }
+
+  var profiles = List<Profile>()
+  for i in 0..sections.size { profiles.push(profile_of(sections, i)) }
+  River { profiles }
+}
+
+fn is_convex_reach(upper: Section, lower: Section) -> Bool {
+  corners = [upper.left, upper.right, lower.right, lower.left].map(corner => vector_of(corner))
+  [0, 1, 2, 3].all(i => leftness(corners[i], corners[(i + 1) % 4], corners[(i + 2) % 4]) > 0.0)
+}
+
+// Positive if the point is to the left of the line from a to b.
+fn leftness(a: Vector, b: Vector, point: Vector) -> F64 { (b - a).cross(point - a) }
+
+fn Section.point_at(self, fraction: F64) -> Vector {
+  vector_of(@left).mix(vector_of(@right), fraction)
+}
+
+fn profile_of(sections: [Section], index: Size) -> Profile {
+  section = sections[index]
+  if section.readings.is_empty() {
+    fail Mistake { message: "section {index + 1} has no readings" }
+  }
+
+  left = vector_of(section.left)
+  right = vector_of(section.right)
+  width = (right - left).length()
+  upper = sections[max(index - 1, 0)]
+  lower = sections[min(index + 1, sections.size - 1)]
+
+  var fractions = List<F64>(), samples = List<Sample>()
+  for reading in section.readings {
+    fraction = reading.from_left_m / width
+    if not (0.0 <= fraction <= 1.0) or (fractions.last() is some(last) and fraction <= last) {
+      fail Mistake {
+        message: "in section {index + 1}, from_left_m has to rise from one reading to the next, "
+          + "and be from 0 to the width of {(width * 10.0).floor() / 10.0} m",
+      }
+    }
+
+    fractions.push(fraction)
+    seaward = (lower.point_at(fraction) - upper.point_at(fraction)).normalize_or_zero()
+    samples.push(reading.sample(seaward))
+  }
+
+  // The depth and the current fade to nothing at a bank that has no reading of its own.
+  shore = Sample { depth_m: 0.0, steady: Vec2.zero(), tidal: Vec2.zero() }
+  if fractions[0] > 0.0 {
+    fractions.insert(0, 0.0)
+    samples.insert(0, shore)
+  }
+
+  if fractions[fractions.size - 1] < 1.0 {
+    fractions.push(1.0)
+    samples.push(shore)
+  }
+
+  Profile { left, right, fractions, samples }
+}
+
+fn Reading.sample(self, seaward: Vector) -> Sample {
+  ebb = (@ebb_toward.map(degrees => heading(degrees)) else seaward) * @ebb_mps
+  flood = (@flood_toward.map(degrees => heading(degrees)) else -seaward) * @flood_mps
+  Sample { depth_m: @depth_m, steady: (ebb + flood) / 2.0, tidal: (ebb - flood) / 2.0 }
+}
+
+// Looks for a point in every reach, and returns none if it isn't in the charted water.
+pub fn River.find(self, point: Vector) -> Spot? {
+  for reach in 0..@profiles.size - 1 {
+    if @seaward_of(reach, point) >= 0.0 >= @seaward_of(reach + 1, point)
+        and @is_between_banks(reach, point) {
+      return @spot_in(reach, point)
+    }
+  }
+
+  none
+}
+
+// Finds a point that has moved a short way from the given reach, or fails with the Edge it crossed.
+pub fn River.follow(self, last_reach: Size, point: Vector) -> Spot {
+  var reach = last_reach
+  while @seaward_of(reach + 1, point) > 0.0 {
+    if reach + 2 == @profiles.size { fail Edge.chart_end }
+    reach += 1
+  }
+
+  while @seaward_of(reach, point) < 0.0 {
+    if reach == 0 { fail Edge.chart_end }
+    reach -= 1
+  }
+
+  if not @is_between_banks(reach, point) { fail Edge.bank }
+  @spot_in(reach, point)
+}
+
+// Positive if the point is on the seaward side of a profile's line.
+fn River.seaward_of(self, profile: Size, point: Vector) -> F64 {
+  leftness(@profiles[profile].left, @profiles[profile].right, point)
+}
+
+fn River.is_between_banks(self, reach: Size, point: Vector) -> Bool {
+  upper = @profiles[reach]
+  lower = @profiles[reach + 1]
+  leftness(upper.left, lower.left, point) <= 0.0 <= leftness(upper.right, lower.right, point)
+}
+
+// A line that slides down the reach, with its ends on the banks, passes over the point just once.
+// The quadratic says how far it has slid by then, in a form that also holds for parallel sections.
+fn River.spot_in(self, reach: Size, point: Vector) -> Spot {
+  upper = @profiles[reach]
+  lower = @profiles[reach + 1]
+  span = upper.right - upper.left
+  span_change = lower.right - lower.left - span
+  bank = lower.left - upper.left
+  offset = point - upper.left
+
+  a = -span_change.cross(bank)
+  b = span_change.cross(offset) - span.cross(bank)
+  c = span.cross(offset)
+  along = 2.0 * c / (max(b * b - 4.0 * a * c, 0.0).sqrt() - b)
+  line = span + span_change * along
+  Spot { reach, along, across: (offset - bank * along).dot(line) / line.length_squared() }
+}
+
+pub fn River.water_at(self, spot: Spot, tide: Tide) -> Water {
+  upper = @profiles[spot.reach].sample_at(spot.across)
+  lower = @profiles[spot.reach + 1].sample_at(spot.across)
+  sample = upper + (lower - upper) * spot.along
+  Water {
+    depth_m: sample.depth_m + tide.height_m,
+    current: sample.steady + sample.tidal * tide.ebb,
+  }
+}
+
+fn Profile.sample_at(self, across: F64) -> Sample {
+  next = 1 + @fractions[1..@fractions.size - 1].partition_point(fraction => fraction <= across)
+  share = (across - @fractions[next - 1]) / (@fractions[next] - @fractions[next - 1])
+  @samples[next - 1] + (@samples[next] - @samples[next - 1]) * share
+}

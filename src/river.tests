@@ -1,0 +1,81 @@
+import ./helpers { is_close }
+
+const full_ebb = Tide { height_m: 2.0, ebb: 1.0 }
+
+fn reading(from_left_m: F64, depth_m: Depth, ebb_mps: Speed) -> Reading {
+  Reading { from_left_m, depth_m, ebb_mps, flood_mps: ebb_mps / 2.0 }
+}
+
+// A section of a river that runs north to the sea, and is 1000 m wide.
+fn section(north: Coordinate, readings: [Reading]) -> Section {
+  Section { left: [0.0, north], right: [1000.0, north], readings }
+}
+
+fn deepening() -> River {
+  River.new([
+    section(0.0, [reading(500.0, 10.0, 1.0)]),
+    section(1000.0, [reading(500.0, 20.0, 2.0)]),
+  ])
+}
+
+fn River.has(self, east: F64, north: F64, tide: Tide, depth_m: F64, current: Vector) -> Bool {
+  spot = @find(vec2(east, north)) else return false
+  water = @water_at(spot, tide)
+  is_close(water.depth_m, depth_m) and is_close((water.current - current).length(), 0.0)
+}
+
+test "the water is as measured at a reading, blends between them, and fades at the banks" {
+  expect deepening().has(500.0, 0.0, full_ebb, 12.0, vec2(0.0, 1.0))
+  expect deepening().has(500.0, 250.0, full_ebb, 14.5, vec2(0.0, 1.25))
+  expect deepening().has(750.0, 1000.0, full_ebb, 12.0, vec2(0.0, 1.0))
+  expect deepening().has(each(0.0, 1000.0), 500.0, full_ebb, 2.0, vec2(0.0, 0.0))
+}
+
+test "the flood runs upstream, and the river's own flow is left when the tide stands" {
+  expect deepening().has(500.0, 0.0, Tide { height_m: 0.0, ebb: -1.0 }, 10.0, vec2(0.0, -0.5))
+  expect deepening().has(500.0, 0.0, Tide { height_m: 0.0, ebb: 0.0 }, 10.0, vec2(0.0, 0.25))
+}
+
+test "a measured bearing overrides the channel's" {
+  eastward = Reading { ..reading(500.0, 10.0, 1.0), ebb_toward: 90.0 }
+  river = River.new([section(0.0, [eastward]), section(1000.0, [eastward])])
+  expect river.has(500.0, 500.0, full_ebb, 12.0, vec2(1.0, 0.0))
+}
+
+test "a point leaves by a bank or by an end of the chart" {
+  expect deepening().follow(0, vec2(each(-1.0, 1001.0), 500.0)) fails Edge.bank
+  expect deepening().follow(0, vec2(500.0, each(-1.0, 1001.0))) fails Edge.chart_end
+  expect deepening().find(vec2(-1.0, 500.0)) is none
+}
+
+type Percent = Int where 1 <= it <= 99
+
+test "a spot in a widening bend is found again from its position" (
+  along: Percent,
+  across: Percent,
+) {
+  readings = [reading(100.0, 10.0, 1.0)]
+  sections = [
+    section(0.0, readings),
+    Section { left: [-100.0, 900.0], right: [1100.0, 1500.0], readings },
+    Section { left: [-600.0, 1300.0], right: [-300.0, 2900.0], readings },
+  ]
+
+  river = River.new(sections)
+  for reach in 0..2 {
+    upper = sections[reach].point_at(F64(across) / 100.0)
+    point = upper.mix(sections[reach + 1].point_at(F64(across) / 100.0), F64(along) / 100.0)
+    spot = river.follow(1 - reach, point)
+    expect river.find(point) == spot and spot.reach == reach
+    expect is_close(spot.along * 100.0, F64(along)) and is_close(spot.across * 100.0, F64(across))
+  }
+}
+
+test "sections that are too few, out of order or badly measured are refused" {
+  good = section(0.0, [reading(500.0, 10.0, 1.0)])
+  expect River.new([good]) fails Mistake { .. }
+  expect River.new([good, section(each(0.0, -5.0), good.readings)]) fails Mistake { .. }
+  expect River.new([good, section(9.0, [])]) fails Mistake { message: "section 2 has no readings" }
+  readings = [reading(500.0, 10.0, 1.0), reading(each(500.0, 400.0, 1001.0), 10.0, 1.0)]
+  expect River.new([good, section(9.0, readings)]) fails Mistake { .. }
+}
