@@ -1,0 +1,27 @@
+import ./helpers { is_close }
+
+test "a slack line is left as it is" {
+  slack = [vec3(0.0, 0.0, 0.0), vec3(3.0, 4.0, 0.0), vec3(3.0, 4.0, 0.0)]
+  var joints = copy slack
+  tighten(edit joints, [10.0, 10.0], [1.0, 1.0, 1.0])
+  expect joints == slack
+}
+
+test "the joint with less drag gives way more" {
+  var joints = [vec3(0.0, 0.0, 0.0), vec3(14.0, 0.0, 0.0)]
+  tighten(edit joints, [10.0], [3.0, 1.0])
+  expect is_close(joints[0].x, 1.0) and is_close(joints[1].x, 11.0)
+}
+
+test "no link ends up stretched, and the centre stays" (first: (i8, i8), rest: List<(i8, i8, u8)>) {
+  var joints: List<Vec3<F64>> = [vec3(F64(first.0), F64(first.1), 0.0)], drags: List<F64> = [1.0]
+  for (x, y, size) in rest {
+    joints.push(vec3(F64(x), F64(y), F64(size % 9)))
+    drags.push(1.0 + F64(size))
+  }
+
+  before = center_of_drag(joints, drags)
+  tighten(edit joints, List.filled(rest.size, 10.0), drags)
+  for i in 1..joints.size { expect (joints[i] - joints[i - 1]).length() <= 10.000001 }
+  expect is_close((center_of_drag(joints, drags) - before).xy().length(), 0.0)
+}
