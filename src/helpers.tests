@@ -2,6 +2,7 @@
 import time
 import ./calendar { Closure, LocalTime }
 import ./hazards { Frame, Hazard, Track }
+import ./rig { Design, Grams, Metres, Panel, Rig }
 import ./shapes { Point }
 
 pub fn at(text: Str) -> LocalTime { LocalTime.read(text) else panic("not a time") }
@@ -31,3 +32,10 @@ pub fn snag(name: Str, x: Int, y: Int) -> Hazard {
 pub fn is_close(value: F64, expected: F64, tolerance: F64 = 1e-6) -> Bool {
   (value - expected).abs() <= tolerance
 }
+
+// A panel that's 6 m deep. Its floats can hold up 5 kg, so it sinks if each weight is over 250 g.
+pub fn panel(length_m: Metres, weight_g: Grams = 100.0) -> Panel {
+  Panel { length_m, depth_m: 6.0, floats: 10, float_lift_g: 500.0, weights: 20, weight_g }
+}
+
+pub fn rig_of(panels: [Panel]) -> Rig { Rig.new(Design { mesh_mm: 100.0, twine_mm: 0.5, panels }) }
