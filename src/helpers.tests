@@ -3,6 +3,7 @@ import time
 import ./calendar { Closure, LocalTime }
 import ./hazards { Frame, Hazard, Track }
 import ./rig { Design, Grams, Metres, Panel, Rig }
+import ./river { Depth, Reading, River, Section, Speed }
 import ./shapes { Point }
 
 pub fn at(text: Str) -> LocalTime { LocalTime.read(text) else panic("not a time") }
@@ -39,3 +40,18 @@ pub fn panel(length_m: Metres, weight_g: Grams = 100.0) -> Panel {
 }
 
 pub fn rig_of(panels: [Panel]) -> Rig { Rig.new(Design { mesh_mm: 100.0, twine_mm: 0.5, panels }) }
+
+// A river that runs 20 km north to the sea and is 1000 m wide. Its ebb and its flood have these
+// speeds at even spaces from bank to bank.
+pub fn canal(depth_m: Depth, speeds: [Speed]) -> River {
+  var readings = List<Reading>()
+  for i, speed in speeds {
+    from_left_m = 1000.0 * F64(i) / F64(speeds.size - 1)
+    readings.push(Reading { from_left_m, depth_m, ebb_mps: speed, flood_mps: speed })
+  }
+
+  River.new([
+    Section { left: [0.0, 0.0], right: [1000.0, 0.0], readings },
+    Section { left: [0.0, 20_000.0], right: [1000.0, 20_000.0], readings },
+  ])
+}

@@ -1,0 +1,130 @@
+// The net in the water: a jointed line that the current carries along.
+import vectors { Vec3 }
+import ./line
+import ./rig { Rig }
+import ./river { Edge, River, Spot, Vector, Water }
+import ./strip { Hang, Strip }
+import ./tide { Tide }
+
+// In less water than this, the net and its boat are aground.
+const least_depth_m = 0.5
+
+pub data Aground {}
+
+pub data Joint {
+  strip: Strip,
+  position: Vector,
+  velocity: Vector,
+  reach: Size,
+  hang: Hang,
+  fishing_height_m: F64,
+}
+
+// Link i of the rig joins joints i and i + 1.
+pub type Net {
+  pub readonly rig: Rig,
+  pub readonly joints: List<Joint>,
+  lengths: List<F64>,
+  drags: List<F64>,
+}
+  claim @joints.size == @rig.links.size + 1
+
+// The area of river that the net passes over, and the volume that its mesh passes through.
+pub data Swept { area_m2: F64 = 0.0, volume_m3: F64 = 0.0 }
+
+pub Swept is vector
+
+// Lays the net on the surface at full length, from a point in the direction of a unit vector.
+// Fails with Aground, or with Edge.chart_end if any of it isn't in the charted water.
+pub fn Net.set(rig: Rig, from: Vector, toward: Vector, river: River, tide: Tide) -> Net {
+  claim if succeeds { identical(result.rig, rig) }
+
+  var joints = List<Joint>(), drags = List<F64>(), position = from
+  for index in 0..rig.links.size + 1 {
+    if index > 0 { position += toward * rig.links[index - 1].length_m }
+    spot = river.find(position) else fail Edge.chart_end
+    water = water_afloat(river, spot, tide)
+    (length_m, strip) = rig.share_of(index)
+    hang = Hang { sunk_m: 0.0, height_m: strip.depth_m }
+    drags.push(length_m * strip.drag)
+    joints.push(Joint {
+      strip,
+      position,
+      velocity: strip.free_velocity(hang, water, hang.flow(water)),
+      reach: spot.reach,
+      hang,
+      fishing_height_m: hang.fishing_height(water),
+    })
+  }
+
+  Net { rig, joints, lengths: rig.links.map(link => link.length_m), drags }
+}
+
+fn water_afloat(river: River, spot: Spot, tide: Tide) -> Water {
+  water = river.water_at(spot, tide)
+  if water.depth_m < least_depth_m { fail Aground {} }
+  water
+}
+
+// Carries the net along for a few seconds, given the tide halfway through them. Fails with Aground
+// or with the Edge that it crosses, and then the net stays where it was.
+pub fn Net.advance(edit self, river: River, tide: Tide, seconds: F64) -> Swept {
+  claim identical(@rig, old @rig)
+
+  var moved = List<Joint>()
+  for index, joint in @joints {
+    moved.push(joint.carried(@facing(index), river, tide, seconds))
+  }
+
+  // The links act in three dimensions, so a panel that sinks draws its neighbours in and down.
+  var points = moved.map(joint => Vec3.of(joint.position, joint.hang.sunk_m))
+  line.tighten(edit points, @lengths, @drags)
+  for index, edit joint in moved {
+    joint.position = points[index].xy()
+    joint.hang.sunk_m = points[index].z
+    joint.velocity = (joint.position - @joints[index].position) / seconds
+    joint.reach = river.follow(joint.reach, joint.position).reach
+  }
+
+  swept = swept_between(@joints, moved)
+  @joints = moved
+  swept
+}
+
+// The unit vector that's square to the net at a joint, or zero where the net is in a heap.
+fn Net.facing(self, index: Size) -> Vector {
+  along = @joints[min(index + 1, @joints.size - 1)].position - @joints[max(index - 1, 0)].position
+  along.normalize_or_zero().perpendicular()
+}
+
+// Where a joint would go if no link held it. Taking the water from halfway along its way keeps it
+// from creeping to the outside of a bend.
+fn Joint.carried(self, facing: Vector, river: River, tide: Tide, seconds: F64) -> Joint {
+  spot = river.follow(@reach, @position + @velocity * (seconds / 2.0))
+  water = water_afloat(river, spot, tide)
+  hang = @hang.above_bed(water)
+  flow = hang.flow(water)
+  slip = (flow.mean - @velocity).dot(facing)
+  shear = flow.shear.dot(facing)
+  settled = @strip.settle(hang, slip * slip + shear * shear, seconds).above_bed(water)
+  Joint {
+    ..self,
+    position: @position + @strip.free_velocity(hang, water, flow) * seconds,
+    reach: spot.reach,
+    hang: settled,
+    fishing_height_m: settled.fishing_height(water),
+  }
+}
+
+fn swept_between(before: [Joint], after: [Joint]) -> Swept {
+  var swept = Swept {}
+  for i in 1..before.size {
+    // A link passes over a quadrilateral, whose area is half the cross product of its diagonals.
+    diagonal = after[i].position - before[i - 1].position
+    area_m2 = diagonal.cross(after[i - 1].position - before[i].position).abs() / 2.0
+    height = (after[i - 1].fishing_height_m + after[i].fishing_height_m) / 2.0
+    swept += Swept { area_m2, volume_m3: area_m2 * height }
+  }
+
+  swept
+}
