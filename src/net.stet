@@ -15,7 +15,7 @@ pub data Joint {
   strip: Strip,
   position: Vector,
   velocity: Vector,
-  reach: Size,
+  spot: Spot,
   hang: Hang,
   fishing_height_m: F64,
 }
@@ -51,7 +51,7 @@ pub fn Net.set(rig: Rig, from: Vector, toward: Vector, river: River, tide: Tide)
       strip,
       position,
       velocity: strip.free_velocity(hang, water, hang.flow(water)),
-      reach: spot.reach,
+      spot,
       hang,
       fishing_height_m: hang.fishing_height(water),
     })
@@ -83,7 +83,7 @@ pub fn Net.advance(edit self, river: River, tide: Tide, seconds: F64) -> Swept {
     joint.position = points[index].xy()
     joint.hang.sunk_m = points[index].z
     joint.velocity = (joint.position - @joints[index].position) / seconds
-    joint.reach = river.follow(joint.reach, joint.position).reach
+    joint.spot = river.follow(joint.spot.reach, joint.position)
   }
 
   swept = swept_between(@joints, moved)
@@ -100,7 +100,7 @@ fn Net.facing(self, index: Size) -> Vector {
 // Where a joint would go if no link held it. Taking the water from halfway along its way keeps it
 // from creeping to the outside of a bend.
 fn Joint.carried(self, facing: Vector, river: River, tide: Tide, seconds: F64) -> Joint {
-  spot = river.follow(@reach, @position + @velocity * (seconds / 2.0))
+  spot = river.follow(@spot.reach, @position + @velocity * (seconds / 2.0))
   water = water_afloat(river, spot, tide)
   hang = @hang.above_bed(water)
   flow = hang.flow(water)
@@ -110,7 +110,7 @@ fn Joint.carried(self, facing: Vector, river: River, tide: Tide, seconds: F64) -
   Joint {
     ..self,
     position: @position + @strip.free_velocity(hang, water, flow) * seconds,
-    reach: spot.reach,
+    spot,
     hang: settled,
     fishing_height_m: settled.fishing_height(water),
   }

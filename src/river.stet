@@ -195,6 +195,18 @@ fn River.spot_in(self, reach: Size, point: Vector) -> Spot {
   Spot { reach, along, across: (offset - bank * along).dot(line) / line.length_squared() }
 }
 
+// The unit vector down the channel, which turns smoothly from one reach to the next.
+pub fn River.seaward_at(self, spot: Spot) -> Vector {
+  upper = @seaward_through(spot.reach, spot.across)
+  upper.mix(@seaward_through(spot.reach + 1, spot.across), spot.along).normalize_or_zero()
+}
+
+fn River.seaward_through(self, profile: Size, across: F64) -> Vector {
+  upper = @profiles[max(profile - 1, 0)]
+  lower = @profiles[min(profile + 1, @profiles.size - 1)]
+  (lower.left.mix(lower.right, across) - upper.left.mix(upper.right, across)).normalize_or_zero()
+}
+
 pub fn River.water_at(self, spot: Spot, tide: Tide) -> Water {
   upper = @profiles[spot.reach].sample_at(spot.across)
   lower = @profiles[spot.reach + 1].sample_at(spot.across)

@@ -1,0 +1,42 @@
+import vectors { vec2 }
+import ./helpers { canal, is_close, panel, rig_of }
+import ./river { Speed }
+import ./tide { Tide }
+
+// Sets a net of four panels across the middle of the river, and lets it drift.
+fn posture_after(minutes: Size, speeds: [Speed]) -> Posture {
+  river = canal(20.0, speeds)
+  tide = Tide { height_m: 0.0, ebb: 1.0 }
+  rig = rig_of(List.filled(4, panel(50.0)))
+  var net = Net.set(rig, vec2(400.0, 1000.0), vec2(1.0, 0.0), river, tide)
+  for _ in 0..minutes * 12 { _ = net.advance(river, tide, 5.0) }
+  Posture.of(net, river)
+}
+
+test "a net that has just been set is fully spread and straight" {
+  posture = posture_after(0, [1.0, 1.0])
+  expect posture.first_end == vec2(400.0, 1000.0) and posture.last_end == vec2(600.0, 1000.0)
+  expect is_close(posture.spread_percent, 100.0)
+  expect posture.bow_m == 0.0 and posture.sunk_m == 0.0 and not posture.is_folded
+}
+
+test "a net loses spread as it bows" {
+  early = posture_after(10, [0.5, 1.0, 0.5])
+  late = posture_after(40, [0.5, 1.0, 0.5])
+  expect late.spread_percent < early.spread_percent < 95.0
+  expect 100.0 > late.bow_m > early.bow_m > 30.0
+  expect not early.is_folded
+}
+
+test "a net that has swung to lie along the current is straight, but isn't spread" {
+  posture = posture_after(60, [0.2, 1.2])
+  expect (posture.last_end - posture.first_end).length() > 199.0
+  expect posture.spread_percent < 30.0
+}
+
+test "a net is folded if a whole panel points backward, and not for a kink in one" {
+  links = rig_of([panel(20.0), panel(20.0), panel(20.0)]).links
+  kinked = [0.0, 9.0, 18.0, 17.0, 26.0, 35.0, 44.0].map(x => vec2(x, 0.0))
+  folded = [0.0, 9.0, 18.0, 19.0, 17.0, 26.0, 35.0].map(x => vec2(x, 0.0))
+  expect not is_folded(links, kinked) and is_folded(links, folded)
+}
