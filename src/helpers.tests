@@ -1,10 +1,12 @@
 // Values that the tests of several modules build.
 import time
 import ./calendar { Closure, LocalTime }
+import ./drift { Fishery, Place, Practice }
 import ./hazards { Frame, Hazard, Track }
 import ./rig { Design, Grams, Metres, Panel, Rig }
 import ./river { Depth, Reading, River, Section, Speed }
 import ./shapes { Point }
+import ./tide { TideTable, Turn }
 
 pub fn at(text: Str) -> LocalTime { LocalTime.read(text) else panic("not a time") }
 
@@ -55,3 +57,22 @@ pub fn canal(depth_m: Depth, speeds: [Speed]) -> River {
     Section { left: [0.0, 20_000.0], right: [1000.0, 20_000.0], readings },
   ])
 }
+
+// A net of 200 m, for drifts of up to two hours. The tide ebbs from 18:00 until midnight on
+// 2027-01-09, and then floods until 06:00, where the table ends.
+pub fn fishery_on(river: River) -> Fishery {
+  turns: List<Turn> = [
+    Turn { time: at("2027-01-09 18:00"), height_m: 2.0 },
+    Turn { time: at("2027-01-10 00:00"), height_m: 0.0 },
+    Turn { time: at("2027-01-10 06:00"), height_m: 2.0 },
+  ]
+
+  Fishery {
+    river,
+    tides: TideTable { measured_range_m: 2.0, turns },
+    rig: rig_of(List.filled(4, panel(50.0))),
+    practice: Practice { haul_minutes: 20, longest_drift_minutes: 120, least_spread_percent: 60 },
+  }
+}
+
+pub const midstream = Place { name: "midstream", from: [400.0, 5000.0], toward: 90.0 }
