@@ -46,13 +46,7 @@ pub data Snapshot { posture: Posture, swept: Swept }
 
 // Why the track stops where it does. `snapshots[m]` is the net m minutes after it was set.
 pub data Drift { start: LocalTime, track: Track, ending: Limit, snapshots: List<Snapshot> }
-
-// Why a net in this posture has to be hauled, if it has.
-pub fn Practice.objection_to(self, posture: Posture) -> Limit? {
-  if posture.spread_percent < F64(@least_spread_percent) { return :bunched }
-  if posture.is_folded { return :folded }
-  none
-}
+  where snapshots.size == (track.frames.size - 1) / steps_per_minute + 1
 
 // Follows the net for the longest drift and its haul, or as far as it can go. Fails with a Limit if
 // the net can't be set at all.
