@@ -76,3 +76,6 @@ pub fn fishery_on(river: River) -> Fishery {
 }
 
 pub const midstream = Place { name: "midstream", from: [400.0, 5000.0], toward: 90.0 }
+
+// A straight, deep river with an even current, on which the answers can be worked out by hand.
+pub const canal_survey: Str = embed "../test/canal.json"

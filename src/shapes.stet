@@ -155,3 +155,23 @@ fn turn(a: Point, b: Point, point: Point) -> Int {
 
   ((b.x - a.x) * (point.y - a.y) - (b.y - a.y) * (point.x - a.x)).sign()
 }
+
+// Whether two edges of a ring meet, other than neighbours at the corner that they share.
+pub fn meets_itself(ring: Ring) -> Bool {
+  for i in 1..ring.size {
+    for j in i + 2..ring.size {
+      are_neighbours = i == 1 and j == ring.size - 1
+      if not are_neighbours and edges_meet(ring[i - 1], ring[i], ring[j - 1], ring[j]) {
+        return true
+      }
+    }
+  }
+
+  false
+}
+
+fn edges_meet(a: Point, b: Point, c: Point, d: Point) -> Bool {
+  edge_touches(a, b, Bounds.around(c, 0).joined(Bounds.around(d, 0)))
+    and turn(a, b, c) * turn(a, b, d) <= 0
+    and turn(c, d, a) * turn(c, d, b) <= 0
+}

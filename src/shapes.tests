@@ -53,3 +53,10 @@ test "a diamond is touched just when a point of the square is in it" (
 
   expect diamond.touches(square(x, y, margin)) == is_touched
 }
+
+test "a ring meets itself if its corners are out of order or listed twice" {
+  expect not meets_itself(ring_of([(0, 0), (9, 0), (0, 9)]))
+  expect not meets_itself(ring_of([(0, 0), (3, 0), (6, 0), (9, 0), (9, 9), (0, 9)]))
+  expect meets_itself(ring_of([(0, 0), (9, 0), (0, 9), (9, 9)]))
+  expect meets_itself(ring_of([(0, 0), (9, 0), (0, 9), (0, 0), (9, 0), (0, 9)]))
+}

@@ -42,6 +42,11 @@ pub fn TideTable.validate(self) {
   }
 }
 
+// Whether a time is between the table's first turn and its last.
+pub fn TideTable.spans(self, time: LocalTime) -> Bool {
+  @turns.size > 0 and @turns[0].time.minutes <= time.minutes <= @turns[@turns.size - 1].time.minutes
+}
+
 // The tide some minutes after `start`, or none if the table doesn't cover that time.
 pub fn TideTable.at(self, start: LocalTime, minutes: F64) -> Tide? {
   now = F64(start.minutes) + minutes

@@ -1,0 +1,152 @@
+// Reads the file that the field worker writes, and checks that it makes sense.
+import json { Json }
+import scan
+import ./calendar { Closure, LocalTime }
+import ./drift { Fishery, Minutes, Percent, Place, Practice, nearest_point }
+import ./hazards { Hazard, Hazards, Kind }
+import ./mistake { Mistake }
+import ./rig { Design, Rig }
+import ./river { Position, River, Section, vector_of }
+import ./shapes { Shape, meets_itself }
+import ./tide { TideTable }
+
+type Distance = F64 where 0.0 <= it <= 10_000.0, "must be from 0 to 10000"
+
+data Snag is Json { name: Text, at: Position, radius_m: Distance }
+data Area is Json { name: Text, outline: List<Position> }
+
+data Crew is Json {
+  haul_minutes: Minutes,
+  longest_drift_minutes: Minutes = 180,
+  least_spread_percent: Percent = 60,
+  clearance_m: Distance = 25.0,
+}
+
+data Times is Json { first: LocalTime, last: LocalTime? = none, every_minutes: Minutes = 60 }
+
+// The hazards and the closed dates have no defaults, so that they can't be left out by accident.
+data SurveyFile is Json {
+  river: List<Section>,
+  snags: List<Snag>,
+  lanes: List<Area>,
+  sanctuaries: List<Area>,
+  closed: List<Closure>,
+  tides: TideTable,
+  net: Design,
+  crew: Crew,
+  places: List<Place>,
+  times: List<Times>,
+}
+
+// Every place is proposed for every one of the starts, which are in order.
+pub data Survey {
+  fishery: Fishery,
+  hazards: Hazards,
+  closures: List<Closure>,
+  places: List<Place>,
+  starts: List<LocalTime>,
+}
+
+pub fn Survey.read(text: Str) -> Survey {
+  file = json.decode_strict<SurveyFile>(text, accepts_non_finite: false) catch e {
+    if e.offset is some(offset) and not e.path.is_empty() {
+      fail Mistake { message: "line {scan.position(text, offset).line}: {e}" }
+    }
+
+    fail Mistake { message: "{e}" }
+  }
+
+  file.tides.validate()
+  validate_places(file.places)
+  practice = Practice {
+    haul_minutes: file.crew.haul_minutes,
+    longest_drift_minutes: file.crew.longest_drift_minutes,
+    least_spread_percent: file.crew.least_spread_percent,
+  }
+
+  Survey {
+    fishery: Fishery {
+      river: River.new(file.river),
+      tides: file.tides,
+      rig: Rig.new(file.net),
+      practice,
+    },
+    hazards: hazards_of(file),
+    closures: file.closed,
+    places: file.places,
+    starts: starts_of(file.times, file.tides),
+  }
+}
+
+fn validate_places(places: [Place]) {
+  if places.is_empty() { fail Mistake { message: "no places are proposed" } }
+  var names = Set<Text>()
+  for place in places {
+    if names.has(place.name) {
+      fail Mistake { message: "two places are named {place.name}" }
+    }
+
+    names.add(place.name)
+  }
+}
+
+fn hazards_of(file: SurveyFile) -> Hazards {
+  var marked = List<Hazard>()
+  for snag in file.snags {
+    shape = Shape.disc(nearest_point(vector_of(snag.at)), decimetres_up(snag.radius_m))
+    marked.push(Hazard { kind: :snag, name: snag.name, shape })
+  }
+
+  for lane in file.lanes { marked.push(lane.hazard(:lane)) }
+  for sanctuary in file.sanctuaries { marked.push(sanctuary.hazard(:sanctuary)) }
+
+  // The net and the hazards may each be rounded by half a decimetre, so one more makes up for that.
+  Hazards { marked, clearance: decimetres_up(file.crew.clearance_m) + 1 }
+}
+
+fn decimetres_up(metres: Distance) -> Size {
+  (metres * 10.0).ceil().to_int(0, 100_000) else panic("a distance is in range")
+}
+
+// An outline that crosses itself would leave part of what was meant unprotected, so it's refused.
+fn Area.hazard(self, kind: Kind) -> Hazard {
+  var corners = @outline.map(corner => nearest_point(vector_of(corner)))
+  if not corners.is_empty() { corners.push(corners[0]) }
+  corners.dedup()
+  if corners.size < 4 {
+    fail Mistake { message: "the outline of the {kind.noun} {@name} needs at least three corners" }
+  }
+
+  if meets_itself(corners) {
+    fail Mistake {
+      message: "the outline of the {kind.noun} {@name} crosses itself: list its corners in order around it",
+    }
+  }
+
+  Hazard { kind, name: @name, shape: :polygon(corners) }
+}
+
+fn starts_of(times: [Times], tides: TideTable) -> List<LocalTime> {
+  if times.is_empty() { fail Mistake { message: "no times are proposed" } }
+  var starts = List<LocalTime>()
+  for run in times {
+    last = run.last else run.first
+    if last.minutes < run.first.minutes {
+      fail Mistake { message: "the times from {run.first} end before they begin" }
+    }
+
+    for end in [run.first, last] {
+      if not tides.spans(end) {
+        fail Mistake { message: "the tide table doesn't reach {end}" }
+      }
+    }
+
+    for step in 0..=(last.minutes - run.first.minutes) / run.every_minutes {
+      starts.push(run.first.plus(step * run.every_minutes))
+    }
+  }
+
+  starts.sort_by(start => start.minutes)
+  starts.dedup()
+  starts
+}

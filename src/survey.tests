@@ -1,0 +1,52 @@
+import ./helpers { at, canal_survey }
+import ./shapes { Point }
+
+fn mistake_with(right: Str, wrong: Str) -> Text {
+  expect canal_survey.contains(right)
+  _ = Survey.read(canal_survey.replace(right, wrong)) catch e { return e.message }
+  "no mistake"
+}
+
+test "a survey gives its hazards in decimetres, and its starts in order" {
+  survey = Survey.read(canal_survey)
+  expect survey.hazards.marked.map(hazard => hazard.kind) == [:snag, :lane, :sanctuary]
+  expect survey.hazards.marked[0].shape == :disc(Point { x: 2000, y: 80_000 }, 150)
+  expect survey.hazards.clearance == 251
+  expect survey.starts
+    == ["2027-02-28 18:00", "2027-02-28 20:30", "2027-02-28 23:00", "2027-03-01 00:30"].map(
+      text => at(text)
+    )
+}
+
+test "a list of hazards or closed dates can't be misspelled or left out" {
+  name = each("snags", "lanes", "sanctuaries", "closed")
+  expect mistake_with("\"{name}\"", "\"{name}x\"").contains("{name}x")
+  without = canal_survey.lines().filter(line => not line.contains("\"{name}\"")).join("\n")
+  expect Survey.read(without) fails Mistake { .. }
+}
+
+test "a value that's out of range is named, with its line" {
+  expect mistake_with(`"radius_m": 15`, `"radius_m": -1`)
+    == `line 10: "snags[0].radius_m": must be from 0 to 10000`
+  expect mistake_with("[200, 8000]", "[200, 8e9]")
+    == `line 10: "snags[0].at[1]": must be from -10000000 to 10000000`
+  expect mistake_with("2027-04-30", "2027-02-01")
+    == `line 13: "closed[0]": has its last date before its first`
+  expect mistake_with("2027-03-01 06:00", "2027-03-01 6am")
+    == `line 17: "tides.turns[2].time": must be a date and a time, such as 2027-01-09 05:40`
+}
+
+test "an outline has to enclose an area, and may repeat its first corner" {
+  expect mistake_with("[0, 12000]", "[0, 10000]")
+    == "the outline of the sanctuary Nursery needs at least three corners"
+  expect mistake_with("[800, 0], [900, 0]", "[900, 0], [800, 0]").contains("Main crosses itself")
+  expect mistake_with("[0, 12000]", "[0, 12000], [0, 10000]") == "no mistake"
+}
+
+test "places need their own names, and times need tides" {
+  expect mistake_with("Middle", "Ghat") == "two places are named Ghat"
+  expect mistake_with(`"last": "2027-03-01`, `"last": "2072-03-01`)
+    == "the tide table doesn't reach 2072-03-01 00:30"
+  expect mistake_with(`"last": "2027-03-01`, `"last": "2027-02-01`)
+    == "the times from 2027-02-28 18:00 end before they begin"
+}
