@@ -29,8 +29,12 @@ pub fn LocalTime.plus(self, minutes: Int) -> LocalTime { LocalTime { minutes: @m
 
 fn LocalTime.date(self) -> time.Date { time.date(Moment.from_seconds(@minutes * 60)) }
 
-// The time of day, as in 05:40.
-pub fn LocalTime.clock(self) -> Text {
+// The time of day, with its date only if that isn't the start's.
+pub fn LocalTime.seen_from(self, start: LocalTime) -> Text {
+  if @date() == start.date() { @clock() } else { "{self}" }
+}
+
+fn LocalTime.clock(self) -> Text {
   of_day = @minutes.floor_mod(minutes_per_day)
   "{(of_day / 60).zero_pad(2)}:{(of_day % 60).zero_pad(2)}"
 }

@@ -11,6 +11,8 @@ test "anything else isn't a time" {
 }
 
 expect at("2027-12-31 23:50").plus(15) == at("2028-01-01 00:05")
+expect at("2027-12-31 23:59").seen_from(at("2027-12-31 00:00")) == "23:59"
+expect at("2028-01-01 00:05").seen_from(at("2027-12-31 23:50")) == "2028-01-01 00:05"
 
 test "a closure runs from the first minute of its first date to the last minute of its last" {
   ban = [closure("ban", "2027-03-01", "2027-04-30")]

@@ -1,0 +1,62 @@
+// What the command prints.
+import printf { replace_control_chars }
+import unicode { format_table }
+import ./drift { Limit }
+import ./net { Swept }
+import ./plan { Outcome, find_best }
+
+// A table for each place, and then the best trip of all.
+pub fn of_plan(outcomes: [Outcome]) -> Text {
+  var report = ""
+  for at_place in outcomes.chunks_by(outcome => outcome.place[..]) {
+    var rows: List<List<Text>> = [
+      ["Set", "Haul by", "Net out", "Hectares", "Cubic metres", "Limit"],
+    ]
+    for outcome in at_place { rows.push(row_of(outcome)) }
+    report.add("{replace_control_chars(at_place[0].place)}\n")
+    report.add(format_table(rows, [:left, :left, :left, :right, :right]))
+    report.add("\n")
+  }
+
+  best = find_best(outcomes) else return report + "None of these drifts can be recommended.\n"
+  report + "Best: {advice_of(outcomes[best])}"
+}
+
+fn row_of(outcome: Outcome) -> List<Text> {
+  trip = outcome.trip
+    else return ["{outcome.start}", "DON'T SET", "-", "-", "-", describe(outcome.limit)]
+  [
+    "{outcome.start}",
+    trip.haul_at.seen_from(outcome.start),
+    trip.out_at.seen_from(outcome.start),
+    hectares(trip.swept),
+    cubic_metres(trip.swept),
+    describe(outcome.limit),
+  ]
+}
+
+fn advice_of(outcome: Outcome) -> Text {
+  start = "{replace_control_chars(outcome.place)} at {outcome.start}"
+  limit = replace_control_chars(describe(outcome.limit))
+  trip = outcome.trip else return "Don't set at {start} ({limit}).\n"
+  "Set at {start}, and begin hauling by {trip.haul_at.seen_from(outcome.start)} ({limit}).\n"
+    + "That sweeps {hectares(trip.swept)} hectares, or {cubic_metres(trip.swept)} cubic metres.\n"
+}
+
+fn describe(limit: Limit) -> Text {
+  match limit {
+    :hazard(kind, name) => "{kind.noun}: {name}"
+    :closed(name) => "closed date: {name}"
+    :bank => "reaches the bank"
+    :aground => "runs aground"
+    :off_chart => "outside the charted water"
+    :no_tide => "outside the tide table"
+    :bunched => "loses its spread"
+    :folded => "folds back on itself"
+    :longest => "longest drift"
+  }
+}
+
+fn hectares(swept: Swept) -> Text { (swept.area_m2 / 10_000.0).to_fixed(1) }
+
+fn cubic_metres(swept: Swept) -> Text { swept.volume_m3.to_fixed(0).with_commas() }
