@@ -2,6 +2,7 @@
 import cli
 import io
 import system
+import ./calendar { LocalTime }
 import ./mistake { Mistake }
 import ./plan
 import ./report
@@ -10,6 +11,8 @@ import ./survey { Survey }
 // Finds where and when to set a drift net, so that it stays spread and clears known snags.
 type Command =
   | plan(survey: cli.File)  // try every proposed place and time
+  // show how the net lies during one drift
+  | follow(survey: cli.File, place: Text, time: LocalTime)
 
 Command is cli.Cli
 
@@ -17,12 +20,22 @@ Command is cli.Cli
 fn run(command: Command) -> Bool {
   match command {
     :plan(file) => {
-      outcomes = plan.try_all(Survey.read(io.read_text(file.path())))
+      outcomes = plan.try_all(read_survey(file))
       print(report.of_plan(outcomes))
       plan.find_best(outcomes) is not none
     }
+    :follow(file, name, start) => {
+      survey = read_survey(file)
+      place = survey.places.first_where(place => place.name == name)
+        else fail Mistake { message: "the survey has no place named {name}" }
+      trial = plan.try_one(survey, place, start)
+      print(report.of_trial(trial))
+      trial.outcome.trip is not none
+    }
   }
 }
+
+fn read_survey(file: cli.File) -> Survey { Survey.read(io.read_text(file.path())) }
 
 fn print(text: Str) {
   for line in text.lines() { Console.print(line) }

@@ -61,3 +61,39 @@ test "a name may be in Bangla, but can't send codes to the terminal" with scenar
     expect stdout.contains("Best: Set at মাঝনদী") and not stdout.has(0x1b)
   })
 }
+
+test "follow shows one drift until the net is out" with scenarios {
+  stdout = """
+    Time   First end   Last end  Spread  Bow   Sunk
+    20:30  150, 5000  250, 5000    100%  0 m  0.0 m
+    20:40  150, 5585  250, 5585    100%  0 m  0.0 m
+    20:50  150, 6179  250, 6179    100%  0 m  0.0 m
+    20:59  150, 6718  250, 6718    100%  0 m  0.0 m  begin hauling
+    21:00  150, 6778  250, 6778    100%  0 m  0.0 m
+    21:10  150, 7377  250, 7377    100%  0 m  0.0 m
+    21:19  150, 7912  250, 7912    100%  0 m  0.0 m  net out
+
+    Set at Ghat at 2027-02-28 20:30, and begin hauling by 20:59 (snag: Old ferry).
+    That sweeps 17.2 hectares, or 1,030,821 cubic metres.
+
+    """
+  with_survey(canal_survey, () => {
+    expect run_command("follow survey.json Ghat '2027-02-28 20:30'") == CommandResult { stdout }
+  })
+}
+
+test "follow refuses what plan would, and an unknown place" with scenarios {
+  with_survey(canal_survey, () => {
+    in_lane = run_command("follow survey.json 'Far side' '2027-02-28 20:31'")
+    expect in_lane.exit_code == 1 and not in_lane.stdout.contains("begin hauling")
+    expect in_lane.stdout.ends_with(
+      "Don't set at Far side at 2027-02-28 20:31 (shipping lane: Main).\n"
+    )
+
+    stdout = "Don't set at Ghat at 2027-02-27 20:30 (outside the tide table).\n"
+    expect run_command("follow survey.json Ghat '2027-02-27 20:30'")
+      == CommandResult { exit_code: 1, stdout }
+    expect run_command("follow survey.json Char '2027-02-28 20:30'")
+      == CommandResult { exit_code: 2, stderr: "driftnet: the survey has no place named Char\n" }
+  })
+}

@@ -1,7 +1,7 @@
 // Tries each proposed place and time, and picks the best.
 import parallel
 import ./calendar { LocalTime }
-import ./drift { Drift, Limit, Place, steps_per_minute }
+import ./drift { Drift, Limit, Place, Snapshot, steps_per_minute }
 import ./hauling { advise, is_open }
 import ./hazards { is_clear_for }
 import ./net { Swept }
@@ -17,18 +17,24 @@ pub data Outcome { place: Text, start: LocalTime, trip: Trip?, limit: Limit }
 pub fn try_all(survey: Survey) -> List<Outcome> {
   var outcomes = List<Outcome>()
   for place in survey.places {
-    outcomes.append(parallel.map(survey.starts, start => try_one(survey, place, start)))
+    outcomes.append(parallel.map(survey.starts, start => try_one(survey, place, start).outcome))
   }
 
   outcomes
 }
 
-fn try_one(survey: Survey, place: Place, start: LocalTime) -> Outcome {
+// An outcome, and the net at each minute until it's out. For a drift that isn't recommended, the
+// snapshots cover the shortest one that was tried.
+pub data Trial { outcome: Outcome, snapshots: List<Snapshot> }
+
+pub fn try_one(survey: Survey, place: Place, start: LocalTime) -> Trial {
   drift = survey.fishery.follow(place, start) catch limit {
-    return Outcome { place: place.name, start, trip: none, limit }
+    return Trial { outcome: Outcome { place: place.name, start, trip: none, limit }, snapshots: [] }
   }
 
-  judge(survey, place, drift)
+  outcome = judge(survey, place, drift)
+  out_at = outcome.trip?.out_at else start.plus(1 + survey.fishery.practice.haul_minutes)
+  Trial { outcome, snapshots: drift.snapshots.first_items(out_at.minutes - start.minutes + 1) }
 }
 
 fn judge(survey: Survey, place: Place, drift: Drift) -> Outcome {

@@ -12,7 +12,7 @@ type Offset = Int where 0 <= it <= 180
 test "the net is out within a minute of where it would come too near the snag" (offset: Offset) {
   survey = Survey.read(canal_survey)
   start = at("2027-02-28 18:00").plus(offset)
-  outcome = try_one(survey, survey.places[0], start)
+  outcome = try_one(survey, survey.places[0], start).outcome
   trip = outcome.trip else panic("there's room for a drift")
   expect outcome.limit == :hazard(:snag, "Old ferry")
 

@@ -3,7 +3,10 @@ import printf { replace_control_chars }
 import unicode { format_table }
 import ./drift { Limit }
 import ./net { Swept }
-import ./plan { Outcome, find_best }
+import ./plan { Outcome, Trial, find_best }
+import ./river { Vector }
+
+const minutes_between_rows = 10
 
 // A table for each place, and then the best trip of all.
 pub fn of_plan(outcomes: [Outcome]) -> Text {
@@ -34,6 +37,39 @@ fn row_of(outcome: Outcome) -> List<Text> {
     describe(outcome.limit),
   ]
 }
+
+// How the net lies every few minutes, when the haul begins and when it ends, and then the advice.
+pub fn of_trial(trial: Trial) -> Text {
+  outcome = trial.outcome
+  if trial.snapshots.is_empty() { return advice_of(outcome) }
+  var rows: List<List<Text>> = [["Time", "First end", "Last end", "Spread", "Bow", "Sunk", ""]]
+  for minute, snapshot in trial.snapshots {
+    time = outcome.start.plus(minute)
+    event = if outcome.trip?.haul_at == time {
+      "begin hauling"
+    } else if outcome.trip?.out_at == time {
+      "net out"
+    } else {
+      ""
+    }
+
+    if minute % minutes_between_rows != 0 and event == "" { continue }
+    posture = snapshot.posture
+    rows.push([
+      time.seen_from(outcome.start),
+      coordinates(posture.first_end),
+      coordinates(posture.last_end),
+      "{posture.spread_percent.to_fixed(0)}%",
+      "{posture.bow_m.to_fixed(0)} m",
+      "{posture.sunk_m.to_fixed(1)} m",
+      event,
+    ])
+  }
+
+  format_table(rows, [:left, :right, :right, :right, :right, :right]) + "\n" + advice_of(outcome)
+}
+
+fn coordinates(position: Vector) -> Text { "{position.x.to_fixed(0)}, {position.y.to_fixed(0)}" }
 
 fn advice_of(outcome: Outcome) -> Text {
   start = "{replace_control_chars(outcome.place)} at {outcome.start}"
