@@ -1,5 +1,9 @@
 import math { pi }
+import vectors { vec2 }
+import ./drift { Fishery }
 import ./helpers { at, canal_survey, is_close }
+import ./net { Net }
+import ./river { Vector, heading, vector_of }
 
 // How far north the canal's ebb has carried a net by this time, had it been set at 18:00.
 fn way_by(time: LocalTime) -> F64 {
@@ -49,4 +53,57 @@ test "the best trip sweeps the most water, and a tie goes to the first" {
 
   expect find_best(outcomes) == 2 and find_best(outcomes[..2]) == 1
   expect find_best(outcomes[..1]) is none
+}
+
+const meghna_survey: Str = embed "../examples/meghna.json"
+
+fn distance_to_link(point: Vector, from: Vector, to: Vector) -> F64 {
+  span = to - from
+  share = ((point - from).dot(span) / span.length_squared()).clamp(0.0, 1.0)
+  (from + span * share - point).length()
+}
+
+type East = Int where 500 <= it <= 1300
+type North = Int where 6000 <= it <= 8600
+type Weight = Int where 100 <= it <= 220
+
+// This moves the net itself and measures in metres, so it shares nothing with the grid's checks.
+test "in a bending river, a recommended net keeps its clearance from a snag wherever that is" (
+  east: East,
+  north: North,
+  weight_g: Weight,
+) {
+  text = meghna_survey.replace("[1150, 7900]", "[{east}, {north}]")
+  survey = Survey.read(text.replace(`"weight_g": 135`, "\"weight_g\": {weight_g}"))
+  start = at("2027-02-28 11:00")
+  outcome = try_one(survey, survey.places[0], start).outcome
+
+  // The snag's radius is 15 m, and the clearance is 25 m.
+  snag = vec2(F64(east), F64(north))
+  minutes = (outcome.trip?.out_at else start.plus(25)).minutes - start.minutes
+  if outcome.trip is not none { expect nearest_pass(survey, start, minutes, snag) > 40.0 }
+  if outcome.limit == :hazard(:snag, "Old stakes") {
+    expect nearest_pass(survey, start, minutes + 1, snag) < 40.0 + 25.0
+  } else {
+    expect outcome.trip is not none
+  }
+}
+
+fn nearest_pass(survey: Survey, start: LocalTime, minutes: Int, point: Vector) -> F64 {
+  Fishery { river, tides, rig, .. } = survey.fishery
+  place = survey.places[0]
+  first_tide = tides.at(start, 0.0) else panic("the table covers the start")
+  var net = Net.set(rig, vector_of(place.from), heading(place.toward), river, first_tide)
+  var nearest = F64.infinity()
+  for step in 0..=minutes * 12 {
+    for i in 1..net.joints.size {
+      nearest =
+        min(nearest, distance_to_link(point, net.joints[i - 1].position, net.joints[i].position))
+    }
+
+    tide = tides.at(start, (F64(step) + 0.5) / 12.0) else panic("the table covers the drift")
+    _ = net.advance(river, tide, 5.0)
+  }
+
+  nearest
 }
