@@ -15,12 +15,8 @@ pub data Outcome { place: Text, start: LocalTime, trip: Trip?, limit: Limit }
 
 // The outcomes for the first place at each start, then those for the second, and so on.
 pub fn try_all(survey: Survey) -> List<Outcome> {
-  var outcomes = List<Outcome>()
-  for place in survey.places {
-    outcomes.append(parallel.map(survey.starts, start => try_one(survey, place, start).outcome))
-  }
-
-  outcomes
+  proposals = survey.places.flat_map(place => survey.starts.map(start => (place, start)))
+  parallel.map(proposals, ((place, start)) => try_one(survey, place, start).outcome)
 }
 
 // An outcome, and the net at each minute until it's out. For a drift that isn't recommended, the
