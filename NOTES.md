@@ -5,6 +5,7 @@
 - **Which part of the net is still out during a haul?** That depends on the end that the crew starts from. For now the whole net counts as drifting until the haul is over.
 - **Does setting the net take time?** The spec only counts hauling. For now the whole net is in the water, straight and at full length, at the starting time.
 - **What is the "water swept"?** For now it's both the area that the net passes over and the volume that its hanging mesh passes through, up to the start of the haul. Drifts are ranked by the volume.
+- **How much should be allowed for currents that were measured wrongly?** For now nothing is, apart from the clearance and any spare minutes that the crew adds to its haul. A net that drifts for an hour at 1 m/s is 180 m further on if the current is 5% faster.
 
 ## Rules that must always hold
 1. We're never told to make a drift that touches a marked snag, shipping lane or sanctuary, from setting the net until the last of it is hauled in.
@@ -13,3 +14,17 @@
 4. The net is still spread when we're told to begin hauling.
 5. The hauling time is the latest one that works, so we don't lose fishing time for nothing.
 6. Nothing is recommended on a guess: not beyond the chart or the tide table, and not from a survey with a misspelled or missing list of hazards.
+
+## Other rules
+- Spread is the distance between the net's ends across the channel, as a share of its length. So a straight net that lies along the current isn't spread.
+- The haul begins before the net first loses its spread or a panel folds back, even if it would open again. It may bunch during the haul.
+- Hauling times are whole minutes, rounded down. A drift is recommended if it leaves at least one minute of fishing.
+- The net has to be out by 23:59 before a closed date.
+- The clearance is kept around a rectangle that holds each link of up to 10 m, so a net may be stopped by a hazard that's somewhat further off, most of all on a diagonal.
+- The net has to be out before it reaches a bank, an end of the chart, water under half a metre deep, or a time that the tide table doesn't cover. Banks and shoals get no clearance.
+- Turns of the tide that are over 14 hours apart leave a gap in the table. A start in a gap isn't recommended, and a proposed time before or after the whole table is a mistake in the survey.
+- The river is one channel, whose banks are straight between sections. Depth and current blend between readings, and fade to nothing at a bank that has no reading.
+- The tidal part of the current grows in proportion to the tide's range. The river's own flow, which is half the difference between the ebb and the flood, stays the same.
+- Water that's swept twice, as the tide turns, counts twice. Of equal drifts, the best is the one that's printed first.
+- An outline that crosses or touches itself is a mistake in the survey, and so is an unknown field.
+- Numbers have generous ranges, which catch slips and are named in the message. For example, a drift and a haul may each take up to 24 hours, and every panel has at least one float and one weight.
