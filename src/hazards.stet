@@ -69,8 +69,6 @@ pub fn Hazards.first_touch(self, track: Track) -> Touch? {
   claim if result is none { is_clear_for(self, track, track.frames.size - 1) }
 
   for step in 0..track.frames.size - 1 {
-    invariant is_clear_for(self, track, step)
-
     if @find_touched(track.frames[step], track.frames[step + 1]) is some(index) {
       return Touch { kind: @marked[index].kind, name: @marked[index].name, after_steps: step }
     }

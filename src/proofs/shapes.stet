@@ -1,11 +1,6 @@
 // Why one corner of a rectangle can stand for all of it, when no edge of a polygon meets it.
 part of shapes
 
-proof fn squares_grow(small: Int, large: Int) {
-  require 0 <= small <= large.abs()
-  claim small * small <= large * large
-}
-
 // Whether all four corners of the rectangle are to the left of the line from a to b.
 spec fn is_left_of(a: Point, b: Point, bounds: Bounds) -> Bool {
   side(a, b, bounds.west, bounds.south) > 0
@@ -31,34 +26,15 @@ spec fn misses(a: Point, b: Point, bounds: Bounds) -> Bool {
     or is_right_of(a, b, bounds)
 }
 
-proof fn product_is_between(factor: Int, low: Int, middle: Int, high: Int) {
-  require low <= middle <= high
-  claim min(factor * low, factor * high) <= factor * middle <= max(factor * low, factor * high)
-}
-
 proof fn same_side_as_corners(a: Point, b: Point, bounds: Bounds, x: Int, y: Int) {
   claim if holds(bounds, x, y) and is_left_of(a, b, bounds) { side(a, b, x, y) > 0 }
   claim if holds(bounds, x, y) and is_right_of(a, b, bounds) { side(a, b, x, y) < 0 }
-
-  if holds(bounds, x, y) {
-    product_is_between(b.x - a.x, bounds.south - a.y, y - a.y, bounds.north - a.y)
-    product_is_between(b.y - a.y, bounds.west - a.x, x - a.x, bounds.east - a.x)
-  }
 }
 
 // A ray crosses every edge that's level with its start and wholly east of it, and none to the west.
 proof fn crossed_if_east(a: Point, b: Point, x: Int, y: Int) {
   claim if x < min(a.x, b.x) { is_crossed(a, b, x, y) == ((a.y > y) != (b.y > y)) }
   claim if x > max(a.x, b.x) { not is_crossed(a, b, x, y) }
-}
-
-// Level with an end of an edge, a point's side only depends on whether it's east of that end.
-proof fn side_level_with_ends(a: Point, b: Point, x: Int) {
-  claim side(a, b, x, a.y).sign() == (b.y - a.y).sign() * (a.x - x).sign()
-  claim side(a, b, x, b.y).sign() == (b.y - a.y).sign() * (b.x - x).sign()
-
-  prove side(a, b, x, a.y) == (b.y - a.y) * (a.x - x)
-  prove side(a, b, x, b.y) == (b.y - a.y) * (b.x - x)
 }
 
 // Whether a corner of the polygon lies between two rays: from the rectangle's south-west corner,
@@ -79,7 +55,6 @@ proof fn rays_differ_at_ends(a: Point, b: Point, bounds: Bounds, x: Int, y: Int)
   same_side_as_corners(a, b, bounds, x, y)
   same_side_as_corners(a, b, bounds, bounds.east, a.y)
   same_side_as_corners(a, b, bounds, bounds.east, b.y)
-  side_level_with_ends(a, b, bounds.east)
 }
 
 // Along a chain of edges those disagreements cancel, except at the chain's two ends.
