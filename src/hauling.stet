@@ -37,7 +37,7 @@ pub fn advise(drift: Drift, practice: Practice, hazards: Hazards, closures: [Clo
 
   // No drift that meets those rules is refused or cut short.
   claim every minutes in 1..=practice.longest_drift_minutes {
-    if (minutes + practice.haul_minutes) * steps_per_minute <= clear_water(drift, hazards).steps
+    if is_clear_for(hazards, drift.track, (minutes + practice.haul_minutes) * steps_per_minute)
         and is_open(
           closures,
           drift.start.minutes,

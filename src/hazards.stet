@@ -1,5 +1,5 @@
 // The places that a net must never touch, and the first step of a track that comes too near one.
-import ./shapes { Bounds, Point, Shape, covers, holds }
+import ./shapes { Bounds, Point, Region, Shape, encloses, meets, meets_what_encloses, region_of }
 
 pub table Kind | noun: Str {
   snag         | "snag"
@@ -19,15 +19,20 @@ pub type Frame = List<Point> where it.size >= 2
 pub data Track { frames: List<Frame> }
   where frames.size >= 1 and every frame in frames { frame.size == frames[0].size }
 
-pub spec fn is_within(value: Int, margin: Int, a: Int, b: Int, c: Int, d: Int) -> Bool {
-  min(min(a, b), min(c, d)) - margin <= value <= max(max(a, b), max(c, d)) + margin
-}
+pub spec fn least(a: Int, b: Int, c: Int, d: Int) -> Int { min(min(a, b), min(c, d)) }
+pub spec fn greatest(a: Int, b: Int, c: Int, d: Int) -> Int { max(max(a, b), max(c, d)) }
 
-// Whether a point is within a margin of the rectangle around all that a link passes in one step.
-pub spec fn is_near(from: [Point], to: [Point], link: Int, margin: Int, x: Int, y: Int) -> Bool {
-  1 <= link < min(from.size, to.size)
-    and is_within(x, margin, from[link - 1].x, from[link].x, to[link - 1].x, to[link].x)
-    and is_within(y, margin, from[link - 1].y, from[link].y, to[link - 1].y, to[link].y)
+// The rectangle around all that a link passes in one step, with a margin on each side.
+pub spec fn around_link(from: [Point], to: [Point], link: Int, margin: Int) -> Region {
+  require 1 <= link < min(from.size, to.size)
+
+  (a, b, c, d) = (from[link - 1], from[link], to[link - 1], to[link])
+  Region {
+    west: least(a.x, b.x, c.x, d.x) - margin,
+    east: greatest(a.x, b.x, c.x, d.x) + margin,
+    south: least(a.y, b.y, c.y, d.y) - margin,
+    north: greatest(a.y, b.y, c.y, d.y) + margin,
+  }
 }
 
 // Checking those rectangles leaves no gap for a small snag to slip through, between two joints or
@@ -38,18 +43,14 @@ pub proof fn nothing_slips_through(value: Int, margin: Int, ends: [Int; 4], weig
   spec sum =
     weights[0] * ends[0] + weights[1] * ends[1] + weights[2] * ends[2] + weights[3] * ends[3]
   claim if total > 0 and (value * total - sum).abs() <= margin * total {
-    is_within(value, margin, ends[0], ends[1], ends[2], ends[3])
+    least(ends[0], ends[1], ends[2], ends[3]) - margin <= value
+      and value <= greatest(ends[0], ends[1], ends[2], ends[3]) + margin
   }
 }
 
 pub spec fn keeps_off(shape: Shape, from: [Point], to: [Point], margin: Int) -> Bool {
-  every link in 1..from.size {
-    every x: Int {
-      every y: Int {
-        if is_near(from, to, link, margin, x, y) { not covers(shape, x, y) }
-      }
-    }
-  }
+  from.size == to.size
+    and every link in 1..from.size { not meets(shape, around_link(from, to, link, margin)) }
 }
 
 // Whether the track has this many steps, and keeps its clearance from every hazard in all of them.
@@ -64,8 +65,19 @@ pub spec fn is_clear_for(hazards: Hazards, track: Track, steps: Int) -> Bool {
 // A hazard, and the number of steps that were clear before the net came too near it.
 pub data Touch { kind: Kind, name: Text, after_steps: Size }
 
+// Whether a hazard of the touch's kind and name really is too near in the touch's step.
+pub spec fn is_real(touch: Touch, hazards: Hazards, track: Track) -> Bool {
+  step = touch.after_steps
+  step + 1 < track.frames.size and any hazard in hazards.marked {
+    hazard.kind == touch.kind
+      and hazard.name == touch.name
+      and not keeps_off(hazard.shape, track.frames[step], track.frames[step + 1], hazards.clearance)
+  }
+}
+
 pub fn Hazards.first_touch(self, track: Track) -> Touch? {
   claim if result is some(touch) { is_clear_for(self, track, touch.after_steps) }
+  claim if result is some(touch) { is_real(touch, self, track) }
   claim if result is none { is_clear_for(self, track, track.frames.size - 1) }
 
   for step in 0..track.frames.size - 1 {
@@ -79,6 +91,7 @@ pub fn Hazards.first_touch(self, track: Track) -> Touch? {
 
 fn Hazards.find_touched(self, from: Frame, to: Frame) -> Size? {
   require from.size == to.size
+  claim if result is some(index) { not keeps_off(@marked[index].shape, from, to, @clearance) }
   claim if result is none {
     every hazard in @marked { keeps_off(hazard.shape, from, to, @clearance) }
   }
@@ -86,6 +99,14 @@ fn Hazards.find_touched(self, from: Frame, to: Frame) -> Size? {
   // Most hazards are far from the whole net, which saves looking at its links.
   whole = net_bounds(from, to, @clearance)
   for index, hazard in @marked {
+    prove every link in 1..from.size {
+      if meets(hazard.shape, around_link(from, to, link, @clearance)) {
+        meets(hazard.shape, region_of(whole))
+      }
+    } by {
+      meets_what_encloses(hazard.shape, region_of(whole), around_link(from, to, link, @clearance))
+    }
+
     if hazard.shape.touches(whole) and any_link_touches(hazard.shape, from, to, @clearance) {
       return index
     }
@@ -95,7 +116,8 @@ fn Hazards.find_touched(self, from: Frame, to: Frame) -> Size? {
 }
 
 fn any_link_touches(shape: Shape, from: Frame, to: Frame, margin: Size) -> Bool {
-  claim if not result { keeps_off(shape, from, to, margin) }
+  require from.size == to.size
+  claim result == not keeps_off(shape, from, to, margin)
 
   for link in 1..from.size {
     if shape.touches(link_bounds(from, to, link, margin)) { return true }
@@ -105,12 +127,9 @@ fn any_link_touches(shape: Shape, from: Frame, to: Frame, margin: Size) -> Bool 
 }
 
 fn net_bounds(from: Frame, to: Frame, margin: Size) -> Bounds {
+  require from.size == to.size
   claim every link in 1..from.size {
-    every x: Int {
-      every y: Int {
-        if is_near(from, to, link, margin, x, y) { holds(result, x, y) }
-      }
-    }
+    encloses(region_of(result), around_link(from, to, link, margin))
   }
 
   var bounds = link_bounds(from, to, 1, margin)

@@ -70,13 +70,63 @@ pub spec fn is_crossed_oddly(ring: [Point], count: Int, x: Int, y: Int) -> Bool 
   is_crossed_oddly(ring, count - 1, x, y) != is_crossed(ring[count - 2], ring[count - 1], x, y)
 }
 
-// Whether the shape and the rectangle have anything in common.
-pub fn Shape.touches(self, bounds: Bounds) -> Bool {
-  claim if not result {
-    every x in bounds.west..=bounds.east {
-      every y in bounds.south..=bounds.north { not covers(self, x, y) }
+// A rectangle for claims to build, whose sides can't overflow.
+pub spec data Region { west: Int, east: Int, south: Int, north: Int }
+
+pub spec fn region_of(bounds: Bounds) -> Region {
+  Region { west: bounds.west, east: bounds.east, south: bounds.south, north: bounds.north }
+}
+
+pub spec fn encloses(outer: Region, inner: Region) -> Bool {
+  outer.west <= inner.west
+    and inner.east <= outer.east
+    and outer.south <= inner.south
+    and inner.north <= outer.north
+}
+
+pub spec data Fraction { over: Int, under: Int }
+
+// Whether the point that's this fraction of the way from a to b is in the region.
+pub spec fn is_in_at(a: Point, b: Point, way: Fraction, region: Region) -> Bool {
+  x = a.x * way.under + (b.x - a.x) * way.over
+  y = a.y * way.under + (b.y - a.y) * way.over
+  way.under > 0
+    and 0 <= way.over <= way.under
+    and region.west * way.under <= x <= region.east * way.under
+    and region.south * way.under <= y <= region.north * way.under
+}
+
+pub spec fn passes_through(a: Point, b: Point, region: Region) -> Bool {
+  any way: Fraction { is_in_at(a, b, way, region) }
+}
+
+// Whether a shape and a region have anything in common. A sliver of a polygon can cross a region
+// without covering any point of the grid, so its edges count too.
+pub spec fn meets(shape: Shape, region: Region) -> Bool {
+  covers_a_point = any x in region.west..=region.east {
+    any y in region.south..=region.north { covers(shape, x, y) }
+  }
+
+  covers_a_point
+    or (shape is :polygon(ring)
+      and any i in 1..ring.size { passes_through(ring[i - 1], ring[i], region) })
+}
+
+pub proof fn meets_what_encloses(shape: Shape, outer: Region, inner: Region) {
+  require encloses(outer, inner)
+  claim if meets(shape, inner) { meets(shape, outer) }
+
+  if shape is :polygon(ring) {
+    prove every i in 1..ring.size {
+      if passes_through(ring[i - 1], ring[i], inner) { passes_through(ring[i - 1], ring[i], outer) }
+    } by {
+      passes_what_encloses(ring[i - 1], ring[i], outer, inner)
     }
   }
+}
+
+pub fn Shape.touches(self, bounds: Bounds) -> Bool {
+  claim result == meets(self, region_of(bounds))
 
   match self {
     :disc(center, radius) => disc_touches(center, radius, bounds)
@@ -85,26 +135,23 @@ pub fn Shape.touches(self, bounds: Bounds) -> Bool {
 }
 
 fn disc_touches(center: Point, radius: Size, bounds: Bounds) -> Bool {
-  claim if not result {
-    every x in bounds.west..=bounds.east {
-      every y in bounds.south..=bounds.north { not covers(:disc(center, radius), x, y) }
-    }
-  }
+  claim result == meets(:disc(center, radius), region_of(bounds))
 
   across = max(max(bounds.west - center.x, center.x - bounds.east), 0)
   up = max(max(bounds.south - center.y, center.y - bounds.north), 0)
   prove every x in bounds.west..=bounds.east { across * across <= (x - center.x) * (x - center.x) }
+  prove every y in bounds.south..=bounds.north { up * up <= (y - center.y) * (y - center.y) }
+  spec nearest_x = center.x.clamp(bounds.west, bounds.east)
+  spec nearest_y = center.y.clamp(bounds.south, bounds.north)
+  prove covers(:disc(center, radius), nearest_x, nearest_y)
+    == (across * across + up * up <= radius * radius)
 
   across * across + up * up <= radius * radius
 }
 
 // A rectangle that meets no edge is all inside or all outside, so one of its corners decides.
 fn polygon_touches(ring: Ring, bounds: Bounds) -> Bool {
-  claim if not result {
-    every x in bounds.west..=bounds.east {
-      every y in bounds.south..=bounds.north { not covers(:polygon(ring), x, y) }
-    }
-  }
+  claim result == meets(:polygon(ring), region_of(bounds))
 
   corner = Point { x: bounds.west, y: bounds.south }
   var is_inside = false
@@ -125,11 +172,15 @@ fn polygon_touches(ring: Ring, bounds: Bounds) -> Bool {
     all_in_or_all_out(ring, bounds, x, y)
   }
 
+  prove covers(:polygon(ring), corner.x, corner.y) == is_inside
   is_inside
 }
 
 fn edge_touches(a: Point, b: Point, bounds: Bounds) -> Bool {
   claim result == not misses(a, b, bounds)
+  claim result == passes_through(a, b, region_of(bounds)) by {
+    passes_unless_it_misses(a, b, bounds)
+  }
 
   if max(a.x, b.x) < bounds.west or min(a.x, b.x) > bounds.east { return false }
   if max(a.y, b.y) < bounds.south or min(a.y, b.y) > bounds.north { return false }

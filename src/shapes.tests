@@ -32,6 +32,12 @@ test "a polygon is touched from inside, across and around, but not in its notch"
   expect not letter_u.touches(square(-20, 30, 0))
 }
 
+test "a sliver of a polygon is touched, though it passes between the points of the grid" {
+  sliver = Shape.polygon(ring_of([(-100, 0), (100, 1), (101, 1)]))
+  expect sliver.touches(square(0, each(0, 1), 1))
+  expect not sliver.touches(square(0, each(-1, 2), 1))
+}
+
 type Near = Int where -8 <= it <= 8
 type Margin = Int where 0 <= it <= 3
 

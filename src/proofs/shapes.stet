@@ -1,4 +1,5 @@
-// Why one corner of a rectangle can stand for all of it, when no edge of a polygon meets it.
+// Why one corner of a rectangle can stand for all of it, when no edge of a polygon meets it, and
+// why an edge meets a rectangle just when no straight line separates them.
 part of shapes
 
 // Whether all four corners of the rectangle are to the left of the line from a to b.
@@ -81,4 +82,166 @@ proof fn all_in_or_all_out(ring: Ring, bounds: Bounds, x: Int, y: Int) {
   prove every i in 1..ring.size { not is_on_edge(ring[i - 1], ring[i], x, y) } by {
     rays_differ_at_ends(ring[i - 1], ring[i], bounds, x, y)
   }
+}
+
+proof fn passes_what_encloses(a: Point, b: Point, outer: Region, inner: Region) {
+  require encloses(outer, inner)
+  claim if passes_through(a, b, inner) { passes_through(a, b, outer) }
+
+  prove every way: Fraction {
+    if is_in_at(a, b, way, inner) { is_in_at(a, b, way, outer) }
+  }
+}
+
+proof fn passes_unless_it_misses(a: Point, b: Point, bounds: Bounds) {
+  claim passes_through(a, b, region_of(bounds)) == not misses(a, b, bounds)
+
+  if misses(a, b, bounds) {
+    prove every way: Fraction { not is_in_at(a, b, way, region_of(bounds)) } by {
+      stays_out(a, b, bounds, way)
+    }
+  } else {
+    enters(a, b, bounds)
+  }
+}
+
+proof fn stays_out(a: Point, b: Point, bounds: Bounds, way: Fraction) {
+  require misses(a, b, bounds)
+  claim not is_in_at(a, b, way, region_of(bounds))
+
+  if not is_in_at(a, b, way, region_of(bounds)) { return }
+  stays_between(a.x, b.x, way, bounds.west, bounds.east)
+  stays_between(a.y, b.y, way, bounds.south, bounds.north)
+  (left, right) = outermost_corners(a, b, bounds)
+  side_from_edge(a, b, way, left.x, left.y)
+  side_from_edge(a, b, way, right.x, right.y)
+  prove side(a, b, left.x, left.y) >= 0
+  prove side(a, b, right.x, right.y) <= 0
+}
+
+// The corners that are furthest to the left and to the right of the line from a to b.
+spec fn outermost_corners(a: Point, b: Point, bounds: Bounds) -> (Point, Point) {
+  (left_x, right_x) = if b.y > a.y {
+    (bounds.west, bounds.east)
+  } else {
+    (bounds.east, bounds.west)
+  }
+
+  (left_y, right_y) = if b.x > a.x {
+    (bounds.north, bounds.south)
+  } else {
+    (bounds.south, bounds.north)
+  }
+
+  (Point { x: left_x, y: left_y }, Point { x: right_x, y: right_y })
+}
+
+proof fn stays_between(from: Int, to: Int, way: Fraction, low: Int, high: Int) {
+  require way.under > 0, 0 <= way.over <= way.under
+  require low * way.under <= from * way.under + (to - from) * way.over <= high * way.under
+  claim low <= max(from, to) and min(from, to) <= high
+}
+
+// The side that a point is on can be measured from anywhere along the edge.
+proof fn side_from_edge(a: Point, b: Point, way: Fraction, x: Int, y: Int) {
+  require way.under > 0
+
+  spec across = x * way.under - (a.x * way.under + (b.x - a.x) * way.over)
+  spec up = y * way.under - (a.y * way.under + (b.y - a.y) * way.over)
+  claim if (b.x - a.x) * up >= 0 >= (b.y - a.y) * across { side(a, b, x, y) >= 0 }
+  claim if (b.x - a.x) * up <= 0 <= (b.y - a.y) * across { side(a, b, x, y) <= 0 }
+
+  prove side(a, b, x, y) * way.under == (b.x - a.x) * up - (b.y - a.y) * across
+}
+
+// How far a coordinate has gone on its way when it first comes between two limits.
+spec fn entry(from: Int, to: Int, low: Int, high: Int) -> Fraction {
+  if from < low { return Fraction { over: low - from, under: to - from } }
+  if from > high { return Fraction { over: from - high, under: from - to } }
+  Fraction { over: 0, under: 1 }
+}
+
+// How far it has gone when it's last between them.
+spec fn exit(from: Int, to: Int, low: Int, high: Int) -> Fraction {
+  if to > high { return Fraction { over: high - from, under: to - from } }
+  if to < low { return Fraction { over: from - low, under: from - to } }
+  Fraction { over: 1, under: 1 }
+}
+
+spec fn is_at_most(a: Fraction, b: Fraction) -> Bool { a.over * b.under <= b.over * a.under }
+
+proof fn between_entry_and_exit(from: Int, to: Int, low: Int, high: Int, way: Fraction) {
+  require low <= high, low <= max(from, to), min(from, to) <= high
+  require way.under > 0, 0 <= way.over <= way.under
+  require is_at_most(entry(from, to, low, high), way), is_at_most(way, exit(from, to, low, high))
+  claim low * way.under <= from * way.under + (to - from) * way.over <= high * way.under
+}
+
+proof fn within_outermost_corners(a: Point, b: Point, bounds: Bounds, x: Int, y: Int) {
+  require holds(bounds, x, y)
+
+  spec left = outermost_corners(a, b, bounds).0
+  spec right = outermost_corners(a, b, bounds).1
+  claim side(a, b, left.x, left.y) >= side(a, b, x, y)
+  claim side(a, b, right.x, right.y) <= side(a, b, x, y)
+
+  prove (b.x - a.x) * (left.y - y) >= 0 >= (b.x - a.x) * (right.y - y)
+  prove (b.y - a.y) * (left.x - x) <= 0 <= (b.y - a.y) * (right.x - x)
+}
+
+proof fn has_corners_on_both_sides(a: Point, b: Point, bounds: Bounds) {
+  require not is_left_of(a, b, bounds), not is_right_of(a, b, bounds)
+
+  spec left = outermost_corners(a, b, bounds).0
+  spec right = outermost_corners(a, b, bounds).1
+  claim side(a, b, left.x, left.y) >= 0 >= side(a, b, right.x, right.y)
+
+  within_outermost_corners(a, b, bounds, bounds.west, bounds.south)
+  within_outermost_corners(a, b, bounds, bounds.east, bounds.south)
+  within_outermost_corners(a, b, bounds, bounds.west, bounds.north)
+  within_outermost_corners(a, b, bounds, bounds.east, bounds.north)
+}
+
+proof fn neither_leaves_first(a: Point, b: Point, bounds: Bounds) {
+  require bounds.west <= max(a.x, b.x), min(a.x, b.x) <= bounds.east
+  require bounds.south <= max(a.y, b.y), min(a.y, b.y) <= bounds.north
+
+  spec left = outermost_corners(a, b, bounds).0
+  spec right = outermost_corners(a, b, bounds).1
+
+  require side(a, b, left.x, left.y) >= 0 >= side(a, b, right.x, right.y)
+
+  claim is_at_most(
+    entry(a.x, b.x, bounds.west, bounds.east),
+    exit(a.y, b.y, bounds.south, bounds.north),
+  ) by {
+    cases b.x > a.x
+    cases b.y > a.y
+  }
+
+  claim is_at_most(
+    entry(a.y, b.y, bounds.south, bounds.north),
+    exit(a.x, b.x, bounds.west, bounds.east),
+  ) by {
+    cases b.x > a.x
+    cases b.y > a.y
+  }
+}
+
+// An edge enters the rectangle when the later of its two coordinates does. The line has corners on
+// both sides, so the other coordinate hasn't left by then.
+proof fn enters(a: Point, b: Point, bounds: Bounds) {
+  require not misses(a, b, bounds)
+  claim passes_through(a, b, region_of(bounds))
+
+  has_corners_on_both_sides(a, b, bounds)
+  neither_leaves_first(a, b, bounds)
+  by_x = entry(a.x, b.x, bounds.west, bounds.east)
+  by_y = entry(a.y, b.y, bounds.south, bounds.north)
+  prove is_at_most(by_x, exit(a.x, b.x, bounds.west, bounds.east))
+  prove is_at_most(by_y, exit(a.y, b.y, bounds.south, bounds.north))
+  way = if is_at_most(by_x, by_y) { by_y } else { by_x }
+  between_entry_and_exit(a.x, b.x, bounds.west, bounds.east, way)
+  between_entry_and_exit(a.y, b.y, bounds.south, bounds.north, way)
+  prove is_in_at(a, b, way, region_of(bounds))
 }
