@@ -62,7 +62,9 @@ pub fn next_closing(closures: [Closure], start: LocalTime) -> Closing? {
   }
 
   claim if result is some(closing) {
-    any closure in closures { is_closed(closure, start.minutes + closing.in_minutes) }
+    any closure in closures {
+      closure.name == closing.name and is_closed(closure, start.minutes + closing.in_minutes)
+    }
   }
 
   var next: Closing? = none

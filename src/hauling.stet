@@ -1,7 +1,7 @@
 // Decides whether a drift may be recommended, and the latest minute at which to begin hauling.
 import ./calendar { Closure, is_closed, next_closing }
 import ./drift { Drift, Limit, Practice, steps_per_minute }
-import ./hazards { Hazards, is_clear_for }
+import ./hazards { Hazards, is_clear_for, nears }
 import ./posture { Posture }
 
 // The minutes are counted from setting the net. The limit is what rules out a later haul.
@@ -22,30 +22,68 @@ pub spec fn stays_spread(drift: Drift, practice: Practice, minutes: Int) -> Bool
   }
 }
 
+// Whether the haul may begin after this many minutes. The net has to be spread until then, and
+// clear and legal until the haul is over.
+pub spec fn may_haul_after(
+  minutes: Int,
+  drift: Drift,
+  practice: Practice,
+  hazards: Hazards,
+  closures: [Closure],
+) -> Bool {
+  out = minutes + practice.haul_minutes
+  1 <= minutes <= practice.longest_drift_minutes
+    and is_clear_for(hazards, drift.track, out * steps_per_minute)
+    and is_open(closures, drift.start.minutes, drift.start.minutes + out)
+    and stays_spread(drift, practice, minutes)
+}
+
+// Whether a haul that began after this many minutes would run into the limit.
+pub spec fn rules_out(
+  limit: Limit,
+  minutes: Int,
+  drift: Drift,
+  practice: Practice,
+  hazards: Hazards,
+  closures: [Closure],
+) -> Bool {
+  out = minutes + practice.haul_minutes
+  if limit == drift.ending and out * steps_per_minute >= drift.track.frames.size { return true }
+  fished = drift.snapshots[..(minutes + 1).clamp(0, drift.snapshots.size)]
+  match limit {
+    :hazard(kind, name) => any step in 0..out * steps_per_minute {
+      nears(hazards, kind, name, drift.track, step)
+    }
+    :closed(name) => any closure in closures {
+      closure.name == name and any minute in drift.start.minutes..=drift.start.minutes + out {
+        is_closed(closure, minute)
+      }
+    }
+    :bunched => any snapshot in fished {
+      not (snapshot.posture.spread_percent >= F64(practice.least_spread_percent))
+    }
+    :folded => any snapshot in fished { snapshot.posture.is_folded }
+    :longest => minutes > practice.longest_drift_minutes
+    :bank | :aground | :off_chart | :no_tide => false
+  }
+}
+
 pub fn advise(drift: Drift, practice: Practice, hazards: Hazards, closures: [Closure]) -> Advice {
-  // A recommended drift is clear, legal and spread, and the first two last until its haul is over.
   claim if result is :haul_after(minutes, _) {
-    1 <= minutes <= practice.longest_drift_minutes
-      and is_clear_for(hazards, drift.track, (minutes + practice.haul_minutes) * steps_per_minute)
-      and is_open(
-        closures,
-        drift.start.minutes,
-        drift.start.minutes + minutes + practice.haul_minutes,
-      )
-      and stays_spread(drift, practice, minutes)
+    may_haul_after(minutes, drift, practice, hazards, closures)
   }
 
-  // No drift that meets those rules is refused or cut short.
+  // No drift that meets the rules is refused or cut short.
   claim every minutes in 1..=practice.longest_drift_minutes {
-    if is_clear_for(hazards, drift.track, (minutes + practice.haul_minutes) * steps_per_minute)
-        and is_open(
-          closures,
-          drift.start.minutes,
-          drift.start.minutes + minutes + practice.haul_minutes,
-        )
-        and stays_spread(drift, practice, minutes) {
+    if may_haul_after(minutes, drift, practice, hazards, closures) {
       result is :haul_after(latest, _) and minutes <= latest
     }
+  }
+
+  // The limit that's named really is in the way of one more minute of fishing.
+  claim match result {
+    :haul_after(minutes, limit) => rules_out(limit, minutes + 1, drift, practice, hazards, closures)
+    :do_not_set(limit) => rules_out(limit, 1, drift, practice, hazards, closures)
   }
 
   clear = clear_water(drift, hazards)

@@ -65,19 +65,21 @@ pub spec fn is_clear_for(hazards: Hazards, track: Track, steps: Int) -> Bool {
 // A hazard, and the number of steps that were clear before the net came too near it.
 pub data Touch { kind: Kind, name: Text, after_steps: Size }
 
-// Whether a hazard of the touch's kind and name really is too near in the touch's step.
-pub spec fn is_real(touch: Touch, hazards: Hazards, track: Track) -> Bool {
-  step = touch.after_steps
-  step + 1 < track.frames.size and any hazard in hazards.marked {
-    hazard.kind == touch.kind
-      and hazard.name == touch.name
+// Whether the track comes too near a hazard of this kind and name in this step.
+pub spec fn nears(hazards: Hazards, kind: Kind, name: Str, track: Track, step: Int) -> Bool {
+  0 <= step < track.frames.size - 1 and any hazard in hazards.marked {
+    hazard.kind == kind
+      and hazard.name == name
       and not keeps_off(hazard.shape, track.frames[step], track.frames[step + 1], hazards.clearance)
   }
 }
 
 pub fn Hazards.first_touch(self, track: Track) -> Touch? {
   claim if result is some(touch) { is_clear_for(self, track, touch.after_steps) }
-  claim if result is some(touch) { is_real(touch, self, track) }
+  claim if result is some(touch) {
+    nears(self, touch.kind, touch.name, track, touch.after_steps)
+  }
+
   claim if result is none { is_clear_for(self, track, track.frames.size - 1) }
 
   for step in 0..track.frames.size - 1 {
