@@ -25,3 +25,25 @@ test "no link ends up stretched, and the centre stays" (first: (i8, i8), rest: L
   for i in 1..joints.size { expect (joints[i] - joints[i - 1]).length() <= 10.000001 }
   expect is_close((center_of_drag(joints, drags) - before).xy().length(), 0.0)
 }
+
+test "no joint of a slack line moves, however it's tangled" (spans: List<(i8, i8)>) {
+  var slack: List<Vec3<F64>> = [Vec3.zero()]
+  for i, (x, y) in spans { slack.push(slack[i] + vec3(F64(x), F64(y), 0.0) / 32.0) }
+  var joints = copy slack
+  tighten(edit joints, List.filled(spans.size, 10.0), List.filled(slack.size, 1.0))
+  expect joints == slack
+}
+
+test "no joint of an overstretched line passes another as it's drawn in" (
+  links: List<(u8, u8, u8)>,
+) {
+  var joints: List<Vec3<F64>> = [Vec3.zero()], lengths = List<F64>(), drags: List<F64> = [1.0]
+  for i, (length, stretch, drag) in links {
+    lengths.push(1.0 + F64(length))
+    joints.push(joints[i] + vec3(lengths[i] + F64(stretch), 0.0, 0.0))
+    drags.push(1.0 + F64(drag))
+  }
+
+  tighten(edit joints, lengths, drags)
+  for i, length in lengths { expect is_close(joints[i + 1].x - joints[i].x, length) }
+}

@@ -75,3 +75,20 @@ test "whatever the panels and the current, no link stretches" (
     expect (points[i + 1] - points[i]).length() <= link.length_m + 1e-6
   }
 }
+
+test "unlike panels stay in their order across the river as the net bows" (speeds: [u8; 5]) {
+  panels = [(20.0, 2.0), (30.0, 8.0), (10.0, 4.0)].map(((length_m, depth_m)) => Panel {
+    ..panel(length_m),
+    depth_m,
+  })
+
+  river = canal(20.0, speeds.map(speed => 0.5 + F64(speed) / 255.0))
+  var net = Net.set(rig_of(panels), vec2(470.0, 1000.0), vec2(1.0, 0.0), river, full_ebb)
+  _ = net.drift(river, 36)
+
+  // A joint between two panels carries half a link of each.
+  expect net.joints.map(joint => joint.strip.depth_m) == [2.0, 2.0, 5.0, 8.0, 8.0, 6.0, 4.0]
+  for i in 1..net.joints.size {
+    expect net.joints[i - 1].position.x < net.joints[i].position.x
+  }
+}

@@ -44,26 +44,44 @@ pub spec fn runs_through(links: [Link], panel_count: Int) -> Bool {
 pub type Rig { pub readonly panels: List<Panel>, pub readonly links: List<Link> }
   claim runs_through(@links, @panels.size)
 
+// Whether each link has its own panel's mesh, floats and weights, and an equal part of its length.
+pub spec fn is_cut_from(links: [Link], design: Design) -> Bool {
+  every link in links {
+    design.panels.get(link.panel) is some(panel)
+      and identical(link.strip, design.strip_of(panel))
+      and identical(
+        link.length_m,
+        panel.length_m / F64(links.count(other => other.panel == link.panel)),
+      )
+  }
+}
+
 pub fn Rig.new(design: Design) -> Rig {
   claim identical(result.panels, design.panels)
+  claim is_cut_from(result.links, design)
 
   var links = List<Link>()
   for index, panel in design.panels {
     invariant if index == 0 { links.size == 0 } else { runs_through(links, index) }
+    invariant every link in links { link.panel < index }
+    invariant is_cut_from(links, design)
 
     count = (panel.length_m / longest_link_m).ceil().to_int(1, 1000)
       else panic("a panel's length is in range")
-    strip = Strip {
-      depth_m: panel.depth_m,
-      lift: F64(panel.floats) * panel.float_lift_g * newtons_per_gram / panel.length_m,
-      weight: F64(panel.weights) * panel.weight_g * newtons_per_gram / panel.length_m,
-      drag: twine_drag * panel.depth_m * 4.0 * design.twine_mm / design.mesh_mm,
-    }
-
+    strip = design.strip_of(panel)
     links.grow_by(count, Link { panel: index, length_m: panel.length_m / F64(count), strip })
   }
 
   Rig { panels: design.panels, links }
+}
+
+pub fn Design.strip_of(self, panel: Panel) -> Strip {
+  Strip {
+    depth_m: panel.depth_m,
+    lift: F64(panel.floats) * panel.float_lift_g * newtons_per_gram / panel.length_m,
+    weight: F64(panel.weights) * panel.weight_g * newtons_per_gram / panel.length_m,
+    drag: twine_drag * panel.depth_m * 4.0 * @twine_mm / @mesh_mm,
+  }
 }
 
 pub fn Rig.length_m(self) -> F64 { @panels.sum(panel => panel.length_m) }
