@@ -3,7 +3,7 @@
 import json { Json }
 import ./calendar { LocalTime }
 import ./hazards { Frame, Kind, Track }
-import ./net { Aground, Net, Swept }
+import ./net { Aground, Net, Swept, is_laid }
 import ./posture { Posture }
 import ./rig { Rig }
 import ./river { Bearing, Edge, Position, River, Vector, heading, vector_of }
@@ -48,26 +48,95 @@ pub data Snapshot { posture: Posture, swept: Swept }
 pub data Drift { start: LocalTime, track: Track, ending: Limit, snapshots: List<Snapshot> }
   where snapshots.size == (track.frames.size - 1) / steps_per_minute + 1
 
+// The net partway through a drift, and all that it has swept so far.
+pub data Progress { net: Net, swept: Swept }
+
+// Where a drift has got to after this many steps, or none if it can't get that far.
+pub spec fn progress(fishery: Fishery, place: Place, start: LocalTime, steps: Int) -> Progress? {
+  if steps <= 0 { return fishery.first_progress(place, start) }
+  before = try progress(fishery, place, start, steps - 1)
+  fishery.next_progress(before, start, try Size.of(steps - 1))
+}
+
+fn Fishery.first_progress(self, place: Place, start: LocalTime) -> Progress? {
+  net = @set(place, start) catch _ { return none }
+  Progress { net, swept: Swept {} }
+}
+
+fn Fishery.next_progress(self, before: Progress, start: LocalTime, step: Size) -> Progress? {
+  var net = before.net
+  swept = @advance(edit net, start, step) catch _ { return none }
+  Progress { net, swept: before.swept + swept }
+}
+
+// Whether the frame holds every joint of the net, in order.
+pub spec fn shows(frame: [Point], net: Net) -> Bool {
+  frame.size == net.joints.size
+    and every index, joint in net.joints { frame[index] == nearest_point(joint.position) }
+}
+
 // Follows the net for the longest drift and its haul, or as far as it can go. Fails with a Limit if
 // the net can't be set at all.
 pub fn Fishery.follow(self, place: Place, start: LocalTime) -> Drift {
-  first_tide = @tides.at(start, 0.0) else fail Limit.no_tide
-  var net = Net.set(
-    @rig,
-    vector_of(place.from),
-    heading(place.toward),
-    @river,
-    first_tide,
-  ) catch e {
-    fail match e {
-      Aground(_) => Limit.aground
-      Edge(_) => Limit.off_chart
+  claim succeeds == (progress(self, place, start, 0) is not none)
+
+  // The drift begins at the place and the time that were asked for.
+  claim if succeeds {
+    result.start == start
+      and progress(self, place, start, 0) is some(first)
+      and is_laid(first.net, vector_of(place.from), heading(place.toward))
+  }
+
+  // There's a frame for each step, which holds the whole of our net as it is then.
+  claim if succeeds {
+    every step, frame in result.track.frames {
+      progress(self, place, start, step) is some(now)
+        and identical(now.net.rig, @rig)
+        and shows(frame, now.net)
     }
   }
 
+  // Each snapshot is of that same net, at its own minute.
+  claim if succeeds {
+    every minute, snapshot in result.snapshots {
+      progress(self, place, start, minute * steps_per_minute) is some(now)
+        and identical(snapshot.posture, Posture.of(now.net, @river))
+        and identical(snapshot.swept, now.swept)
+    }
+  }
+
+  // The track only stops early if the net can't take another step.
+  claim if succeeds {
+    if result.ending == :longest {
+      result.track.frames.size - 1
+        == (@practice.longest_drift_minutes + @practice.haul_minutes) * steps_per_minute
+    } else {
+      result.ending is :bank | :aground | :off_chart | :no_tide
+        and progress(self, place, start, result.track.frames.size) is none
+    }
+  }
+
+  var net = @set(place, start)
   var frames: List<Frame> = [frame_of(net)], swept = Swept {}, ending = Limit.longest
   var snapshots: List<Snapshot> = [Snapshot { posture: Posture.of(net, @river), swept }]
   for step in 0..(@practice.longest_drift_minutes + @practice.haul_minutes) * steps_per_minute {
+    invariant frames.size == step + 1 and snapshots.size == step / steps_per_minute + 1
+    invariant ending == :longest and identical(net.rig, @rig)
+    invariant progress(self, place, start, step) is some(now)
+      and identical(now.net, net)
+      and identical(now.swept, swept)
+    invariant every earlier, frame in frames {
+      progress(self, place, start, earlier) is some(now)
+        and identical(now.net.rig, @rig)
+        and shows(frame, now.net)
+    }
+
+    invariant every minute, snapshot in snapshots {
+      progress(self, place, start, minute * steps_per_minute) is some(now)
+        and identical(snapshot.posture, Posture.of(now.net, @river))
+        and identical(snapshot.swept, now.swept)
+    }
+
     swept += @advance(edit net, start, step) catch limit {
       ending = limit
       break
@@ -80,6 +149,16 @@ pub fn Fishery.follow(self, place: Place, start: LocalTime) -> Drift {
   }
 
   Drift { start, track: Track { frames }, ending, snapshots }
+}
+
+fn Fishery.set(self, place: Place, start: LocalTime) -> Net {
+  tide = @tides.at(start, 0.0) else fail Limit.no_tide
+  Net.set(@rig, vector_of(place.from), heading(place.toward), @river, tide) catch e {
+    fail match e {
+      Aground(_) => Limit.aground
+      Edge(_) => Limit.off_chart
+    }
+  }
 }
 
 fn Fishery.advance(self, edit net: Net, start: LocalTime, step: Size) -> Swept {
