@@ -16,8 +16,25 @@ type Command =
 
 Command is cli.Cli
 
+// Each report is made from the right outcomes for the survey that was read.
+claim before report.of_plan(outcomes) {
+  last read_survey returned survey and plan.answers_all(outcomes, survey)
+}
+
+claim before report.of_trial(trial) {
+  last read_survey returned survey and any place in survey.places {
+    plan.answers(trial.outcome, survey, place, trial.outcome.start)
+  }
+}
+
 // Returns true if a drift is recommended.
 fn run(command: Command) -> Bool {
+  claim before report.of_trial(trial) {
+    command is :follow(_, name, start)
+      and trial.outcome.place == name
+      and trial.outcome.start == start
+  }
+
   match command {
     :plan(file) => {
       outcomes = plan.try_all(read_survey(file))

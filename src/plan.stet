@@ -2,7 +2,7 @@
 import parallel
 import ./calendar { LocalTime }
 import ./drift { Drift, Limit, Place, Snapshot, steps_per_minute }
-import ./hauling { advise, is_open }
+import ./hauling { advise, is_open, may_haul_after, rules_out }
 import ./hazards { is_clear_for }
 import ./net { Swept }
 import ./survey { Survey }
@@ -13,10 +13,57 @@ pub data Trip { haul_at: LocalTime, out_at: LocalTime, swept: Swept }
 // The limit says why there's no trip, or why its haul can't begin later.
 pub data Outcome { place: Text, start: LocalTime, trip: Trip?, limit: Limit }
 
-// The outcomes for the first place at each start, then those for the second, and so on.
+// Whether an outcome is the right one for setting the net at this place and time.
+pub spec fn answers(outcome: Outcome, survey: Survey, place: Place, start: LocalTime) -> Bool {
+  if outcome.place != place.name or outcome.start != start { return false }
+  if survey.fishery.follow(place, start) returns drift {
+    is_safe(outcome, survey, drift) and is_latest(outcome, survey, drift)
+  } else {
+    outcome.trip is none
+  }
+}
+
+// Whether the times that the crew is given leave room for the haul, and all between them is safe.
+pub spec fn is_safe(outcome: Outcome, survey: Survey, drift: Drift) -> Bool {
+  trip = outcome.trip else return true
+  steps = (trip.out_at.minutes - outcome.start.minutes) * steps_per_minute
+  trip.out_at.minutes == trip.haul_at.minutes + survey.fishery.practice.haul_minutes
+    and is_open(survey.closures, outcome.start.minutes, trip.out_at.minutes)
+    and is_clear_for(survey.hazards, drift.track, steps)
+}
+
+// Whether the crew fishes for as long as the rules allow, and is told what that sweeps and what
+// stops it. With no trip, they allow no fishing at all.
+pub spec fn is_latest(outcome: Outcome, survey: Survey, drift: Drift) -> Bool {
+  Survey { hazards, closures, .. } = survey
+  practice = survey.fishery.practice
+  minutes = (outcome.trip?.haul_at else outcome.start).minutes - outcome.start.minutes
+  if outcome.trip is some(trip) {
+    if not may_haul_after(minutes, drift, practice, hazards, closures) { return false }
+    if not identical(trip.swept, drift.snapshots[minutes].swept) { return false }
+  }
+
+  rules_out(outcome.limit, minutes + 1, drift, practice, hazards, closures)
+    and every later in minutes + 1..=practice.longest_drift_minutes {
+      not may_haul_after(later, drift, practice, hazards, closures)
+    }
+}
+
+// Whether these are the outcomes for the first place at each start, then for the second, and so on.
+pub spec fn answers_all(outcomes: [Outcome], survey: Survey) -> Bool {
+  Survey { places, starts, .. } = survey
+  outcomes.size == places.size * starts.size and every index, outcome in outcomes {
+    answers(outcome, survey, places[index / starts.size], starts[index % starts.size])
+  }
+}
+
 pub fn try_all(survey: Survey) -> List<Outcome> {
-  proposals = survey.places.flat_map(place => survey.starts.map(start => (place, start)))
-  parallel.map(proposals, ((place, start)) => try_one(survey, place, start).outcome)
+  claim answers_all(result, survey)
+
+  Survey { places, starts, .. } = survey
+  parallel.filled_by(places.size * starts.size, index => {
+    try_one(survey, places[index / starts.size], starts[index % starts.size]).outcome
+  })
 }
 
 // An outcome, and the net at each minute until it's out. For a drift that isn't recommended, the
@@ -24,6 +71,8 @@ pub fn try_all(survey: Survey) -> List<Outcome> {
 pub data Trial { outcome: Outcome, snapshots: List<Snapshot> }
 
 pub fn try_one(survey: Survey, place: Place, start: LocalTime) -> Trial {
+  claim answers(result.outcome, survey, place, start)
+
   drift = survey.fishery.follow(place, start) catch limit {
     return Trial { outcome: Outcome { place: place.name, start, trip: none, limit }, snapshots: [] }
   }
@@ -34,16 +83,8 @@ pub fn try_one(survey: Survey, place: Place, start: LocalTime) -> Trial {
 }
 
 fn judge(survey: Survey, place: Place, drift: Drift) -> Outcome {
-  // The times that the crew is given leave room for the haul, and all between them is safe.
-  claim if result.trip is some(trip) {
-    trip.out_at.minutes == trip.haul_at.minutes + survey.fishery.practice.haul_minutes
-      and is_open(survey.closures, result.start.minutes, trip.out_at.minutes)
-      and is_clear_for(
-        survey.hazards,
-        drift.track,
-        (trip.out_at.minutes - result.start.minutes) * steps_per_minute,
-      )
-  }
+  claim result.place == place.name and result.start == drift.start
+  claim is_safe(result, survey, drift) and is_latest(result, survey, drift)
 
   practice = survey.fishery.practice
   match advise(drift, practice, survey.hazards, survey.closures) {
