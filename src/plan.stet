@@ -9,6 +9,7 @@ import ./survey { Survey }
 
 // A recommended drift. What's swept is counted until the haul begins.
 pub data Trip { haul_at: LocalTime, out_at: LocalTime, swept: Swept }
+  where swept.volume_m3 >= 0.0  // A NaN couldn't be ranked.
 
 // The limit says why there's no trip, or why its haul can't begin later.
 pub data Outcome { place: Text, start: LocalTime, trip: Trip?, limit: Limit }
@@ -98,13 +99,33 @@ fn judge(survey: Survey, place: Place, drift: Drift) -> Outcome {
   }
 }
 
+// Whether the chosen outcome has a trip that none outdoes, and that no earlier one equals.
+pub spec fn sweeps_most(outcomes: [Outcome], chosen: Int) -> Bool {
+  0 <= chosen < outcomes.size
+    and outcomes[chosen].trip is some(best)
+    and every index, outcome in outcomes {
+      if outcome.trip is some(trip) {
+        trip.swept.volume_m3 <= best.swept.volume_m3
+          and (index >= chosen or trip.swept.volume_m3 < best.swept.volume_m3)
+      }
+    }
+}
+
 // The position of the trip that sweeps the most water, or of the first such trip.
 pub fn find_best(outcomes: [Outcome]) -> Size? {
-  claim if result is some(index) { outcomes[index].trip is not none }
+  claim if result is some(index) { sweeps_most(outcomes, index) }
   claim (result is none) == outcomes.all(outcome => outcome.trip is none)
 
   var best: Size? = none, most = 0.0
   for index, outcome in outcomes {
+    invariant if best is some(chosen) {
+      sweeps_most(outcomes[..index], chosen)
+        and outcomes[chosen].trip is some(trip)
+        and identical(trip.swept.volume_m3, most)
+    } else {
+      outcomes[..index].all(earlier => earlier.trip is none)
+    }
+
     trip = outcome.trip else continue
     if best is none or trip.swept.volume_m3 > most {
       best = index

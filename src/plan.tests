@@ -3,7 +3,7 @@ import vectors { vec2 }
 import ./drift { Fishery }
 import ./helpers { at, canal_survey, is_close }
 import ./net { Net }
-import ./river { Vector, heading, vector_of }
+import ./river { Reading, River, Section, Vector, heading, vector_of }
 
 // How far north the canal's ebb has carried a net by this time, had it been set at 18:00.
 fn way_by(time: LocalTime) -> F64 {
@@ -53,6 +53,57 @@ test "the best trip sweeps the most water, and a tie goes to the first" {
 
   expect find_best(outcomes) == 2 and find_best(outcomes[..2]) == 1
   expect find_best(outcomes[..1]) is none
+}
+
+type Slant = Int where -50 <= it <= 50
+type Later = Int where 0 <= it <= 240
+
+test "the best drift in the canal is the one that sweeps the most by hand" (
+  slants: [Slant; 2],
+  offsets: [Later; 2],
+) {
+  var survey = Survey.read(canal_survey)
+  survey.places.truncate(2)
+  for i, slant in slants { survey.places[i].toward = F64(90 + slant) }
+  survey.starts = offsets.map(offset => at("2027-02-28 18:00").plus(offset))
+  outcomes = try_all(survey)
+
+  // The net is 100 m long and 6 m deep.
+  var volumes = List<F64>()
+  for i, outcome in outcomes {
+    trip = outcome.trip else panic("there's room for a drift")
+    width = 100.0 * F64(slants[i / 2]).to_radians().cos()
+    volumes.push(6.0 * width * (way_by(trip.haul_at) - way_by(outcome.start)))
+    expect is_close(trip.swept.volume_m3, volumes[i], 60.0)
+  }
+
+  expect find_best(outcomes) is some(best) and volumes.all(volume => volume <= volumes[best] + 1.0)
+}
+
+test "a net that drags in the shallows covers more ground, but isn't the best" {
+  var survey = Survey.read(canal_survey)
+  readings = [(0.0, 0.0), (300.0, 0.0), (350.0, 500.0), (1000.0, 500.0)].map(
+    ((from_left_m, depth_m)) => {
+      Reading {
+        from_left_m,
+        depth_m,
+        ebb_mps: if depth_m < 6.0 { 0.7 } else { 0.4 },
+        flood_mps: 0.4,
+      }
+    }
+  )
+
+  survey.fishery.river = River.new([0.0, 20_000.0].map(north => Section {
+    left: [0.0, north],
+    right: [1000.0, north],
+    readings,
+  }))
+
+  survey.starts.truncate(1)
+  outcomes = try_all(survey)
+  (some(shallow), some(deep)) = (outcomes[0].trip, outcomes[1].trip) else panic("both can drift")
+  expect shallow.swept.area_m2 > deep.swept.area_m2
+  expect find_best(outcomes) == 1
 }
 
 const meghna_survey: Str = embed "../examples/meghna.json"

@@ -3,13 +3,17 @@ import printf { replace_control_chars }
 import unicode { format_table }
 import ./drift { Limit }
 import ./net { Swept }
-import ./plan { Outcome, Trial, find_best }
+import ./plan { Outcome, Trial, find_best, sweeps_most }
 import ./river { Vector }
 
 const minutes_between_rows = 10
 
 // A table for each place, and then the best trip of all.
 pub fn of_plan(outcomes: [Outcome]) -> Text {
+  claim before advice_of(best) {
+    any index, outcome in outcomes { identical(outcome, best) and sweeps_most(outcomes, index) }
+  }
+
   var report = ""
   for at_place in outcomes.chunks_by(outcome => outcome.place[..]) {
     var rows: List<List<Text>> = [
