@@ -174,11 +174,27 @@ fn Fishery.advance(self, edit net: Net, start: LocalTime, step: Size) -> Swept {
 
 fn frame_of(net: Net) -> Frame { net.joints.map(joint => nearest_point(joint.position)) }
 
+// Whether a number of decimetres is within half of one of these metres. The last digit is room
+// for the rounding of floats.
+pub spec fn is_rounded(rounded: Int, metres: F64) -> Bool {
+  (F64(rounded) - metres * 10.0).abs() <= 0.500_001
+}
+
+pub spec fn is_nearest(point: Point, east: F64, north: F64) -> Bool {
+  is_rounded(point.x, east) and is_rounded(point.y, north)
+}
+
 // The nearest point of the grid on which hazards are checked.
 pub fn nearest_point(position: Vector) -> Point {
+  claim if position.x.abs() <= 1e8 and position.y.abs() <= 1e8 {
+    is_nearest(result, position.x, position.y)
+  }
+
   Point { x: decimetres(position.x), y: decimetres(position.y) }
 }
 
 fn decimetres(metres: F64) -> Int {
+  claim if metres.abs() <= 1e8 { is_rounded(result, metres) }
+
   (metres * 10.0).round().to_int() else panic("a position is on the chart")
 }

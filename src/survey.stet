@@ -2,12 +2,12 @@
 import json { Json }
 import scan
 import ./calendar { Closure, LocalTime }
-import ./drift { Fishery, Minutes, Percent, Place, Practice, nearest_point }
+import ./drift { Fishery, Minutes, Percent, Place, Practice, is_nearest, nearest_point }
 import ./hazards { Hazard, Hazards, Kind }
 import ./mistake { Mistake }
-import ./rig { Design, Rig }
+import ./rig { Design, Rig, is_cut_from }
 import ./river { Position, River, Section, vector_of }
-import ./shapes { Shape, meets_itself }
+import ./shapes { Point, Shape, meets_itself }
 import ./tide { TideTable }
 
 type Distance = F64 where 0.0 <= it <= 10_000.0, "must be from 0 to 10000"
@@ -48,14 +48,22 @@ pub data Survey {
 }
 
 pub fn Survey.read(text: Str) -> Survey {
-  file = json.decode_strict<SurveyFile>(text, accepts_non_finite: false) catch e {
-    if e.offset is some(offset) and not e.path.is_empty() {
-      fail Mistake { message: "line {scan.position(text, offset).line}: {e}" }
-    }
-
-    fail Mistake { message: "{e}" }
+  // All that the rules depend on reaches the checks as it was written.
+  claim if succeeds { marks_all(result.hazards, decode(text)) }
+  claim if succeeds { result.closures == decode(text).closed }
+  claim if succeeds {
+    file = decode(text)
+    Fishery { tides, rig, practice, .. } = result.fishery
+    practice.haul_minutes == file.crew.haul_minutes
+      and practice.longest_drift_minutes == file.crew.longest_drift_minutes
+      and practice.least_spread_percent == file.crew.least_spread_percent
+      and identical(rig.panels, file.net.panels)
+      and is_cut_from(rig.links, file.net)
+      and identical(tides, file.tides)
+      and identical(result.places, file.places)
   }
 
+  file = decode(text)
   file.tides.validate()
   validate_places(file.places)
   practice = Practice {
@@ -78,6 +86,16 @@ pub fn Survey.read(text: Str) -> Survey {
   }
 }
 
+fn decode(text: Str) -> SurveyFile {
+  json.decode_strict<SurveyFile>(text, accepts_non_finite: false) catch e {
+    if e.offset is some(offset) and not e.path.is_empty() {
+      fail Mistake { message: "line {scan.position(text, offset).line}: {e}" }
+    }
+
+    fail Mistake { message: "{e}" }
+  }
+}
+
 fn validate_places(places: [Place]) {
   if places.is_empty() { fail Mistake { message: "no places are proposed" } }
   var names = Set<Text>()
@@ -90,10 +108,49 @@ fn validate_places(places: [Place]) {
   }
 }
 
+// Whether these are the file's snags, lanes and sanctuaries and no others, with its clearance and a
+// decimetre to spare.
+spec fn marks_all(hazards: Hazards, file: SurveyFile) -> Bool {
+  SurveyFile { snags, lanes, sanctuaries, .. } = file
+  marked = hazards.marked
+  marked.size == snags.size + lanes.size + sanctuaries.size
+    and (every i, snag in snags { marks_snag(marked[i], snag) })
+    and (every i, lane in lanes { marks_area(marked[snags.size + i], :lane, lane) })
+    and (every i, sanctuary in sanctuaries {
+      marks_area(marked[snags.size + lanes.size + i], :sanctuary, sanctuary)
+    })
+    and is_rounded_up(hazards.clearance - 1, file.crew.clearance_m)
+}
+
+spec fn marks_snag(hazard: Hazard, snag: Snag) -> Bool {
+  hazard.kind == :snag
+    and hazard.name == snag.name
+    and hazard.shape is :disc(center, radius)
+    and is_nearest(center, snag.at[0], snag.at[1])
+    and is_rounded_up(radius, snag.radius_m)
+}
+
+// The ring goes through all of the corners in order and back to the first, leaving out only
+// repeats.
+spec fn marks_area(hazard: Hazard, kind: Kind, area: Area) -> Bool {
+  corners = area.outline.map(corner => on_grid(corner))
+  hazard.kind == kind
+    and hazard.name == area.name
+    and hazard.shape is :polygon(ring)
+    and corners.size > 0
+    and ring == (corners + [corners[0]]).deduped()
+}
+
+spec fn is_rounded_up(decimetres: Int, metres: F64) -> Bool {
+  metres * 10.0 <= F64(decimetres) <= metres * 10.0 + 1.000_001
+}
+
 fn hazards_of(file: SurveyFile) -> Hazards {
+  claim if succeeds { marks_all(result, file) }
+
   var marked = List<Hazard>()
   for snag in file.snags {
-    shape = Shape.disc(nearest_point(vector_of(snag.at)), decimetres_up(snag.radius_m))
+    shape = Shape.disc(on_grid(snag.at), decimetres_up(snag.radius_m))
     marked.push(Hazard { kind: :snag, name: snag.name, shape })
   }
 
@@ -104,13 +161,23 @@ fn hazards_of(file: SurveyFile) -> Hazards {
   Hazards { marked, clearance: decimetres_up(file.crew.clearance_m) + 1 }
 }
 
+fn on_grid(position: Position) -> Point {
+  claim is_nearest(result, position[0], position[1])
+
+  nearest_point(vector_of(position))
+}
+
 fn decimetres_up(metres: Distance) -> Size {
+  claim is_rounded_up(result, metres)
+
   (metres * 10.0).ceil().to_int(0, 100_000) else panic("a distance is in range")
 }
 
 // An outline that crosses itself would leave part of what was meant unprotected, so it's refused.
 fn Area.hazard(self, kind: Kind) -> Hazard {
-  var corners = @outline.map(corner => nearest_point(vector_of(corner)))
+  claim if succeeds { marks_area(result, kind, self) }
+
+  var corners = @outline.map(corner => on_grid(corner))
   if not corners.is_empty() { corners.push(corners[0]) }
   corners.dedup()
   if corners.size < 4 {

@@ -50,3 +50,30 @@ test "places need their own names, and times need tides" {
   expect mistake_with(`"last": "2027-03-01`, `"last": "2027-02-01`)
     == "the times from 2027-02-28 18:00 end before they begin"
 }
+
+test "a list of hazards or closed dates can't be null, or be replaced by a second one" {
+  name = each("snags", "lanes", "sanctuaries", "closed")
+  line = canal_survey.lines().first_where(line => line.contains("\"{name}\""))
+    else panic("the canal has each list")
+  expect mistake_with(line, "\"{name}\": null,").contains(name)
+  expect mistake_with(line, "{line} \"{name}\": [],").contains(name)
+}
+
+test "the crew's figures are read, and one that's misspelled doesn't become its default" {
+  crew = `"haul_minutes": 20, "longest_drift_minutes": 120`
+  written = Survey.read(
+    canal_survey.replace(crew, crew + `, "least_spread_percent": 75, "clearance_m": 40.01`)
+  )
+  expect written.fishery.practice
+    == Practice { haul_minutes: 20, longest_drift_minutes: 120, least_spread_percent: 75 }
+  expect written.hazards.clearance == 402
+  expect Survey.read(canal_survey.replace(crew, `"haul_minutes": 9`)).fishery.practice
+    == Practice { haul_minutes: 9, longest_drift_minutes: 180, least_spread_percent: 60 }
+  expect mistake_with(crew, crew + `, "clearance": 90`).contains("clearance")
+}
+
+test "a survey that's cut short is a mistake" {
+  expect Survey.read(canal_survey.first_bytes(each(0, 700, canal_survey.size - 2))) fails Mistake {
+    ..,
+  }
+}
