@@ -200,6 +200,9 @@ fn turn(a: Point, b: Point, point: Point) -> Int {
 
 // Whether two edges of a ring meet, other than neighbours at the corner that they share.
 pub fn meets_itself(ring: Ring) -> Bool {
+  // A triangle's edges are all neighbours, and they overlap if it's flat.
+  if ring.size == 4 { return turn(ring[0], ring[1], ring[2]) == 0 }
+
   for i in 1..ring.size {
     for j in i + 2..ring.size {
       are_neighbours = i == 1 and j == ring.size - 1

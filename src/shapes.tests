@@ -66,3 +66,9 @@ test "a ring meets itself if its corners are out of order or listed twice" {
   expect meets_itself(ring_of([(0, 0), (9, 0), (0, 9), (9, 9)]))
   expect meets_itself(ring_of([(0, 0), (9, 0), (0, 9), (0, 0), (9, 0), (0, 9)]))
 }
+
+test "a ring meets itself if it doubles back along an edge" {
+  back = each((-4, 0), (4, 0))
+  expect meets_itself(ring_of([(0, 0), (9, 0), back]))
+  expect meets_itself(ring_of([(0, 0), (9, 0), back, (0, 9)]))
+}

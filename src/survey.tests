@@ -40,6 +40,8 @@ test "an outline has to enclose an area, and may repeat its first corner" {
   expect mistake_with("[0, 12000]", "[0, 10000]")
     == "the outline of the sanctuary Nursery needs at least three corners"
   expect mistake_with("[800, 0], [900, 0]", "[900, 0], [800, 0]").contains("Main crosses itself")
+  expect mistake_with("[0, 12000]", each("[300, 10000]", "[900, 10000]"))
+    .contains("Nursery crosses itself")
   expect mistake_with("[0, 12000]", "[0, 12000], [0, 10000]") == "no mistake"
 }
 
