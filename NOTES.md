@@ -21,7 +21,7 @@
 - Hauling times are whole minutes, rounded down. A drift is recommended if it leaves at least one minute of fishing.
 - The net has to be out by 23:59 before a closed date.
 - The clearance is kept around a rectangle that holds each link of up to 10 m, so a net may be stopped by a hazard that's somewhat further off, most of all on a diagonal.
-- The net has to be out before it reaches a bank, an end of the chart, water under half a metre deep, or a time that the tide table doesn't cover. Banks and shoals get no clearance.
+- The net has to be out before it reaches a bank, an end of the chart, water under half a metre deep, or a time that the tide table doesn't cover. Banks and shoals get no clearance, but count however narrow they are. The depth is taken over a patch around each link, so a shoal may stop a net that's a few metres off.
 - With a lag in the current, the tide table also has to cover the time that much earlier.
 - Turns of the tide that are over 14 hours apart leave a gap in the table. A start in a gap isn't recommended, and a proposed time before or after the whole table is a mistake in the survey.
 - The river is one channel, whose banks are straight between sections. Depth and current blend between readings, and fade to nothing at a bank that has no reading.

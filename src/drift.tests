@@ -1,5 +1,6 @@
 import math { pi }
 import ./helpers { at, canal, fishery_on, is_close, midstream }
+import ./river { Coordinate, Depth, Reading, Section }
 
 test "the net goes as far as the tide's integral says, through the drift and the haul" {
   drift = fishery_on(canal(500.0, [1.0, 1.0])).follow(midstream, at("2027-01-09 18:00"))
@@ -34,4 +35,81 @@ test "a net that can't be set has no drift" {
   expect fishery.follow(midstream, at("2027-01-10 00:00")) fails Limit.aground
   ashore = Place { ..midstream, from: [900.0, 5000.0] }
   expect fishery.follow(ashore, at("2027-01-09 18:00")) fails Limit.off_chart
+}
+
+// A section from `west` to 1000 m east, with these depths at these distances from its west end.
+// The current runs due north and south, whatever is in its way.
+fn section(north: Coordinate, depths: [(F64, Depth)], west: Coordinate = 0.0) -> Section {
+  readings = depths.map(((from_left_m, depth_m)) => Reading {
+    from_left_m,
+    depth_m,
+    ebb_mps: 1.0,
+    flood_mps: 1.0,
+    ebb_toward: 0.0,
+    flood_toward: 180.0,
+  })
+
+  Section { left: [west, north], right: [1000.0, north], readings }
+}
+
+const deep: List<(F64, Depth)> = [(0.0, 20.0), (1000.0, 20.0)]
+
+// The depths across a river that's deep, but for a dry peak that's 2 m wide at its foot.
+fn peaked(east: F64) -> List<(F64, Depth)> {
+  [deep[0], (east - 1.0, 20.0), (east, -5.0), (east + 1.0, 20.0), deep[1]]
+}
+
+// A river that's deep and 1000 m wide, except within half a metre of this section.
+fn river_with(odd: Section) -> River {
+  north = odd.left[1]
+  River.new([
+    section(0.0, deep),
+    section(north - 0.5, deep),
+    odd,
+    section(north + 0.5, deep),
+    section(20_000.0, deep),
+  ])
+}
+
+type Obstacle = groyne | bar | pinnacle
+type East = Int where 401 <= it <= 599
+type Way = Int where 10 <= it <= 150
+
+test "a track stops within a step of something too narrow for any joint to land on" (
+  obstacle: Obstacle,
+  east: East,
+  way: Way,
+  is_ebb: Bool,
+) {
+  (start, sign) = if is_ebb { (at("2027-01-09 21:00"), 1) } else { (at("2027-01-10 03:00"), -1) }
+  north = 5000 + sign * way
+  odd = match obstacle {
+    :groyne => section(F64(north), [(0.0, 20.0), (400.0, 20.0)], F64(east))
+    :bar => section(F64(north), [(0.0, -5.0), (1000.0, -5.0)])
+    :pinnacle => section(F64(north), peaked(F64(east)))
+  }
+
+  drift = fishery_on(river_with(odd)).follow(midstream, start)
+  expect drift.ending == if obstacle == :groyne { Limit.bank } else { Limit.aground }
+  for point in drift.track.frames[drift.track.frames.size - 1] {
+    expect 0 <= (north * 10 - point.y) * sign <= 50
+  }
+}
+
+test "a net can't be set across a narrow ridge or a groyne, but can drift beside one" {
+  start = at("2027-01-09 21:00")
+  ridged = fishery_on(River.new([0.0, 20_000.0].map(north => section(north, peaked(455.0)))))
+  expect ridged.follow(midstream, start) fails Limit.aground
+  groyned = fishery_on(river_with(section(5105.0, [(0.0, 20.0), (400.0, 20.0)], 455.0)))
+  expect groyned.follow(Place { ..midstream, toward: 0.0 }, start) fails Limit.off_chart
+
+  beside = Place { ..midstream, from: [456.0, 5000.0] }
+  expect ridged.follow(beside, start).ending == :longest
+  expect groyned.follow(beside, start).ending == :longest
+}
+
+test "a slanting net leaves behind a pinnacle that's only inside the patch around all of it" {
+  fishery = fishery_on(river_with(section(5020.0, peaked(520.0))))
+  expect fishery.follow(Place { ..midstream, toward: 45.0 }, at("2027-01-09 21:00")).ending
+    == :longest
 }

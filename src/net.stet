@@ -2,7 +2,7 @@
 import vectors { Vec3 }
 import ./line
 import ./rig { Rig }
-import ./river { Edge, River, Spot, Vector, Water }
+import ./river { Edge, Patch, River, Spot, Vector, Water }
 import ./strip { Hang, Strip }
 import ./tide { Tide }
 
@@ -54,7 +54,7 @@ pub spec fn is_laid(net: Net, from: Vector, toward: Vector) -> Bool {
 }
 
 // Lays the net on the surface at full length, from a point in the direction of a unit vector.
-// Fails with Aground, or with Edge.chart_end if any of it isn't in the charted water.
+// Fails with Aground, or with an Edge if any of it isn't in the charted water.
 pub fn Net.set(rig: Rig, from: Vector, toward: Vector, river: River, tide: Tide) -> Net {
   claim if succeeds { identical(result.rig, rig) and is_laid(result, from, toward) }
 
@@ -84,6 +84,7 @@ pub fn Net.set(rig: Rig, from: Vector, toward: Vector, river: River, tide: Tide)
     })
   }
 
+  check_passage(joints, joints, river, tide)
   Net { rig, joints, lengths: rig.links.map(link => link.length_m), drags }
 }
 
@@ -91,6 +92,37 @@ fn water_afloat(river: River, spot: Spot, tide: Tide) -> Water {
   water = river.water_at(spot, tide)
   if water.depth_m < least_depth_m { fail Aground {} }
   water
+}
+
+// Fails with Aground or Edge.bank unless there's water under all that the net passes over. A groyne
+// or a ridge can be narrow enough to lie between two joints, or between two steps.
+fn check_passage(before: [Joint], after: [Joint], river: River, tide: Tide) {
+  var whole = Patch.at(before[0].spot)
+  for link in 1..before.size { whole.include(patch_passed(before, after, link, river)) }
+
+  // The water is usually deep all around the net, which saves sounding under each link.
+  if river.least_depth_m(whole, tide) >= least_depth_m { return }
+  for link in 1..before.size {
+    patch = patch_passed(before, after, link, river)
+    if river.least_depth_m(patch, tide) < least_depth_m { fail Aground {} }
+  }
+}
+
+// The patch around what's passed by the link that ends at this joint.
+fn patch_passed(before: [Joint], after: [Joint], end: Size, river: River) -> Patch {
+  var patch = Patch.at(before[end].spot)
+  include_line(edit patch, before[end], after[end], river)
+  include_line(edit patch, after[end], after[end - 1], river)
+  include_line(edit patch, after[end - 1], before[end - 1], river)
+  include_line(edit patch, before[end - 1], before[end], river)
+  patch
+}
+
+fn include_line(edit patch: Patch, from: Joint, to: Joint, river: River) {
+  patch.include(Patch.at(to.spot))
+  for reach in min(from.spot.reach, to.spot.reach)..max(from.spot.reach, to.spot.reach) {
+    patch.include(Patch.at(river.crossing(reach + 1, from.position, to.position)))
+  }
 }
 
 // Carries the net along for a few seconds, given the tide halfway through them. Fails with Aground
@@ -114,6 +146,7 @@ pub fn Net.advance(edit self, river: River, tide: Tide, seconds: F64) -> Swept {
     joint.spot = river.follow(joint.spot.reach, joint.position)
   }
 
+  check_passage(@joints, moved, river, tide)
   swept = swept_between(@joints, moved)
   @joints = moved
   swept
@@ -128,6 +161,7 @@ fn Net.carried(self, river: River, tide: Tide, seconds: F64) -> List<Joint> {
   }
 
   var moved = List<Joint>()
+  moved.reserve(@joints.size)
   for index, joint in @joints {
     moved.push(joint.carried(@facing(index), river, tide, seconds))
   }

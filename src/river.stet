@@ -222,3 +222,58 @@ fn Profile.sample_at(self, across: F64) -> Sample {
   share = (across - @fractions[next - 1]) / (@fractions[next] - @fractions[next - 1])
   @samples[next - 1] + (@samples[next] - @samples[next - 1]) * share
 }
+
+// A part of the river. It goes from `first` to `last`, counted in reaches from the top of the
+// chart, and from `left` to `right` as fractions of the width.
+pub data Patch { first: F64, last: F64, left: F64, right: F64 }
+
+pub fn Patch.at(spot: Spot) -> Patch {
+  reaches = F64(spot.reach) + spot.along
+  Patch { first: reaches, last: reaches, left: spot.across, right: spot.across }
+}
+
+pub fn Patch.include(edit self, other: Patch) {
+  if other.first < @first { @first = other.first }
+  if other.last > @last { @last = other.last }
+  if other.left < @left { @left = other.left }
+  if other.right > @right { @right = other.right }
+}
+
+// Where the straight line between two points crosses the section at the top of a reach. Fails with
+// Edge.bank if it misses the section, which it can only do over land.
+pub fn River.crossing(self, reach: Size, from: Vector, to: Vector) -> Spot {
+  (before, after) = (@seaward_of(reach, from), @seaward_of(reach, to))
+  way = if before == 0.0 { 0.0 } else { before / (before - after) }
+  span = @profiles[reach].right - @profiles[reach].left
+  across = (from.mix(to, way) - @profiles[reach].left).dot(span) / span.length_squared()
+  if not (0.0 <= way <= 1.0 and 0.0 <= across <= 1.0) { fail Edge.bank }
+  Spot { reach, along: 0.0, across }
+}
+
+// A depth that the water has at least, all over a patch.
+pub fn River.least_depth_m(self, patch: Patch, tide: Tide) -> F64 {
+  last_reach = @profiles.size - 2
+  var least = F64.infinity()
+  for reach in patch.first.to_int_clamped(0, last_reach)..=patch.last.to_int_clamped(
+    0,
+    last_reach,
+  ) {
+    upper = @profiles[reach].least_depth_m(patch)
+    lower = @profiles[reach + 1].least_depth_m(patch)
+    for end in [patch.first, patch.last] {
+      least = min(least, upper + (lower - upper) * (end - F64(reach)).clamp(0.0, 1.0))
+    }
+  }
+
+  least + tide.height_m
+}
+
+fn Profile.least_depth_m(self, patch: Patch) -> F64 {
+  var least = min(@sample_at(patch.left).depth_m, @sample_at(patch.right).depth_m)
+  for i in @fractions.partition_point(fraction => fraction <= patch.left)..@fractions.size {
+    if @fractions[i] >= patch.right { break }
+    least = min(least, @samples[i].depth_m)
+  }
+
+  least
+}
