@@ -3,12 +3,12 @@
 import json { Json }
 import ./calendar { LocalTime }
 import ./hazards { Frame, Kind, Track }
-import ./net { Aground, Net, Swept, is_laid }
+import ./net { Aground, Net, Swept, is_laid, is_on_chart }
 import ./posture { Posture }
 import ./rig { Rig }
 import ./river { Bearing, Edge, Position, River, Vector, heading, vector_of }
 import ./shapes { Point }
-import ./tide { TideTable }
+import ./tide { TideTable, is_tabled }
 
 pub const steps_per_minute = 12
 
@@ -58,6 +58,7 @@ pub spec fn progress(fishery: Fishery, place: Place, start: LocalTime, steps: In
   fishery.next_progress(before, start, try Size.of(steps - 1))
 }
 
+// These two are only for `progress`, since a claim can't call code that fails or edits.
 fn Fishery.first_progress(self, place: Place, start: LocalTime) -> Progress? {
   net = @set(place, start) catch _ { return none }
   Progress { net, swept: Swept {} }
@@ -75,6 +76,42 @@ pub spec fn shows(frame: [Point], net: Net) -> Bool {
     and every index, joint in net.joints { frame[index] == nearest_point(joint.position) }
 }
 
+// Whether each frame holds the whole of this fishery's net as it is at that step, on the chart.
+pub spec fn are_frames_of(
+  frames: [Frame],
+  fishery: Fishery,
+  place: Place,
+  start: LocalTime,
+) -> Bool {
+  every step, frame in frames {
+    progress(fishery, place, start, step) is some(now)
+      and identical(now.net.rig, fishery.rig)
+      and shows(frame, now.net)
+      and is_on_chart(now.net, fishery.river)
+  }
+}
+
+// Whether each snapshot is of that same net, at its own minute.
+pub spec fn are_snapshots_of(
+  snapshots: [Snapshot],
+  fishery: Fishery,
+  place: Place,
+  start: LocalTime,
+) -> Bool {
+  every minute, snapshot in snapshots {
+    progress(fishery, place, start, minute * steps_per_minute) is some(now)
+      and identical(snapshot.posture, Posture.of(now.net, fishery.river))
+      and identical(snapshot.swept, now.swept)
+  }
+}
+
+// Whether the tide table covers the start, and the middle of each of this many steps.
+pub spec fn has_tides_for(tides: TideTable, start: LocalTime, steps: Int) -> Bool {
+  is_tabled(tides, start, 0.0) and every step in 0..steps {
+    is_tabled(tides, start, (F64(step) + 0.5) / F64(steps_per_minute))
+  }
+}
+
 // Follows the net for the longest drift and its haul, or as far as it can go. Fails with a Limit if
 // the net can't be set at all.
 pub fn Fishery.follow(self, place: Place, start: LocalTime) -> Drift {
@@ -87,23 +124,9 @@ pub fn Fishery.follow(self, place: Place, start: LocalTime) -> Drift {
       and is_laid(first.net, vector_of(place.from), heading(place.toward))
   }
 
-  // There's a frame for each step, which holds the whole of our net as it is then.
-  claim if succeeds {
-    every step, frame in result.track.frames {
-      progress(self, place, start, step) is some(now)
-        and identical(now.net.rig, @rig)
-        and shows(frame, now.net)
-    }
-  }
-
-  // Each snapshot is of that same net, at its own minute.
-  claim if succeeds {
-    every minute, snapshot in result.snapshots {
-      progress(self, place, start, minute * steps_per_minute) is some(now)
-        and identical(snapshot.posture, Posture.of(now.net, @river))
-        and identical(snapshot.swept, now.swept)
-    }
-  }
+  claim if succeeds { are_frames_of(result.track.frames, self, place, start) }
+  claim if succeeds { are_snapshots_of(result.snapshots, self, place, start) }
+  claim if succeeds { has_tides_for(@tides, start, result.track.frames.size - 1) }
 
   // The track only stops early if the net can't take another step.
   claim if succeeds {
@@ -125,17 +148,9 @@ pub fn Fishery.follow(self, place: Place, start: LocalTime) -> Drift {
     invariant progress(self, place, start, step) is some(now)
       and identical(now.net, net)
       and identical(now.swept, swept)
-    invariant every earlier, frame in frames {
-      progress(self, place, start, earlier) is some(now)
-        and identical(now.net.rig, @rig)
-        and shows(frame, now.net)
-    }
-
-    invariant every minute, snapshot in snapshots {
-      progress(self, place, start, minute * steps_per_minute) is some(now)
-        and identical(snapshot.posture, Posture.of(now.net, @river))
-        and identical(snapshot.swept, now.swept)
-    }
+    invariant are_frames_of(frames, self, place, start)
+    invariant are_snapshots_of(snapshots, self, place, start)
+    invariant has_tides_for(@tides, start, step)
 
     swept += @advance(edit net, start, step) catch limit {
       ending = limit

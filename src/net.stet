@@ -2,7 +2,7 @@
 import vectors { Vec3 }
 import ./line
 import ./rig { Rig }
-import ./river { Edge, Patch, River, Spot, Vector, Water }
+import ./river { Edge, Patch, River, Spot, Vector, Water, is_charted }
 import ./strip { Hang, Strip }
 import ./tide { Tide }
 
@@ -46,6 +46,10 @@ pub data Swept { area_m2: F64 = 0.0, volume_m3: F64 = 0.0 }
 
 pub Swept is vector
 
+pub spec fn is_on_chart(net: Net, river: River) -> Bool {
+  every joint in net.joints { is_charted(river, joint.position) }
+}
+
 // Whether the first joint is at `from`, and each of the others is a full link further on.
 pub spec fn is_laid(net: Net, from: Vector, toward: Vector) -> Bool {
   identical(net.joints[0].position, from) and every index, link in net.rig.links {
@@ -57,6 +61,7 @@ pub spec fn is_laid(net: Net, from: Vector, toward: Vector) -> Bool {
 // Fails with Aground, or with an Edge if any of it isn't in the charted water.
 pub fn Net.set(rig: Rig, from: Vector, toward: Vector, river: River, tide: Tide) -> Net {
   claim if succeeds { identical(result.rig, rig) and is_laid(result, from, toward) }
+  claim if succeeds { is_on_chart(result, river) }
 
   var joints = List<Joint>(), drags = List<F64>(), position = from
   for index in 0..rig.links.size + 1 {
@@ -130,6 +135,7 @@ fn include_line(edit patch: Patch, from: Joint, to: Joint, river: River) {
 pub fn Net.advance(edit self, river: River, tide: Tide, seconds: F64) -> Swept {
   claim identical(@rig, old @rig)
   claim if fails { identical(self, old self) }
+  claim if succeeds { is_on_chart(self, river) }
 
   // No joint takes another's position: each goes where its own water and links take it.
   claim if succeeds {

@@ -137,8 +137,20 @@ fn Reading.sample(self, seaward: Vector) -> Sample {
   Sample { depth_m: @depth_m, steady: (ebb + flood) / 2.0, tidal: (ebb - flood) / 2.0 }
 }
 
+// Whether a point is between the banks of one of the reaches, and isn't beyond either of its ends.
+pub spec fn is_charted(river: River, point: Vector) -> Bool {
+  any reach in 0..river.profiles.size - 1 {
+    (upper, lower) = (river.profiles[reach], river.profiles[reach + 1])
+    leftness(upper.left, lower.left, point) <= 0.0 <= leftness(upper.right, lower.right, point)
+      and not (leftness(upper.left, upper.right, point) < 0.0)
+      and not (leftness(lower.left, lower.right, point) > 0.0)
+  }
+}
+
 // Looks for a point in every reach, and returns none if it isn't in the charted water.
 pub fn River.find(self, point: Vector) -> Spot? {
+  claim if result is not none { is_charted(self, point) }
+
   for reach in 0..@profiles.size - 1 {
     if @seaward_of(reach, point) >= 0.0 >= @seaward_of(reach + 1, point)
         and @is_between_banks(reach, point) {
@@ -151,6 +163,8 @@ pub fn River.find(self, point: Vector) -> Spot? {
 
 // Finds a point that has moved a short way from the given reach, or fails with the Edge it crossed.
 pub fn River.follow(self, last_reach: Size, point: Vector) -> Spot {
+  claim if succeeds { is_charted(self, point) }
+
   var reach = last_reach
   while @seaward_of(reach + 1, point) > 0.0 {
     if reach + 2 == @profiles.size { fail Edge.chart_end }

@@ -47,8 +47,25 @@ pub fn TideTable.spans(self, time: LocalTime) -> Bool {
   @turns.size > 0 and @turns[0].time.minutes <= time.minutes <= @turns[@turns.size - 1].time.minutes
 }
 
+// Whether a moment is between two turns that follow each other by at most 14 hours.
+pub spec fn is_between_turns(turns: [Turn], now: F64) -> Bool {
+  any i in 1..turns.size {
+    (from, to) = (turns[i - 1].time.minutes, turns[i].time.minutes)
+    F64(from) <= now < F64(to) and to - from <= 14 * 60
+  }
+}
+
+// Whether the table gives both the height and the current, some minutes after `start`.
+pub spec fn is_tabled(tides: TideTable, start: LocalTime, minutes: F64) -> Bool {
+  now = F64(start.minutes) + minutes
+  is_between_turns(tides.turns, now)
+    and is_between_turns(tides.turns, now - F64(tides.current_lag_minutes))
+}
+
 // The tide some minutes after `start`, or none if the table doesn't cover that time.
 pub fn TideTable.at(self, start: LocalTime, minutes: F64) -> Tide? {
+  claim if result is not none { is_tabled(self, start, minutes) }
+
   now = F64(start.minutes) + minutes
   (next, phase) = try @phase_at(now)
   (current_next, current_phase) = try @phase_at(now - F64(@current_lag_minutes))
@@ -60,6 +77,8 @@ pub fn TideTable.at(self, start: LocalTime, minutes: F64) -> Tide? {
 
 // The index of the next turn, and an angle that goes from 0 at the last turn to pi at that one.
 fn TideTable.phase_at(self, now: F64) -> (Size, F64)? {
+  claim if result is not none { is_between_turns(@turns, now) }
+
   next = @turns.partition_point(turn => F64(turn.time.minutes) <= now)
   if not @follows_on(next) { return none }
   from = F64(@turns[next - 1].time.minutes)
