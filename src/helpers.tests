@@ -4,7 +4,7 @@ import ./calendar { Closure, LocalTime }
 import ./drift { Fishery, Place, Practice }
 import ./hazards { Frame, Hazard, Track }
 import ./rig { Design, Grams, Metres, Panel, Rig }
-import ./river { Depth, Reading, River, Section, Speed }
+import ./river { Depth, Reading, River, Section, Speed, Vector }
 import ./shapes { Point }
 import ./tide { TideTable, Turn }
 
@@ -34,6 +34,13 @@ pub fn snag(name: Str, x: Int, y: Int) -> Hazard {
 
 pub fn is_close(value: F64, expected: F64, tolerance: F64 = 1e-6) -> Bool {
   (value - expected).abs() <= tolerance
+}
+
+pub fn distance_to_link(point: Vector, from: Vector, to: Vector) -> F64 {
+  if from == to { return (from - point).length() }
+  span = to - from
+  share = ((point - from).dot(span) / span.length_squared()).clamp(0.0, 1.0)
+  (from + span * share - point).length()
 }
 
 // A panel that's 6 m deep. Its floats can hold up 5 kg, so it sinks if each weight is over 250 g.
@@ -79,3 +86,6 @@ pub const midstream = Place { name: "midstream", from: [400.0, 5000.0], toward: 
 
 // A straight, deep river with an even current, on which the answers can be worked out by hand.
 pub const canal_survey: Str = embed "../test/canal.json"
+
+// A river that bends, and whose current varies across it.
+pub const meghna_survey: Str = embed "../examples/meghna.json"

@@ -1,7 +1,7 @@
 import math { pi }
 import vectors { vec2 }
 import ./drift { Fishery }
-import ./helpers { at, canal_survey, is_close }
+import ./helpers { at, canal_survey, distance_to_link, is_close, meghna_survey }
 import ./net { Net }
 import ./river { Reading, River, Section, Vector, heading, vector_of }
 
@@ -104,14 +104,6 @@ test "a net that drags in the shallows covers more ground, but isn't the best" {
   (some(shallow), some(deep)) = (outcomes[0].trip, outcomes[1].trip) else panic("both can drift")
   expect shallow.swept.area_m2 > deep.swept.area_m2
   expect find_best(outcomes) == 1
-}
-
-const meghna_survey: Str = embed "../examples/meghna.json"
-
-fn distance_to_link(point: Vector, from: Vector, to: Vector) -> F64 {
-  span = to - from
-  share = ((point - from).dot(span) / span.length_squared()).clamp(0.0, 1.0)
-  (from + span * share - point).length()
 }
 
 type East = Int where 500 <= it <= 1300
