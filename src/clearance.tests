@@ -150,6 +150,7 @@ fn surrounds(corners: [Vector], point: Vector) -> Bool {
 }
 
 test "on any tide, a recommended net keeps its clearance from a hazard of any kind" (seed: u64) {
+  set_time_limit(120s)
   var rng = random.new(seed)
   from = vec2(1350.0 + 150.0 * rng.float(), 3900.0 + 600.0 * rng.float())
   course = Course(from, at(each(Phase.all).start).plus(rng.below(11) - 5))

@@ -18,6 +18,10 @@ test "the flood brings back a net that went out on the last of the ebb" {
   drift = fishery_on(canal(500.0, [1.0, 1.0])).follow(midstream, at("2027-01-09 23:00"))
   expect drift.snapshots[60].posture.first_end.y > 5900.0
   expect is_close(drift.snapshots[120].posture.first_end.y, 5000.0, 0.1)
+
+  // The water that it passes twice counts twice.
+  way = drift.snapshots[60].posture.first_end.y - 5000.0
+  expect is_close(drift.snapshots[120].swept.volume_m3, 2.0 * way * 200.0 * 6.0, 100.0)
 }
 
 test "a track stops where the chart, the tide table or the water does" {

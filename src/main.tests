@@ -97,3 +97,25 @@ test "follow refuses what plan would, and an unknown place" with scenarios {
       == CommandResult { exit_code: 2, stderr: "driftnet: the survey has no place named Char\n" }
   })
 }
+
+test "the printed times keep off a closed date, on both sides of it" with scenarios {
+  (eve, day) =
+    each(("2027-02-28", "2027-03-01"), ("2027-12-31", "2028-01-01"), ("2400-02-28", "2400-02-29"))
+  (closed, time, advice) = each(
+    (day, "{eve} 23:38", ", and begin hauling by 23:39 (closed date: Jatka ban)."),
+    (day, "{eve} 23:39", " (closed date: Jatka ban)."),
+    (eve, "{eve} 23:59", " (closed date: Jatka ban)."),
+    (eve, "{day} 00:00", ", and begin hauling by 02:00 (longest drift)."),
+    ("1999-01-01", "{eve} 23:00", ", and begin hauling by {day} 01:00 (longest drift)."),
+  )
+
+  survey = canal_survey
+    .replace(`"2027-03-01", "last": "2027-04-30"`, "\"{closed}\", \"last\": \"{closed}\"")
+    .replace("2027-02-28 ", "{eve} ")
+    .replace("2027-03-01 ", "{day} ")
+  with_survey(survey, () => {
+    result = run_command("follow survey.json Middle '{time}'")
+    expect result.stdout.contains("at Middle at {time}{advice}\n")
+    expect result.exit_code == if advice.contains("hauling") { 0 } else { 1 }
+  })
+}

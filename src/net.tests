@@ -92,3 +92,10 @@ test "unlike panels stay in their order across the river as the net bows" (speed
     expect net.joints[i - 1].position.x < net.joints[i].position.x
   }
 }
+
+test "only the mesh that's off the bed sweeps water" {
+  river = canal(2.5, [1.0, 1.0])
+  var net = set_across([panel(100.0, 200.0)], river)
+  swept = net.drift(river, 12)
+  expect swept.area_m2 > 4000.0 and is_close(swept.volume_m3, swept.area_m2 * 2.5)
+}

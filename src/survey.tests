@@ -79,3 +79,26 @@ test "a survey that's cut short is a mistake" {
     ..,
   }
 }
+
+type Offset = Int where 0 <= it <= 360
+
+test "every proposed time is tried once, in order" (runs: [(Offset, Offset, Minutes); 3]) {
+  survey = Survey.read(canal_survey)
+  earliest = at("2027-02-28 18:00")
+  times = runs.map(((first, length, every_minutes)) => Times {
+    first: earliest.plus(first),
+    last: earliest.plus(first + length),
+    every_minutes,
+  })
+
+  var expected = List<LocalTime>()
+  for minute in 0..=720 {
+    if runs.any(
+      ((first, length, gap)) => first <= minute <= first + length and (minute - first) % gap == 0
+    ) {
+      expected.push(earliest.plus(minute))
+    }
+  }
+
+  expect starts_of(times, survey.fishery.tides) == expected
+}
