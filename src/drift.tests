@@ -117,3 +117,20 @@ test "a slanting net leaves behind a pinnacle that's only inside the patch aroun
   expect fishery.follow(Place { ..midstream, toward: 45.0 }, at("2027-01-09 21:00")).ending
     == :longest
 }
+
+test "a link that's carried sideways stops before the tip of a groyne" {
+  var sections = [
+    section(0.0, deep),
+    section(5104.5, deep),
+    section(5105.0, [(0.0, 20.0), (600.0, 20.0)], 382.0),
+    section(5105.5, deep),
+    section(20_000.0, deep),
+  ]
+  for edit one in sections {
+    for edit reading in one.readings { reading.ebb_toward = 270.0 }
+  }
+
+  drift = fishery_on(River.new(sections))
+    .follow(Place { ..midstream, toward: 0.0 }, at("2027-01-09 21:00"))
+  expect drift.ending == :bank and drift.track.frames.size == 4
+}

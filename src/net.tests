@@ -99,3 +99,15 @@ test "only the mesh that's off the bed sweeps water" {
   swept = net.drift(river, 12)
   expect swept.area_m2 > 4000.0 and is_close(swept.volume_m3, swept.area_m2 * 2.5)
 }
+
+test "the water swept is the same from whichever end the panels are listed" {
+  river = canal(300.0, [1.0, 1.0])
+  panels = [panel(20.0), Panel { ..panel(20.0), depth_m: 2.0 }]
+  var net = set_across(panels, river), mirrored = set_across(panels.reversed(), river)
+  expect is_close(net.drift(river, 12).volume_m3, mirrored.drift(river, 12).volume_m3, 0.01)
+}
+
+test "half a metre of water is just enough" {
+  expect set_across([panel(100.0)], canal(0.499, [1.0, 1.0])) fails Aground {}
+  expect set_across([panel(100.0)], canal(0.5, [1.0, 1.0])) succeeds
+}

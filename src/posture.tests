@@ -63,6 +63,19 @@ test "spread is measured across the channel where the net is, whichever way each
   posture = Posture.of(net, river)
   expect is_close(posture.spread_percent, 100.0 * F64(toward - channel).to_radians().sin().abs())
   expect is_close(posture.bow_m, 0.0) and not posture.is_folded
+
+  // In the bend itself, it doesn't matter which end was set first.
+  (middle, along) = (vec2(600.0, 2400.0), heading(F64(toward)))
+  spreads = [along, -along].map(way => {
+    bent = Net.set(rig_of([panel(200.0)]), middle - way * 100.0, way, river, Tide {
+      height_m: 0.0,
+      ebb: 1.0,
+    })
+
+    Posture.of(bent, river).spread_percent
+  })
+
+  expect is_close(spreads[0], spreads[1])
 }
 
 test "a net whose middle is swept past one end is found to be folded" {
@@ -80,4 +93,13 @@ test "a net whose middle is swept past one end is found to be folded" {
   }
 
   expect has_folded
+}
+
+test "a net is as sunk as its deepest panel" {
+  river = canal(15.0, [1.0, 1.0])
+  tide = Tide { height_m: 0.0, ebb: 1.0 }
+  rig = rig_of([panel(70.0), panel(60.0, 600.0), panel(70.0)])
+  var net = Net.set(rig, vec2(400.0, 1000.0), vec2(1.0, 0.0), river, tide)
+  for _ in 0..60 { _ = net.advance(river, tide, 5.0) }
+  expect Posture.of(net, river).sunk_m >= net.joints[10].hang.sunk_m > 8.0
 }

@@ -102,3 +102,8 @@ test "every proposed time is tried once, in order" (runs: [(Offset, Offset, Minu
 
   expect starts_of(times, survey.fishery.tides) == expected
 }
+
+test "a survey's tide table is checked" {
+  expect mistake_with(`"height_m": 0`, `"height_m": 2`)
+    == "high and low water don't alternate at 2027-03-01 00:00"
+}

@@ -44,3 +44,8 @@ test "turns have to be in order, and to alternate" {
   expect table_of([("09 00:00", 3.0), ("09 06:00", 2.0), ("09 12:00", each(1.0, 2.0))])
     .validate() fails Mistake { message: "high and low water don't alternate at 2027-01-09 12:00" }
 }
+
+test "a tide may take 14 hours to turn, and no longer" {
+  expect tide_at(table_of([("09 00:00", 3.0), ("09 14:00", 1.0)]), "09 07:00") is not none
+  expect tide_at(table_of([("09 00:00", 3.0), ("09 14:01", 1.0)]), "09 07:00") is none
+}
