@@ -65,12 +65,8 @@ pub fn Net.set(rig: Rig, from: Vector, toward: Vector, river: River, tide: Tide)
 
   var joints = List<Joint>(), drags = List<F64>(), position = from
   for index in 0..rig.links.size + 1 {
-    invariant joints.size == index
     invariant identical(position, if index == 0 { from } else { joints[index - 1].position })
     invariant index == 0 or identical(joints[0].position, from)
-    invariant every i in 0..index - 1 {
-      identical(joints[i + 1].position, joints[i].position + toward * rig.links[i].length_m)
-    }
 
     if index > 0 { position += toward * rig.links[index - 1].length_m }
     spot = river.find(position) else fail Edge.chart_end

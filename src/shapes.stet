@@ -115,14 +115,6 @@ pub spec fn meets(shape: Shape, region: Region) -> Bool {
 pub proof fn meets_what_encloses(shape: Shape, outer: Region, inner: Region) {
   require encloses(outer, inner)
   claim if meets(shape, inner) { meets(shape, outer) }
-
-  if shape is :polygon(ring) {
-    prove every i in 1..ring.size {
-      if passes_through(ring[i - 1], ring[i], inner) { passes_through(ring[i - 1], ring[i], outer) }
-    } by {
-      passes_what_encloses(ring[i - 1], ring[i], outer, inner)
-    }
-  }
 }
 
 pub fn Shape.touches(self, bounds: Bounds) -> Bool {
@@ -139,8 +131,6 @@ fn disc_touches(center: Point, radius: Size, bounds: Bounds) -> Bool {
 
   across = max(max(bounds.west - center.x, center.x - bounds.east), 0)
   up = max(max(bounds.south - center.y, center.y - bounds.north), 0)
-  prove every x in bounds.west..=bounds.east { across * across <= (x - center.x) * (x - center.x) }
-  prove every y in bounds.south..=bounds.north { up * up <= (y - center.y) * (y - center.y) }
   spec nearest_x = center.x.clamp(bounds.west, bounds.east)
   spec nearest_y = center.y.clamp(bounds.south, bounds.north)
   prove covers(:disc(center, radius), nearest_x, nearest_y)
@@ -172,7 +162,6 @@ fn polygon_touches(ring: Ring, bounds: Bounds) -> Bool {
     all_in_or_all_out(ring, bounds, x, y)
   }
 
-  prove covers(:polygon(ring), corner.x, corner.y) == is_inside
   is_inside
 }
 

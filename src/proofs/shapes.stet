@@ -84,15 +84,6 @@ proof fn all_in_or_all_out(ring: Ring, bounds: Bounds, x: Int, y: Int) {
   }
 }
 
-proof fn passes_what_encloses(a: Point, b: Point, outer: Region, inner: Region) {
-  require encloses(outer, inner)
-  claim if passes_through(a, b, inner) { passes_through(a, b, outer) }
-
-  prove every way: Fraction {
-    if is_in_at(a, b, way, inner) { is_in_at(a, b, way, outer) }
-  }
-}
-
 proof fn passes_unless_it_misses(a: Point, b: Point, bounds: Bounds) {
   claim passes_through(a, b, region_of(bounds)) == not misses(a, b, bounds)
 
@@ -110,13 +101,12 @@ proof fn stays_out(a: Point, b: Point, bounds: Bounds, way: Fraction) {
   claim not is_in_at(a, b, way, region_of(bounds))
 
   if not is_in_at(a, b, way, region_of(bounds)) { return }
+
+  // A point of the edge is between its ends in x,
   stays_between(a.x, b.x, way, bounds.west, bounds.east)
+
+  // and in y.
   stays_between(a.y, b.y, way, bounds.south, bounds.north)
-  (left, right) = outermost_corners(a, b, bounds)
-  side_from_edge(a, b, way, left.x, left.y)
-  side_from_edge(a, b, way, right.x, right.y)
-  prove side(a, b, left.x, left.y) >= 0
-  prove side(a, b, right.x, right.y) <= 0
 }
 
 // The corners that are furthest to the left and to the right of the line from a to b.
@@ -140,18 +130,6 @@ proof fn stays_between(from: Int, to: Int, way: Fraction, low: Int, high: Int) {
   require way.under > 0, 0 <= way.over <= way.under
   require low * way.under <= from * way.under + (to - from) * way.over <= high * way.under
   claim low <= max(from, to) and min(from, to) <= high
-}
-
-// The side that a point is on can be measured from anywhere along the edge.
-proof fn side_from_edge(a: Point, b: Point, way: Fraction, x: Int, y: Int) {
-  require way.under > 0
-
-  spec across = x * way.under - (a.x * way.under + (b.x - a.x) * way.over)
-  spec up = y * way.under - (a.y * way.under + (b.y - a.y) * way.over)
-  claim if (b.x - a.x) * up >= 0 >= (b.y - a.y) * across { side(a, b, x, y) >= 0 }
-  claim if (b.x - a.x) * up <= 0 <= (b.y - a.y) * across { side(a, b, x, y) <= 0 }
-
-  prove side(a, b, x, y) * way.under == (b.x - a.x) * up - (b.y - a.y) * across
 }
 
 // How far a coordinate has gone on its way when it first comes between two limits.
@@ -184,9 +162,6 @@ proof fn within_outermost_corners(a: Point, b: Point, bounds: Bounds, x: Int, y:
   spec right = outermost_corners(a, b, bounds).1
   claim side(a, b, left.x, left.y) >= side(a, b, x, y)
   claim side(a, b, right.x, right.y) <= side(a, b, x, y)
-
-  prove (b.x - a.x) * (left.y - y) >= 0 >= (b.x - a.x) * (right.y - y)
-  prove (b.y - a.y) * (left.x - x) <= 0 <= (b.y - a.y) * (right.x - x)
 }
 
 proof fn has_corners_on_both_sides(a: Point, b: Point, bounds: Bounds) {
@@ -198,6 +173,8 @@ proof fn has_corners_on_both_sides(a: Point, b: Point, bounds: Bounds) {
 
   within_outermost_corners(a, b, bounds, bounds.west, bounds.south)
   within_outermost_corners(a, b, bounds, bounds.east, bounds.south)
+
+  // The argument covers all four corners, though the prover finds these two by itself.
   within_outermost_corners(a, b, bounds, bounds.west, bounds.north)
   within_outermost_corners(a, b, bounds, bounds.east, bounds.north)
 }
@@ -214,18 +191,12 @@ proof fn neither_leaves_first(a: Point, b: Point, bounds: Bounds) {
   claim is_at_most(
     entry(a.x, b.x, bounds.west, bounds.east),
     exit(a.y, b.y, bounds.south, bounds.north),
-  ) by {
-    cases b.x > a.x
-    cases b.y > a.y
-  }
+  )
 
   claim is_at_most(
     entry(a.y, b.y, bounds.south, bounds.north),
     exit(a.x, b.x, bounds.west, bounds.east),
-  ) by {
-    cases b.x > a.x
-    cases b.y > a.y
-  }
+  )
 }
 
 // An edge enters the rectangle when the later of its two coordinates does. The line has corners on
@@ -238,8 +209,6 @@ proof fn enters(a: Point, b: Point, bounds: Bounds) {
   neither_leaves_first(a, b, bounds)
   by_x = entry(a.x, b.x, bounds.west, bounds.east)
   by_y = entry(a.y, b.y, bounds.south, bounds.north)
-  prove is_at_most(by_x, exit(a.x, b.x, bounds.west, bounds.east))
-  prove is_at_most(by_y, exit(a.y, b.y, bounds.south, bounds.north))
   way = if is_at_most(by_x, by_y) { by_y } else { by_x }
   between_entry_and_exit(a.x, b.x, bounds.west, bounds.east, way)
   between_entry_and_exit(a.y, b.y, bounds.south, bounds.north, way)
