@@ -6,6 +6,7 @@
 - **Does setting the net take time?** The spec only counts hauling. For now the whole net is in the water, straight and at full length, at the starting time.
 - **What is the "water swept"?** For now it's both the area that the net passes over and the volume that its hanging mesh passes through, up to the start of the haul. Drifts are ranked by the volume.
 - **How much should be allowed for currents that were measured wrongly?** For now nothing is, apart from the clearance and any spare minutes that the crew adds to its haul. A net that drifts for an hour at 1 m/s is 180 m further on if the current is 5% faster.
+- **Can a tide here take 12 hours to rise or fall?** For now it may take 14. So a turn that's left out next to either end of the table, or next to a gap, can pass for one slow, weak tide. Elsewhere that's caught, because highs and lows stop alternating.
 
 ## Rules that must always hold
 1. We're never told to make a drift that touches a marked snag, shipping lane or sanctuary, from setting the net until the last of it is hauled in.
@@ -27,5 +28,5 @@
 - The river is one channel, whose banks are straight between sections. Depth and current blend between readings, and fade to nothing at a bank that has no reading.
 - The tidal part of the current grows in proportion to the tide's range. The river's own flow, which is half the difference between the ebb and the flood, stays the same.
 - Water that's swept twice, as the tide turns, counts twice. Of equal drifts, the best is the one that's printed first.
-- An outline that crosses or touches itself is a mistake in the survey, and so is an unknown field.
+- An outline that crosses, touches or doubles back on itself is a mistake in the survey, and so is an unknown field.
 - Numbers have generous ranges, which catch slips and are named in the message. For example, a drift and a haul may each take up to 24 hours, and every panel has at least one float and one weight.

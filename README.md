@@ -38,16 +38,25 @@ Start from a copy of [examples/meghna.json](examples/meghna.json), whose figures
 | `times` | Each has a `first` time, and may repeat `every_minutes` (60) until a `last`. Every place is tried at every time. |
 
 ## What's proved
-These are proved of the track that the program works out for the net, in steps of five seconds on a grid of 10 cm.
-- A recommended drift keeps its clearance from every snag, lane and sanctuary until the haul is over. That holds for the net between its joints, and between steps.
-- No minute from setting the net to the end of the haul is on a closed date.
-- The net keeps all of its panels, joined in their original order.
-- At each minute until the haul begins, the net's measured spread is enough, and no panel was found to be folded back. The measuring is only tested.
-- No later hauling time meets those rules, given the step at which a hazard was first found. That a hazard really is near at that step is only tested.
-- The best drift is one of the recommended ones, and there's a best one whenever any is recommended.
+The proofs begin with the survey as it was decoded from JSON, and end with the advice that `plan` and `follow` hand over to be printed. They're about the net as the program moves it, in steps of five seconds on a grid of 10 cm. They don't say that a real net moves that way, or that the program can't crash.
+
+- **The survey.** Every snag, lane, sanctuary and closed date reaches the checks, and so do the crew's figures, the panels, the tides and the places. Radii and the clearance are rounded up, and the clearance gets 10 cm more. Centres and corners go to the nearest point of the grid.
+- **The track.** Each place gets advice for each starting time. Its track begins at that place and time, and holds every joint of the net at every step. It only stops early if the model can't move the net on.
+- **Hazards.** A recommended drift keeps its clearance from every snag, lane and sanctuary until the haul is over. That holds for the net between its joints, and between steps.
+- **Closed dates.** No minute from setting the net to the end of the haul is on a closed date.
+- **Panels.** The net keeps all of its panels, joined in their original order. At every step, each joint keeps its place in the line and its own share of the mesh, floats and weights, and goes to the position that was worked out for it. Working out those shares and positions is only tested.
+- **Spread.** At each minute until the haul begins, the net's measured spread is enough, and no panel was found to be folded back. The measuring is only tested.
+- **The latest haul.** No later hauling time on that track meets those rules, and a net that can be set is only refused if none does. A hazard counts when it's within the clearance of the rectangle around a link's step. The hazard, closed date or loss of shape that's named as the limit really is in the way.
+- **No guesses.** Every joint is on the chart at every step, and the tide table covers the start and the middle of every step.
+- **The best drift** is the recommended one with the largest computed volume, or the first of several that tie. There's a best one whenever any is recommended.
+
+## What's checked on every run
+The survey's ranges, tides, sections and outlines, and that each volume swept is a number that isn't negative.
 
 ## What's only tested
-- The motion itself: tides, currents, sinking, bowing, that no link stretches, and stopping at a bank, a shoal or the end of the chart or tide table. Some of it is compared with answers worked out by hand.
-- The water swept, and that the best drift sweeps the most.
-- Reading the survey, putting it and the net on the grid, and printing the report. The survey's ranges, tides, sections and outlines are checked on every run.
+- The motion itself: tides, currents, sinking, bowing, that no link stretches, and that drawing the line tight doesn't pass one joint over another. Some of it is compared with answers worked out by hand.
+- That a net can be set and moved in open water, that it stops at a shoal or at a bank between its joints, and which of a bank, a shoal, the chart or the tide table is named.
+- The clearance in metres, without the grid, and so that the extra 10 cm makes up for the rounding. It's measured from snags, lanes and sanctuaries in a bending river, on the ebb, on the flood, and with the tide turning either way during the haul.
+- Measuring the water swept.
+- Decoding the survey, accepting a sound one, charting its river, listing its starting times, and printing the report.
 - Size: a 2 km net on a 100 km chart with 1,000 snags takes about a third of a second of one core for each four-hour drift.
