@@ -49,3 +49,10 @@ test "a tide may take 14 hours to turn, and no longer" {
   expect tide_at(table_of([("09 00:00", 3.0), ("09 14:00", 1.0)]), "09 07:00") is not none
   expect tide_at(table_of([("09 00:00", 3.0), ("09 14:01", 1.0)]), "09 07:00") is none
 }
+
+test "a table that leaves out a low water is a mistake, even next to its end" {
+  turns: List<(Str, Height)> = [("09 08:50", 2.3), ("09 21:15", 2.4)]
+  expect table_of(turns + [each(("10 04:00", 0.8), ("10 09:40", 2.3))]).validate() fails Mistake {
+    message: "a high or low water is missing between 2027-01-09 08:50 and 2027-01-09 21:15",
+  }
+}
