@@ -47,11 +47,12 @@ pub fn TideTable.spans(self, time: LocalTime) -> Bool {
   @turns.size > 0 and @turns[0].time.minutes <= time.minutes <= @turns[@turns.size - 1].time.minutes
 }
 
-// Whether a moment is between two turns that follow each other by at most 14 hours.
+// Whether a moment is between two turns that are too close to have lost one between them. From one
+// high water to the next, or one low to the next, takes at least 11 hours.
 pub spec fn is_between_turns(turns: [Turn], now: F64) -> Bool {
   any i in 1..turns.size {
     (from, to) = (turns[i - 1].time.minutes, turns[i].time.minutes)
-    F64(from) <= now < F64(to) and to - from <= 14 * 60
+    F64(from) <= now < F64(to) and to - from < 11 * 60
   }
 }
 

@@ -56,3 +56,32 @@ test "a table that leaves out a low water is a mistake, even next to its end" {
     message: "a high or low water is missing between 2027-01-09 08:50 and 2027-01-09 21:15",
   }
 }
+
+type Rise = Int where 3 * 60 + 30 <= it <= 7 * 60
+type Cycle = Int where 11 * 60 <= it <= 13 * 60 + 30
+
+test "whichever turns are left out, a table gives the true tide or none" (
+  rise: Rise,
+  cycle: Cycle,
+  lag: Lag,
+  entries: [(u8, Bool); 6],
+) {
+  start = at("2027-01-09 00:00")
+  var whole = table_of([], lag), entered = table_of([], lag)
+  for i, (extra, is_entered) in entries {
+    turn = Turn {
+      time: start.plus(i / 2 * cycle + i % 2 * rise),
+      height_m: F64(i % 2) * 2.0 + F64(extra) / 255.0,
+    }
+
+    whole.turns.push(turn)
+    if is_entered { entered.turns.push(turn) }
+  }
+
+  whole.validate()
+  for minute in max(lag, 0)..2 * cycle + rise + min(lag, 0) by 20 {
+    true_tide = whole.at(start, F64(minute))
+    expect true_tide is not none
+    if entered.at(start, F64(minute)) is some(tide) { expect tide == true_tide }
+  }
+}
