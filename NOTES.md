@@ -6,7 +6,7 @@
 - **Does setting the net take time?** The spec only counts hauling. For now the whole net is in the water, straight and at full length, at the starting time.
 - **What is the "water swept"?** For now it's both the area that the net passes over and the volume that its hanging mesh passes through, up to the start of the haul. Drifts are ranked by the volume.
 - **How much should be allowed for currents that were measured wrongly?** For now nothing is, apart from the clearance and any spare minutes that the crew adds to its haul. A net that drifts for an hour at 1 m/s is 180 m further on if the current is 5% faster.
-- **Can a tide here take 12 hours to rise or fall?** For now it may take 14. So a turn that's left out next to either end of the table, or next to a gap, can pass for one slow, weak tide. Elsewhere that's caught, because highs and lows stop alternating.
+- **Can a tide here take over 10 hours to rise or fall?** For now it can't, because a slower one looks just like a table with a turn left out. So a river with only one tide a day can't be entered.
 
 ## Rules that must always hold
 1. We're never told to make a drift that touches a marked snag, shipping lane or sanctuary, from setting the net until the last of it is hauled in.
@@ -24,7 +24,7 @@
 - The clearance is kept around a rectangle that holds each link of up to 10 m, so a net may be stopped by a hazard that's somewhat further off, most of all on a diagonal.
 - The net has to be out before it reaches a bank, an end of the chart, water under half a metre deep, or a time that the tide table doesn't cover. Banks and shoals get no clearance, but count however narrow they are. The depth is taken over a patch around each link, so a shoal may stop a net that's a few metres off.
 - With a lag in the current, the tide table also has to cover the time that much earlier.
-- Turns of the tide that are over 14 hours apart leave a gap in the table. A start in a gap isn't recommended, and a proposed time before or after the whole table is a mistake in the survey.
+- Turns of the tide that are over 10 and up to 14 hours apart have one missing between them, which is a mistake in the survey. Those that are further apart leave a gap in the table. A start in a gap isn't recommended, and a proposed time before or after the whole table is a mistake in the survey.
 - The river is one channel, whose banks are straight between sections. Depth and current blend between readings, and fade to nothing at a bank that has no reading.
 - The tidal part of the current grows in proportion to the tide's range. The river's own flow, which is half the difference between the ebb and the flood, stays the same.
 - Water that's swept twice, as the tide turns, counts twice. Of equal drifts, the best is the one that's printed first.

@@ -6,7 +6,11 @@ import ./mistake { Mistake }
 
 // No tide takes longer than this to rise or fall, so entries that are further apart have some left
 // out between them, and nothing is known about that time.
-const longest_rise_minutes = 14 * 60
+const longest_rise_minutes = 10 * 60
+
+// Nor does it take longer than this to do both. A gap of this size is one turn that was overlooked,
+// and a longer one is taken to be meant.
+const longest_cycle_minutes = 14 * 60
 
 pub type Height = F64 where -20.0 <= it <= 20.0, "must be from -20 to 20"
 pub type Range = F64 where 0.1 <= it <= 20.0, "must be from 0.1 to 20"
@@ -27,12 +31,19 @@ pub TideTable is Json
 // `ebb` is 1 when the ebb runs as hard as it was measured to, and -1 when the flood does.
 pub data Tide { height_m: F64, ebb: F64 }
 
-// Fails unless the turns are in order, with highs and lows alternating.
+// Fails unless the turns are in order, with highs and lows alternating and none overlooked.
 pub fn TideTable.validate(self) {
   for i in 1..@turns.size {
-    turn = @turns[i]
-    if turn.time.minutes <= @turns[i - 1].time.minutes {
+    (earlier, turn) = (@turns[i - 1], @turns[i])
+    minutes = turn.time.minutes - earlier.time.minutes
+    if minutes <= 0 {
       fail Mistake { message: "the tide at {turn.time} isn't later than the one before it" }
+    }
+
+    if longest_rise_minutes < minutes <= longest_cycle_minutes {
+      fail Mistake {
+        message: "a high or low water is missing between {earlier.time} and {turn.time}",
+      }
     }
 
     if not @follows_on(i) { continue }

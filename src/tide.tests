@@ -45,9 +45,15 @@ test "turns have to be in order, and to alternate" {
     .validate() fails Mistake { message: "high and low water don't alternate at 2027-01-09 12:00" }
 }
 
-test "a tide may take 14 hours to turn, and no longer" {
-  expect tide_at(table_of([("09 00:00", 3.0), ("09 14:00", 1.0)]), "09 07:00") is not none
-  expect tide_at(table_of([("09 00:00", 3.0), ("09 14:01", 1.0)]), "09 07:00") is none
+test "a tide may take 10 hours to turn, and no longer" {
+  expect tide_at(table_of([("09 00:00", 3.0), ("09 10:00", 1.0)]), "09 07:00") is not none
+  expect tide_at(table_of([("09 00:00", 3.0), ("09 10:01", 1.0)]), "09 07:00") is none
+}
+
+test "turns that are over 10 hours apart are a mistake, and over 14 a gap" {
+  slip = table_of([("09 00:00", 3.0), (each("09 10:01", "09 14:00"), 1.0)])
+  expect slip.validate() fails Mistake { .. }
+  table_of([("09 00:00", 3.0), (each("09 10:00", "09 14:01"), 1.0)]).validate()
 }
 
 test "a table that leaves out a low water is a mistake, even next to its end" {
