@@ -134,3 +134,22 @@ test "a link that's carried sideways stops before the tip of a groyne" {
     .follow(Place { ..midstream, toward: 0.0 }, at("2027-01-09 21:00"))
   expect drift.ending == :bank and drift.track.frames.size == 4
 }
+
+test "a bend further on doesn't carry the net sideways in a straight reach" {
+  readings = [0.0, 1000.0].map(from_left_m => Reading {
+    from_left_m,
+    depth_m: 500.0,
+    ebb_mps: 1.0,
+    flood_mps: 1.0,
+  })
+
+  river = River.new([
+    Section { left: [0.0, 0.0], right: [1000.0, 0.0], readings },
+    Section { left: [0.0, 10_100.0], right: [1000.0, 9900.0], readings },
+    Section { left: [3400.0, 19_500.0], right: [4400.0, 19_300.0], readings },
+  ])
+
+  posture = fishery_on(river).follow(midstream, at("2027-01-09 20:00")).snapshots[60].posture
+  expect is_close(posture.first_end.x, 400.0, 0.1)
+  expect is_close(posture.spread_percent, 100.0, 0.1)
+}
