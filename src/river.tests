@@ -114,3 +114,34 @@ test "a line that passes either end of a section has crossed a bank" {
   east = each(-1.0, 1001.0)
   expect deepening().crossing(1, vec2(east, 990.0), vec2(east, 1010.0)) fails Edge.bank
 }
+
+test "however a river winds, a current with no bearing keeps its speed and its side" (
+  shifts: [(i8, i8, u8, i8); 4],
+  along: Percent,
+  across: Percent,
+) {
+  var sections = List<Section>(), north = 0.0
+  for (west, east, length, slant) in shifts {
+    north += 400.0 + 20.0 * F64(length)
+    left = vec2(3.0 * F64(west), north)
+    right = vec2(1000.0 + 3.0 * F64(east), north + F64(slant))
+    sections.push(Section {
+      left: [left.x, left.y],
+      right: [right.x, right.y],
+      readings: [reading(0.0, 10.0, 1.0), reading((right - left).length(), 10.0, 1.0)],
+    })
+  }
+
+  river = River.new(sections)
+  for reach in 0..3 {
+    upper = sections[reach].point_at(F64(across) / 100.0)
+    lower = sections[reach + 1].point_at(F64(across) / 100.0)
+    seaward = (lower - upper).normalize_or_zero()
+    spot = river.follow(reach, upper.mix(lower, F64(along) / 100.0))
+    expect is_close((river.seaward_at(spot) - seaward).length(), 0.0)
+    for (ebb, speed) in [(1.0, 1.0), (0.0, 0.25), (-1.0, -0.5)] {
+      current = river.water_at(spot, Tide { height_m: 0.0, ebb }).current
+      expect is_close((current - seaward * speed).length(), 0.0)
+    }
+  }
+}
