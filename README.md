@@ -10,12 +10,12 @@ Carries a fishing net down a tidal river, as a jointed line that bows, sinks and
 
     North ghat
     Set               Haul by    Net out  Hectares  Cubic metres  Limit
-    2027-02-28 09:00  11:19      11:44        76.4     4,728,988  snag: Sunken launch
-    2027-02-28 23:00  23:34      23:59        30.6     1,896,253  closed date: Jatka ban
+    2027-02-28 13:00  14:00      14:25        80.4     4,977,927  snag: Sunken launch
+    2027-02-28 23:00  23:34      23:59        30.7     1,904,937  closed date: Jatka ban
     2027-02-28 23:45  DON'T SET  -               -             -  closed date: Jatka ban
 
-    Best: Set at North ghat at 2027-02-28 09:00, and begin hauling by 11:19 (snag: Sunken launch).
-    That sweeps 76.4 hectares, or 4,728,988 cubic metres.
+    Best: Set at North ghat at 2027-02-28 13:00, and begin hauling by 14:00 (snag: Sunken launch).
+    That sweeps 80.4 hectares, or 4,977,927 cubic metres.
 
 `follow` shows one drift every ten minutes: where the net's ends are, how spread it is, and how far it has bowed and sunk. Both exit with 0 if a drift is recommended, 1 if none is, and 2 for a mistake in the command or the survey.
 

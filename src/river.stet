@@ -5,6 +5,9 @@ import vectors { Vec2, vec2 }
 import ./mistake { Mistake }
 import ./tide { Tide }
 
+// A net that's this near a section is measured against the reaches on both sides of it.
+const turning_m = 10.0
+
 pub type Vector = Vec2<F64>
 
 // This is wide enough for UTM coordinates.
@@ -38,9 +41,13 @@ pub data Section { left: Position, right: Position, readings: List<Reading> }
 pub Reading is Json
 pub Section is Json
 
-// A current is the river's own steady flow, plus a part that swings with the tide.
-data Sample { depth_m: F64, steady: Vector, tidal: Vector }
+// A velocity on a compass bearing, plus a speed down the channel, whichever way that runs.
+data Current { on_bearing: Vector = Vec2.zero(), seaward_mps: F64 = 0.0 }
 
+// A current is the river's own steady flow, plus a part that swings with the tide.
+data Sample { depth_m: F64, steady: Current, tidal: Current }
+
+Current is vector
 Sample is vector
 
 // A section, with samples at fractions of its width that rise from 0 to 1.
@@ -73,7 +80,7 @@ pub fn River.new(sections: [Section]) -> River {
   }
 
   var profiles = List<Profile>()
-  for i in 0..sections.size { profiles.push(profile_of(sections, i)) }
+  for index, section in sections { profiles.push(profile_of(section, index)) }
   River { profiles }
 }
 
@@ -85,12 +92,7 @@ fn is_convex_reach(upper: Section, lower: Section) -> Bool {
 // Positive if the point is to the left of the line from a to b.
 fn leftness(a: Vector, b: Vector, point: Vector) -> F64 { (b - a).cross(point - a) }
 
-fn Section.point_at(self, fraction: F64) -> Vector {
-  vector_of(@left).mix(vector_of(@right), fraction)
-}
-
-fn profile_of(sections: [Section], index: Size) -> Profile {
-  section = sections[index]
+fn profile_of(section: Section, index: Size) -> Profile {
   if section.readings.is_empty() {
     fail Mistake { message: "section {index + 1} has no readings" }
   }
@@ -98,8 +100,6 @@ fn profile_of(sections: [Section], index: Size) -> Profile {
   left = vector_of(section.left)
   right = vector_of(section.right)
   width = (right - left).length()
-  upper = sections[max(index - 1, 0)]
-  lower = sections[min(index + 1, sections.size - 1)]
 
   var fractions = List<F64>(), samples = List<Sample>()
   for reading in section.readings {
@@ -112,12 +112,11 @@ fn profile_of(sections: [Section], index: Size) -> Profile {
     }
 
     fractions.push(fraction)
-    seaward = (lower.point_at(fraction) - upper.point_at(fraction)).normalize_or_zero()
-    samples.push(reading.sample(seaward))
+    samples.push(reading.sample())
   }
 
   // The depth and the current fade to nothing at a bank that has no reading of its own.
-  shore = Sample { depth_m: 0.0, steady: Vec2.zero(), tidal: Vec2.zero() }
+  shore = Sample { depth_m: 0.0, steady: Current {}, tidal: Current {} }
   if fractions[0] > 0.0 {
     fractions.insert(0, 0.0)
     samples.insert(0, shore)
@@ -131,11 +130,13 @@ fn profile_of(sections: [Section], index: Size) -> Profile {
   Profile { left, right, fractions, samples }
 }
 
-fn Reading.sample(self, seaward: Vector) -> Sample {
-  ebb = (@ebb_toward.map(degrees => heading(degrees)) else seaward) * @ebb_mps
-  flood = (@flood_toward.map(degrees => heading(degrees)) else -seaward) * @flood_mps
+fn Reading.sample(self) -> Sample {
+  ebb = (current_toward(@ebb_toward) else Current { seaward_mps: 1.0 }) * @ebb_mps
+  flood = (current_toward(@flood_toward) else Current { seaward_mps: -1.0 }) * @flood_mps
   Sample { depth_m: @depth_m, steady: (ebb + flood) / 2.0, tidal: (ebb - flood) / 2.0 }
 }
+
+fn current_toward(degrees: Bearing?) -> Current? { Current { on_bearing: heading(try degrees) } }
 
 // Whether a point is between the banks of one of the reaches, and isn't beyond either of its ends.
 pub spec fn is_charted(river: River, point: Vector) -> Bool {
@@ -209,25 +210,37 @@ fn River.spot_in(self, reach: Size, point: Vector) -> Spot {
   Spot { reach, along, across: (offset - bank * along).dot(line) / line.length_squared() }
 }
 
-// The unit vector down the channel, which turns smoothly from one reach to the next.
-pub fn River.seaward_at(self, spot: Spot) -> Vector {
-  upper = @seaward_through(spot.reach, spot.across)
-  upper.mix(@seaward_through(spot.reach + 1, spot.across), spot.along).normalize_or_zero()
+// The way from the top of a reach to its foot, keeping to one fraction of its width.
+fn River.way_down(self, reach: Size, across: F64) -> Vector {
+  upper = @profiles[reach]
+  lower = @profiles[reach + 1]
+  (lower.left - upper.left).mix(lower.right - upper.right, across)
 }
 
-fn River.seaward_through(self, profile: Size, across: F64) -> Vector {
-  upper = @profiles[max(profile - 1, 0)]
-  lower = @profiles[min(profile + 1, @profiles.size - 1)]
-  (lower.left.mix(lower.right, across) - upper.left.mix(upper.right, across)).normalize_or_zero()
+// The unit vector down the channel. On a section, it's halfway between those of the two reaches.
+pub fn River.seaward_at(self, spot: Spot) -> Vector {
+  way = @way_down(spot.reach, spot.across)
+  neighbour = if spot.along < 0.5 {
+    max(spot.reach - 1, 0)
+  } else {
+    min(spot.reach + 1, @profiles.size - 2)
+  }
+
+  beyond = @way_down(neighbour, spot.across).normalize_or_zero()
+  to_section_m = way.length() * min(spot.along, 1.0 - spot.along)
+  share = max(1.0 - to_section_m / turning_m, 0.0) / 2.0
+  way.normalize_or_zero().mix(beyond, share).normalize_or_zero()
 }
 
 pub fn River.water_at(self, spot: Spot, tide: Tide) -> Water {
   upper = @profiles[spot.reach].sample_at(spot.across)
   lower = @profiles[spot.reach + 1].sample_at(spot.across)
   sample = upper + (lower - upper) * spot.along
+  current = sample.steady + sample.tidal * tide.ebb
+  seaward = @way_down(spot.reach, spot.across).normalize_or_zero()
   Water {
     depth_m: sample.depth_m + tide.height_m,
-    current: sample.steady + sample.tidal * tide.ebb,
+    current: current.on_bearing + seaward * current.seaward_mps,
   }
 }
 

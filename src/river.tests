@@ -48,6 +48,10 @@ test "a point leaves by a bank or by an end of the chart" {
   expect deepening().find(vec2(-1.0, 500.0)) is none
 }
 
+fn Section.point_at(self, fraction: F64) -> Vector {
+  vector_of(@left).mix(vector_of(@right), fraction)
+}
+
 type Percent = Int where 1 <= it <= 99
 
 test "a spot in a widening bend is found again from its position" (
@@ -138,7 +142,10 @@ test "however a river winds, a current with no bearing keeps its speed and its s
     lower = sections[reach + 1].point_at(F64(across) / 100.0)
     seaward = (lower - upper).normalize_or_zero()
     spot = river.follow(reach, upper.mix(lower, F64(along) / 100.0))
-    expect is_close((river.seaward_at(spot) - seaward).length(), 0.0)
+    if (lower - upper).length() * F64(min(along, 100 - along)) / 100.0 >= 10.0 {
+      expect is_close((river.seaward_at(spot) - seaward).length(), 0.0)
+    }
+
     for (ebb, speed) in [(1.0, 1.0), (0.0, 0.25), (-1.0, -0.5)] {
       current = river.water_at(spot, Tide { height_m: 0.0, ebb }).current
       expect is_close((current - seaward * speed).length(), 0.0)

@@ -21,7 +21,7 @@ expect_text() {
 project=$(dirname "$0")/..
 
 expect_exit 0 "$PROGRAM" plan "$project/examples/meghna.json"
-expect_text out 'Best: Set at North ghat at 2027-02-28 09:00, and begin hauling by 11:19'
+expect_text out 'Best: Set at North ghat at 2027-02-28 13:00, and begin hauling by 14:00'
 
 expect_exit 2 "$PROGRAM" plan missing
 expect_text err 'no such file or folder'
