@@ -47,3 +47,12 @@ test "no joint of an overstretched line passes another as it's drawn in" (
   tighten(edit joints, lengths, drags)
   for i, length in lengths { expect is_close(joints[i + 1].x - joints[i].x, length) }
 }
+
+test "a pull on one end of a long line is shared as far as a slack link, and no further" {
+  var joints = List.filled_by(31, i => vec3(10.0 * F64(i), 0.0, 0.0))
+  joints[0].x += 5.0
+  joints[30].x += 3.0
+  tighten(edit joints, List.filled(30, 10.0), List.filled(31, 1.0))
+  expect is_close(joints[0].x, 5.0)
+  for i in 1..=30 { expect is_close(joints[i].x, 10.0 * F64(i) + 0.1) }
+}
