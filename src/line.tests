@@ -56,3 +56,29 @@ test "a pull on one end of a long line is shared as far as a slack link, and no 
   expect is_close(joints[0].x, 5.0)
   for i in 1..=30 { expect is_close(joints[i].x, 10.0 * F64(i) + 0.1) }
 }
+
+// The drag on all the joints before a link adds up to the tension in it.
+test "each link of a curved line pulls along itself, and only if it's taut" (
+  links: [(u8, i8, u8, [i8; 3]); 40],
+) {
+  var carried: List<Vec3<F64>> = [Vec3.zero()], lengths = List<F64>(), drags: List<F64> = [1.0]
+  var laid = Vec3.zero<F64>(), angle = 0.0
+  for i, (length, bend, drag, nudge) in links {
+    lengths.push(5.0 + F64(length) / 51.0)
+    drags.push(1.0 + F64(drag) / 64.0)
+    angle += F64(bend) / 256.0
+    laid += vec3(angle.cos(), angle.sin(), 0.0) * lengths[i]
+    carried.push(laid + vec3(F64(nudge[0]), F64(nudge[1]), F64(nudge[2])) / 2500.0)
+  }
+
+  var joints = copy carried, tension = Vec3.zero<F64>()
+  tighten(edit joints, lengths, drags)
+  for i, length in lengths {
+    tension += (joints[i] - carried[i]) * drags[i]
+    span = joints[i + 1] - joints[i]
+    pull = if span.length() < length - 1e-3 { 0.0 } else { tension.length() }
+
+    // A link turns a little as it's drawn in.
+    expect (tension - span / length * pull).length() <= 0.01 + 0.05 * pull
+  }
+}
