@@ -128,7 +128,7 @@ test "however a river winds, a current with no bearing keeps its speed and its s
   for (west, east, length, slant) in shifts {
     north += 400.0 + 20.0 * F64(length)
     left = vec2(3.0 * F64(west), north)
-    right = vec2(1000.0 + 3.0 * F64(east), north + F64(slant))
+    right = vec2(1000.0 + 3.0 * F64(east), north + F64(slant) / 2.0)
     sections.push(Section {
       left: [left.x, left.y],
       right: [right.x, right.y],
