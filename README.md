@@ -10,12 +10,12 @@ Carries a fishing net down a tidal river, as a jointed line that bows, sinks and
 
     North ghat
     Set               Haul by    Net out  Hectares  Cubic metres  Limit
-    2027-02-28 13:00  14:00      14:25        80.4     4,977,927  snag: Sunken launch
-    2027-02-28 23:00  23:34      23:59        30.7     1,904,937  closed date: Jatka ban
+    2027-02-28 13:00  14:00      14:25        81.6     5,052,998  snag: Sunken launch
+    2027-02-28 23:00  23:34      23:59        30.8     1,909,202  closed date: Jatka ban
     2027-02-28 23:45  DON'T SET  -               -             -  closed date: Jatka ban
 
     Best: Set at North ghat at 2027-02-28 13:00, and begin hauling by 14:00 (snag: Sunken launch).
-    That sweeps 80.4 hectares, or 4,977,927 cubic metres.
+    That sweeps 81.6 hectares, or 5,052,998 cubic metres.
 
 `follow` shows one drift every ten minutes: where the net's ends are, how spread it is, and how far it has bowed and sunk. Both exit with 0 if a drift is recommended, 1 if none is, and 2 for a mistake in the command or the survey.
 
@@ -54,9 +54,9 @@ The proofs begin with the survey as it was decoded from JSON, and end with the a
 The survey's ranges, tides, sections and outlines, and that each volume swept is a number that isn't negative.
 
 ## What's only tested
-- The motion itself: tides, currents, sinking, bowing, that no link stretches, and that drawing the line tight doesn't pass one joint over another. Some of it is compared with answers worked out by hand.
+- The motion itself: tides, currents, sinking, bowing, that no link stretches, that the tensions balance, and that drawing the line tight doesn't pass one joint over another. Some of it is compared with answers worked out by hand.
 - That a net can be set and moved in open water, that it stops at a shoal or at a bank between its joints, and which of a bank, a shoal, the chart or the tide table is named.
 - The clearance in metres, without the grid, and so that the extra 10 cm makes up for the rounding. It's measured from snags, lanes and sanctuaries in a bending river, on the ebb, on the flood, and with the tide turning either way during the haul.
 - Measuring the water swept.
 - Decoding the survey, accepting a sound one, charting its river, listing its starting times, and printing the report.
-- Size: a 2 km net on a 100 km chart with 1,000 snags takes about a third of a second of one core for each four-hour drift.
+- Size: a 2 km net on a 100 km chart with 1,000 snags takes about 0.4 seconds of one core for each four-hour drift.
