@@ -153,3 +153,10 @@ test "a bend further on doesn't carry the net sideways in a straight reach" {
   expect is_close(posture.first_end.x, 400.0, 0.1)
   expect is_close(posture.spread_percent, 100.0, 0.1)
 }
+
+test "a net can't be set between a dry sandbank and the shore" {
+  sandbank: List<(F64, Depth)> = [(400.0, -4.0), (700.0, 10.0)]
+  fishery = fishery_on(River.new([0.0, 20_000.0].map(north => section(north, sandbank))))
+  inshore = Place { ..midstream, from: [5.0, 5000.0], toward: 40.0 }
+  expect fishery.follow(inshore, at("2027-01-09 18:00")) fails Limit.aground
+}
