@@ -152,3 +152,23 @@ test "however a river winds, a current with no bearing keeps its speed and its s
     }
   }
 }
+
+test "the water is nowhere deeper or faster than at the readings around it" (
+  depths: [Depth; 2],
+  speeds: [Speed; 2],
+  across: Percent,
+) {
+  readings = [reading(300.0, depths[0], speeds[0]), reading(600.0, depths[1], speeds[1])]
+  river = River.new([section(0.0, readings), section(1000.0, readings)])
+  water = river.water_at(river.follow(0, vec2(10.0 * F64(across), 500.0)), full_ebb)
+  around = if across < 30 {
+    readings[..1]
+  } else if across > 60 {
+    readings[1..]
+  } else {
+    readings[..]
+  }
+
+  expect around.any(near => water.depth_m <= near.depth_m + full_ebb.height_m + 1e-6)
+  expect around.any(near => water.current.length() <= near.ebb_mps + 1e-6)
+}
