@@ -25,7 +25,7 @@
 - The net has to be out before it reaches a bank, an end of the chart, water under half a metre deep, or a time that the tide table doesn't cover. Banks and shoals get no clearance, but count however narrow they are. The depth is taken over a patch around each link, so a shoal may stop a net that's a few metres off.
 - With a lag in the current, the tide table also has to cover the time that much earlier.
 - Turns of the tide that are over 10 and up to 14 hours apart have one missing between them, which is a mistake in the survey. Those that are further apart leave a gap in the table. A start in a gap isn't recommended, and a proposed time before or after the whole table is a mistake in the survey.
-- The river is one channel, whose banks are straight between sections. Depth and current blend between readings, and fade to nothing at a bank that has no reading.
+- The river is one channel, whose banks are straight between sections. Depth and current blend between readings, and fade to nothing at a bank that has no reading. That's a depth of zero before the tide is added, and a drying bank keeps its height to the shore.
 - A current with no bearing runs straight down each reach, keeping its share of the width, and turns at the next section. Currents on different bearings partly cancel as they blend: by 3% halfway between two that differ by 30 degrees.
 - The tidal part of the current grows in proportion to the tide's range. The river's own flow, which is half the difference between the ebb and the flood, stays the same.
 - Water that's swept twice, as the tide turns, counts twice. Of equal drifts, the best is the one that's printed first.

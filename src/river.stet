@@ -115,19 +115,23 @@ fn profile_of(section: Section, index: Size) -> Profile {
     samples.push(reading.sample())
   }
 
-  // The depth and the current fade to nothing at a bank that has no reading of its own.
-  shore = Sample { depth_m: 0.0, steady: Current {}, tidal: Current {} }
   if fractions[0] > 0.0 {
     fractions.insert(0, 0.0)
-    samples.insert(0, shore)
+    samples.insert(0, shore_beside(samples[0]))
   }
 
   if fractions[fractions.size - 1] < 1.0 {
     fractions.push(1.0)
-    samples.push(shore)
+    samples.push(shore_beside(samples[samples.size - 1]))
   }
 
   Profile { left, right, fractions, samples }
+}
+
+// The depth and the current fade to nothing at a bank that has no reading of its own. Ground that's
+// already above the tide table's zero stays as high.
+fn shore_beside(nearest: Sample) -> Sample {
+  Sample { depth_m: min(nearest.depth_m, 0.0), steady: Current {}, tidal: Current {} }
 }
 
 fn Reading.sample(self) -> Sample {
