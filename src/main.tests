@@ -119,3 +119,18 @@ test "the printed times keep off a closed date, on both sides of it" with scenar
     expect result.exit_code == if advice.contains("hauling") { 0 } else { 1 }
   })
 }
+
+// Bangla keyboards differ in whether a letter with a dot below it is one character or two.
+test "a place's name is the same however its letters were typed" with scenarios {
+  (joined, dotted) = ("পা\u{9dc}া", "পা\u{9a1}\u{9bc}া")
+  (written, typed) = each((joined, dotted), (dotted, joined))
+  survey = canal_survey.replace("Middle", written)
+  with_survey(survey, () => {
+    stdout = run_command("follow survey.json {typed} '2027-02-28 20:30'").stdout
+    expect stdout.contains("Set at {written} at 2027-02-28 20:30, and begin hauling by 21:35")
+
+    write_file("survey.json", survey.replace("Far side", typed))
+    expect run_command("plan survey.json")
+      == CommandResult { exit_code: 2, stderr: "driftnet: two places are named {typed}\n" }
+  })
+}
