@@ -2,6 +2,7 @@
 import cli
 import io
 import system
+import unicode { nfc }
 import ./calendar { LocalTime }
 import ./mistake { Mistake }
 import ./plan
@@ -31,7 +32,7 @@ claim before report.of_trial(trial) {
 fn run(command: Command) -> Bool {
   claim before report.of_trial(trial) {
     command is :follow(_, name, start)
-      and trial.outcome.place == name
+      and nfc(trial.outcome.place) == nfc(name)
       and trial.outcome.start == start
   }
 
@@ -43,7 +44,7 @@ fn run(command: Command) -> Bool {
     }
     :follow(file, name, start) => {
       survey = read_survey(file)
-      place = survey.places.first_where(place => place.name == name)
+      place = survey.places.first_where(place => nfc(place.name) == nfc(name))
         else fail Mistake { message: "the survey has no place named {name}" }
       trial = plan.try_one(survey, place, start)
       print(report.of_trial(trial))

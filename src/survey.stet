@@ -1,6 +1,7 @@
 // Reads the file that the field worker writes, and checks that it makes sense.
 import json { Json }
 import scan
+import unicode { nfc }
 import ./calendar { Closure, LocalTime }
 import ./drift { Fishery, Minutes, Percent, Place, Practice, is_nearest, nearest_point }
 import ./hazards { Hazard, Hazards, Kind }
@@ -100,11 +101,12 @@ fn validate_places(places: [Place]) {
   if places.is_empty() { fail Mistake { message: "no places are proposed" } }
   var names = Set<Text>()
   for place in places {
-    if names.has(place.name) {
+    name = nfc(place.name)
+    if names.has(name) {
       fail Mistake { message: "two places are named {place.name}" }
     }
 
-    names.add(place.name)
+    names.add(name)
   }
 }
 
