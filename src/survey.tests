@@ -107,3 +107,10 @@ test "a survey's tide table is checked" {
   expect mistake_with(`"height_m": 0`, `"height_m": 2`)
     == "high and low water don't alternate at 2027-03-01 00:00"
 }
+
+test "an unknown field's line is given once" {
+  expect mistake_with(`"radius_m"`, `"radius"`)
+    == `"snags[0]": line 10: radius isn't allowed here. Did you mean radius_m?`
+  expect mistake_with(`"snags":`, "\"snagz\":\n")
+    == "line 10: snagz isn't allowed here. Did you mean snags?"
+}
