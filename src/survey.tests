@@ -114,3 +114,17 @@ test "an unknown field's line is given once" {
   expect mistake_with(`"snags":`, "\"snagz\":\n")
     == "line 10: snagz isn't allowed here. Did you mean snags?"
 }
+
+test "whichever field is misspelled, the message gives its line and no other" {
+  lines = canal_survey.lines()
+  for index, line in lines {
+    parts = line.split_text(`":`).list()
+    for field in 1..parts.size {
+      var edited = lines.map(other => "{other}")
+      edited[index] = parts[..field].join(`":`) + `x":` + parts[field..].join(`":`)
+      message = mistake_with(canal_survey, edited.join("\n"))
+      expect message.contains("line {index + 1}: ")
+      expect message.words().filter(word => word == "line").size == 1
+    }
+  }
+}
