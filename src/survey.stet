@@ -89,7 +89,9 @@ pub fn Survey.read(text: Str) -> Survey {
 
 fn decode(text: Str) -> SurveyFile {
   json.decode_strict<SurveyFile>(text, accepts_non_finite: false) catch e {
-    if e.offset is some(offset) and not e.path.is_empty() {
+    // The reason for an unknown field already gives its line.
+    has_line = "{e.reason}".starts_with("line ")
+    if e.offset is some(offset) and not e.path.is_empty() and not has_line {
       fail Mistake { message: "line {scan.position(text, offset).line}: {e}" }
     }
 
