@@ -19,11 +19,11 @@ Command is cli.Cli
 
 // Each report is made from the right outcomes for the survey that was read.
 claim before report.of_plan(outcomes) {
-  last read_survey returned survey and plan.answers_all(outcomes, survey)
+  last Survey.read returned survey and plan.answers_all(outcomes, survey)
 }
 
 claim before report.of_trial(trial) {
-  last read_survey returned survey and any place in survey.places {
+  last Survey.read returned survey and any place in survey.places {
     plan.answers(trial.outcome, survey, place, trial.outcome.start)
   }
 }
