@@ -19,7 +19,7 @@ Carries a fishing net down a tidal river, as a jointed line that bows, sinks and
 
 `follow` shows one drift every ten minutes: where the net's ends are, how spread it is, and how far it has bowed and sunk. Both exit with 0 if a drift is recommended, 1 if none is, and 2 for a mistake in the command or the survey.
 
-**The times are only as good as the survey.** The model is simple, has no wind or waves, and hasn't been compared with a real net. If the river runs faster than was measured, the net reaches a snag sooner, so add some minutes to spare to `haul_minutes`.
+**The times are only as good as the survey.** The model is simple, has no wind or waves, and hasn't been compared with a real net. It makes too little of a few heavy panels that drag on the bed. If the river runs faster than was measured, the net reaches a snag sooner, so add some minutes to spare to `haul_minutes`.
 
 ## The survey
 Start from a copy of [examples/meghna.json](examples/meghna.json), whose figures are made up. A position is `[east, north]`, in metres from any fixed point, so UTM will do. A bearing is in degrees clockwise from north, and times are local. All ten parts are required, so write `[]` if there are no snags, lanes, sanctuaries or closed dates.
