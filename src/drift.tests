@@ -160,3 +160,38 @@ test "a net can't be set between a dry sandbank and the shore" {
   inshore = Place { ..midstream, from: [5.0, 5000.0], toward: 40.0 }
   expect fishery.follow(inshore, at("2027-01-09 18:00")) fails Limit.aground
 }
+
+type Jut = Int where 30 <= it <= 390
+type Flank = Int where 1 <= it <= 20
+
+test "with no bearings, a net passes a groyne or a creek as if it weren't there" (
+  jut: Jut,
+  flank: Flank,
+) {
+  (left, right) = each((1, 0), (0, 1), (1, 1), (-1, 0), (0, -1))
+  outline = [(0, 0), (5200 - flank, 0), (5200, jut), (5200 + flank, 0), (20_000, 0)]
+  sections = outline.map(((north, inset)) => {
+    (west, east) = (F64(left * inset), F64(1000 - right * inset))
+    readings = [0.0, east - west].map(from_left_m => Reading {
+      from_left_m,
+      depth_m: 20.0,
+      ebb_mps: 1.0,
+      flood_mps: 1.0,
+    })
+
+    Section { left: [west, F64(north)], right: [east, F64(north)], readings }
+  })
+
+  drifts = [River.new(sections), canal(20.0, [1.0, 1.0])].map(river => {
+    var fishery = fishery_on(river)
+    fishery.practice = Practice { ..fishery.practice, haul_minutes: 1, longest_drift_minutes: 5 }
+    fishery.follow(midstream, at("2027-01-09 21:00"))
+  })
+
+  expect drifts[0].ending == :longest
+  for minute, snapshot in drifts[0].snapshots {
+    plain = drifts[1].snapshots[minute].posture
+    expect is_close((snapshot.posture.first_end - plain.first_end).length(), 0.0)
+    expect is_close(snapshot.posture.spread_percent, 100.0)
+  }
+}
