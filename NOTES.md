@@ -29,7 +29,8 @@
 - With a lag in the current, the tide table also has to cover the time that much earlier, or later if the lag is negative.
 - Turns of the tide that are over 10 and up to 14 hours apart have one missing between them, which is a mistake in the survey. Those that are further apart leave a gap in the table. A start in a gap isn't recommended, and a proposed time before or after the whole table is a mistake in the survey.
 - The river is one channel, whose banks are straight between sections. Depth and current blend between readings, and fade to nothing at a bank that has no reading. That's a depth of zero before the tide is added, and a drying bank keeps its height to the shore.
-- A current with no bearing runs straight down each reach, keeping its share of the width, and turns at the next section. Currents on different bearings partly cancel as they blend: by 3% halfway between two that differ by 30 degrees.
+- A current with no bearing runs straight down each reach, keeping its share of the width, and turns at the next section. It takes the shortest way past a step in the bank, such as a groyne's side. That's a reach whose length is under a tenth of its width, and whose banks differ by over 45 degrees.
+- Currents on different bearings partly cancel as they blend: by 3% halfway between two that differ by 30 degrees.
 - The tidal part of the current grows in proportion to the tide's range. The river's own flow, which is half the difference between the ebb and the flood, stays the same.
 - Water that's swept twice, as the tide turns, counts twice. Of equal drifts, the best is the one that's printed first.
 - Each place needs its own name. Capitals count, but whether a letter such as ড় was typed as one character or two doesn't.

@@ -214,11 +214,21 @@ fn River.spot_in(self, reach: Size, point: Vector) -> Spot {
   Spot { reach, along, across: (offset - bank * along).dot(line) / line.length_squared() }
 }
 
-// The way from the top of a reach to its foot, keeping to one fraction of its width.
+// The way from the top of a reach to its foot, keeping to one fraction of its width. A river
+// doesn't swerve for a step in its bank, such as a groyne's side, so there it's the shortest way.
 fn River.way_down(self, reach: Size, across: F64) -> Vector {
   upper = @profiles[reach]
   lower = @profiles[reach + 1]
-  (lower.left - upper.left).mix(lower.right - upper.right, across)
+  (left, right) = (lower.left - upper.left, lower.right - upper.right)
+  are_splayed = left.dot(right) < left.cross(right).abs()  // by more than 45 degrees
+  if are_splayed {
+    shortest_at = left.dot(left - right) / (left - right).length_squared()
+    shortest = left.mix(right, shortest_at.clamp(0.0, 1.0))
+    width = max((upper.right - upper.left).length(), (lower.right - lower.left).length())
+    if shortest.length() < width / 10.0 { return shortest }
+  }
+
+  left.mix(right, across)
 }
 
 // The unit vector down the channel. On a section, it's halfway between those of the two reaches.
