@@ -89,3 +89,14 @@ pub const canal_survey: Str = embed "../test/canal.json"
 
 // A river that bends, and whose current varies across it.
 pub const meghna_survey: Str = embed "../examples/meghna.json"
+
+// The same canal with one snag, one place and one time, and with no bearings.
+pub const ferry_survey: Str = embed "../test/ferry.json"
+
+// The survey with one more entry at the start of one of its lists.
+pub fn with_entry(survey: Str, list: Str, entry: Str) -> Text {
+  opening = "\"{list}\": ["
+  (before, some(after)) = survey.cut_text(opening) else panic("the survey has that list")
+  comma = if after.starts_with("]") { "" } else { ", " }
+  "{before}{opening}{entry}{comma}{after}"
+}

@@ -1,6 +1,6 @@
 // These tests run the real main on a simulated machine.
 import server/scenarios { CommandResult, run_command, write_file }
-import ./helpers { canal_survey }
+import ./helpers { canal_survey, ferry_survey, meghna_survey, with_entry }
 
 fn with_survey(survey: Str, scene: fn()) {
   scenarios.run(main, autostart: false, files: [("survey.json", survey)], scene)
@@ -132,5 +132,68 @@ test "a place's name is the same however its letters were typed" with scenarios 
     write_file("survey.json", survey.replace("Far side", typed))
     expect run_command("plan survey.json")
       == CommandResult { exit_code: 2, stderr: "driftnet: two places are named {typed}\n" }
+  })
+}
+
+// Expects both commands to give this message, and no advice.
+fn expect_mistake(survey: Str, place: Str, time: Str, message: Str) {
+  with_survey(survey, () => {
+    for command in ["plan survey.json", "follow survey.json '{place}' '{time}'"] {
+      expect run_command(command) == CommandResult { exit_code: 2, stderr: "driftnet: {message}\n" }
+    }
+  })
+}
+
+const ferry_plan: Str = """
+  Ghat
+  Set               Haul by  Net out  Hectares  Cubic metres  Limit
+  2027-02-28 20:00  20:32    20:52        17.7     1,063,736  snag: Old ferry
+
+  Best: Set at Ghat at 2027-02-28 20:00, and begin hauling by 20:32 (snag: Old ferry).
+  That sweeps 17.7 hectares, or 1,063,736 cubic metres.
+
+  """
+
+test "a snag whose east and north were swapped is a mistake" with scenarios {
+  (survey, place, time, name) = each(
+    (meghna_survey.replace("[1330, 4500]", "[4500, 1330]"), "North ghat", "13:00", "Sunken launch"),
+    (ferry_survey.replace("[200, 8000]", "[8000, 200]"), "Ghat", "20:00", "Old ferry"),
+  )
+
+  expect_mistake(survey, place, "2027-02-28 {time}", "the snag {name} is too far from the chart")
+}
+
+test "a hazard that's just too far from the chart is named, with its kind" with scenarios {
+  outer = `{"name": "Outer", "outline": [[0, 20130], [1000, 20130], [1000, 21000], [0, 21000]]}`
+  (list, entry, named) = each(
+    ("snags", `{"name": "Jetty", "at": [-142, 6000], "radius_m": 15}`, "snag Jetty"),
+    ("lanes", outer, "shipping lane Outer"),
+    ("sanctuaries", outer, "sanctuary Outer"),
+  )
+
+  survey = with_entry(ferry_survey, list, entry)
+  expect_mistake(survey, "Ghat", "2027-02-28 20:00", "the {named} is too far from the chart")
+}
+
+test "a snag that's just near enough to the chart is accepted" with scenarios {
+  jetty = `{"name": "Jetty", "at": [-138, 6000], "radius_m": 15}`
+  with_survey(with_entry(ferry_survey, "snags", jetty), () => {
+    expect run_command("plan survey.json") == CommandResult { stdout: ferry_plan }
+  })
+}
+
+test "a sanctuary that surrounds the whole chart is accepted, and kept to" with scenarios {
+  outline = "[[-5000, -5000], [6000, -5000], [6000, 25000], [-5000, 25000]]"
+  sanctuary = `{"name": "Whole river", "outline": ` + outline + "}"
+  stdout = """
+    Ghat
+    Set               Haul by    Net out  Hectares  Cubic metres  Limit
+    2027-02-28 20:00  DON'T SET  -               -             -  sanctuary: Whole river
+
+    None of these drifts can be recommended.
+
+    """
+  with_survey(with_entry(ferry_survey, "sanctuaries", sanctuary), () => {
+    expect run_command("plan survey.json") == CommandResult { exit_code: 1, stdout }
   })
 }
