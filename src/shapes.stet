@@ -209,3 +209,34 @@ fn edges_meet(a: Point, b: Point, c: Point, d: Point) -> Bool {
     and turn(a, b, c) * turn(a, b, d) <= 0
     and turn(c, d, a) * turn(c, d, b) <= 0
 }
+
+// How far it is along each of two edges, as fractions with one denominator.
+pub spec data Ways { first: Int, second: Int, under: Int }
+
+// Whether the points that far from a to b and from c to d are at most `gap` apart.
+pub spec fn are_within_at(a: Point, b: Point, c: Point, d: Point, ways: Ways, gap: Int) -> Bool {
+  x = (a.x - c.x) * ways.under + (b.x - a.x) * ways.first - (d.x - c.x) * ways.second
+  y = (a.y - c.y) * ways.under + (b.y - a.y) * ways.first - (d.y - c.y) * ways.second
+  ways.under > 0
+    and 0 <= ways.first <= ways.under
+    and 0 <= ways.second <= ways.under
+    and x * x + y * y <= gap * gap * ways.under * ways.under
+}
+
+pub spec fn are_within(a: Point, b: Point, c: Point, d: Point, gap: Int) -> Bool {
+  any ways: Ways { are_within_at(a, b, c, d, ways, gap) }
+}
+
+// Whether some part of a shape is at most `gap` from some part of a polygon, counting the insides
+// of both.
+pub spec fn is_within(shape: Shape, gap: Int, ring: Ring) -> Bool {
+  match shape {
+    :disc(center, radius) => covers(:polygon(ring), center.x, center.y)
+      or any j in 1..ring.size { are_within(center, center, ring[j - 1], ring[j], radius + gap) }
+    :polygon(outline) => covers(:polygon(ring), outline[0].x, outline[0].y)
+      or covers(shape, ring[0].x, ring[0].y)
+      or any i in 1..outline.size {
+        any j in 1..ring.size { are_within(outline[i - 1], outline[i], ring[j - 1], ring[j], gap) }
+      }
+  }
+}

@@ -8,7 +8,7 @@ import ./hazards { Hazard, Hazards, Kind }
 import ./mistake { Mistake }
 import ./rig { Design, Rig, is_cut_from }
 import ./river { Position, River, Section, vector_of }
-import ./shapes { Point, Shape, meets_itself }
+import ./shapes { Point, Shape, is_within, meets_itself }
 import ./tide { TideTable }
 
 type Distance = F64 where 0.0 <= it <= 10_000.0, "must be from 0 to 10000"
@@ -62,6 +62,13 @@ pub fn Survey.read(text: Str) -> Survey {
       and is_cut_from(rig.links, file.net)
       and identical(tides, file.tides)
       and identical(result.places, file.places)
+  }
+
+  // No hazard is further from the chart than the clearance and 100 m.
+  claim if succeeds {
+    every hazard in result.hazards.marked {
+      is_near_chart(hazard.shape, result.hazards.clearance + 1000, decode(text).river)
+    }
   }
 
   file = decode(text)
@@ -147,6 +154,15 @@ spec fn marks_area(hazard: Hazard, kind: Kind, area: Area) -> Bool {
 
 spec fn is_rounded_up(decimetres: Int, metres: F64) -> Bool {
   metres * 10.0 <= F64(decimetres) <= metres * 10.0 + 1.000_001
+}
+
+// Whether a shape is at most `gap` decimetres from what lies between one section and the next.
+spec fn is_near_chart(shape: Shape, gap: Int, sections: [Section]) -> Bool {
+  any i in 1..sections.size {
+    (upper, lower) = (sections[i - 1], sections[i])
+    corners = [upper.left, lower.left, lower.right, upper.right, upper.left]
+    is_within(shape, gap, corners.map(corner => on_grid(corner)))
+  }
 }
 
 fn hazards_of(file: SurveyFile) -> Hazards {
