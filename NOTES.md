@@ -7,7 +7,6 @@
 - **What is the "water swept"?** For now it's both the area that the net passes over and the volume that its hanging mesh passes through, up to the start of the haul. Drifts are ranked by the volume.
 - **How much should be allowed for currents that were measured wrongly?** For now nothing is, apart from the clearance and any spare minutes that the crew adds to its haul. A net that drifts for an hour at 1 m/s is 180 m further on if the current is 5% faster.
 - **Can a tide here take over 10 hours to rise or fall?** For now it can't, because a slower one looks just like a table with a turn left out. So a river with only one tide a day can't be entered.
-- **Is a hazard that's nowhere near the chart a mistake?** For now it isn't, so that one list can serve several charts. But a snag whose east and north were swapped then protects nothing, and nobody is told. Nor is anybody told of a closed date in the wrong year.
 - **Does a fold within one panel count?** For now only a whole panel can fold back. So a net that's entered as one long panel never folds, and fishes until it loses its spread.
 - **Do any nets have a few panels that are heavy enough to anchor the rest?** For now a panel on the bed holds the others back by no more than its share of the mesh. So such a net is shown drifting when it would stand still.
 
@@ -18,6 +17,8 @@
 4. The net is still spread when we're told to begin hauling.
 5. The hauling time is the latest one that works, so we don't lose fishing time for nothing.
 6. Nothing is recommended on a guess: not beyond the chart or the tide table, and not from a survey with a misspelled or missing list of hazards.
+7. We never get advice from a survey with a hazard that's further from the chart than the clearance plus 100 m.
+8. A hazard that's on the chart or near it is never refused for where it lies, however large it is.
 
 ## Other rules
 - Spread is the distance between the net's ends across the channel, as a share of its length. So a straight net that lies along the current isn't spread.

@@ -37,10 +37,13 @@ Start from a copy of [examples/meghna.json](examples/meghna.json), whose figures
 | `places` | Each has a `name`, the position `from` where the first panel starts, and the bearing `toward` which the net is laid. |
 | `times` | Each has a `first` time, and may repeat `every_minutes` (60) until a `last`. Every place is tried at every time. |
 
+**A snag, lane or sanctuary that's too far from the chart is a mistake.** That's when all of it lies further from the chart than the clearance plus 100 m, give or take half a metre. The chart is everything between the banks, wet or dry, from the first section to the last. The distance is measured from a snag's edge, and from any part of an area, its inside included. So a list that serves several charts has to be trimmed for each. A misplaced hazard that lands on or near the chart still goes unnoticed.
+
 ## What's proved
 The proofs begin with the survey as it was decoded from JSON, and end with the advice that `plan` and `follow` hand over to be printed. They're about the net as the program moves it, in steps of five seconds on a grid of 10 cm. They don't say that a real net moves that way, or that the program can't crash.
 
 - **The survey.** Every snag, lane, sanctuary and closed date reaches the checks, and so do the crew's figures, the panels, the tides and the places. Radii and the clearance are rounded up, and the clearance gets 10 cm more. Centres and corners go to the nearest point of the grid.
+- **Misplaced hazards.** A survey is only accepted if some part of each snag, lane and sanctuary is within the clearance plus 100 m of the chart, with those roundings and the ends of the sections on the grid. That a nearer one is never refused is only tested.
 - **The track.** Each place gets advice for each starting time. Its track begins at that place and time, and holds every joint of the net at every step. It only stops early if the model can't move the net on.
 - **Hazards.** A recommended drift keeps its clearance from every snag, lane and sanctuary until the haul is over. That holds for the net between its joints, and between steps.
 - **Closed dates.** No minute from setting the net to the end of the haul is on a closed date.
@@ -57,6 +60,7 @@ The survey's ranges, tides, sections and outlines, and that each volume swept is
 - The motion itself: tides, currents, sinking, bowing, that no link stretches, that the tensions balance, and that drawing the line tight doesn't pass one joint over another. Some of it is compared with answers worked out by hand.
 - That a net can be set and moved in open water, that it stops at a shoal or at a bank between its joints, and which of a bank, a shoal, the chart or the tide table is named.
 - The clearance in metres, without the grid, and so that the extra 10 cm makes up for the rounding. It's measured from snags, lanes and sanctuaries in a bending river, on the ebb, on the flood, and with the tide turning either way during the haul.
+- That a hazard is accepted or refused to within half a metre of the limit, measured without the grid. That's tried on bending rivers, with hazards that lie beside, across, inside or around them.
 - Measuring the water swept.
 - Decoding the survey, accepting a sound one, charting its river, listing its starting times, and printing the report.
 - Size: a 2 km net on a 100 km chart with 1,000 snags takes about 0.4 seconds of one core for each four-hour drift.

@@ -35,6 +35,13 @@ pub fn Bounds.joined(self, other: Bounds) -> Bounds {
 // The corners of a polygon, with the first one repeated at the end.
 pub type Ring = List<Point> where it.size >= 2 and it[0] == it[it.size - 1]
 
+// The smallest rectangle that holds a ring, with a margin on each side.
+pub fn Bounds.around_ring(ring: Ring, margin: Size) -> Bounds {
+  var bounds = Bounds.around(ring[0], margin)
+  for corner in ring { bounds = bounds.joined(Bounds.around(corner, margin)) }
+  bounds
+}
+
 pub type Shape = disc(center: Point, radius: Size) | polygon(Ring)
 
 // Whether a point is in a shape or on its rim. It's in a polygon if a ray from it crosses an odd
@@ -231,12 +238,68 @@ pub spec fn are_within(a: Point, b: Point, c: Point, d: Point, gap: Int) -> Bool
 // of both.
 pub spec fn is_within(shape: Shape, gap: Int, ring: Ring) -> Bool {
   match shape {
-    :disc(center, radius) => covers(:polygon(ring), center.x, center.y)
-      or any j in 1..ring.size { are_within(center, center, ring[j - 1], ring[j], radius + gap) }
+    :disc(center, radius) => covers(:polygon(ring), center.x, center.y) or any j in 1..ring.size {
+      are_within(center, center, ring[j - 1], ring[j], radius + gap)
+    }
     :polygon(outline) => covers(:polygon(ring), outline[0].x, outline[0].y)
       or covers(shape, ring[0].x, ring[0].y)
       or any i in 1..outline.size {
-        any j in 1..ring.size { are_within(outline[i - 1], outline[i], ring[j - 1], ring[j], gap) }
+        any j in 1..ring.size {
+          are_within(outline[i - 1], outline[i], ring[j - 1], ring[j], gap)
+        }
       }
   }
+}
+
+pub fn Shape.comes_within(self, gap: Size, ring: Ring) -> Bool {
+  claim if result { is_within(self, gap, ring) }
+
+  match self {
+    :disc(center, radius) => polygon_touches(ring, Bounds.around(center, 0))
+      or rims_come_within([center, center], ring, radius + gap)
+    :polygon(outline) => polygon_touches(ring, Bounds.around(outline[0], 0))
+      or polygon_touches(outline, Bounds.around(ring[0], 0))
+      or rims_come_within(outline, ring, gap)
+  }
+}
+
+fn rims_come_within(first: [Point], second: [Point], gap: Int) -> Bool {
+  for i in 1..first.size {
+    for j in 1..second.size {
+      if edges_come_within(first[i - 1], first[i], second[j - 1], second[j], gap) { return true }
+    }
+  }
+
+  false
+}
+
+// Two edges that don't cross are nearest at an end of one of them.
+fn edges_come_within(a: Point, b: Point, c: Point, d: Point, gap: Int) -> Bool {
+  claim if result { are_within(a, b, c, d, gap) } by {
+    within_if_crossing(a, b, c, d, gap)
+    within_if_an_end_is(a, b, c, d, gap)
+  }
+
+  (turn(a, b, c) * turn(a, b, d) < 0 and turn(c, d, a) * turn(c, d, b) < 0)
+    or is_near_edge(a, c, d, gap)
+    or is_near_edge(b, c, d, gap)
+    or is_near_edge(c, a, b, gap)
+    or is_near_edge(d, a, b, gap)
+}
+
+fn is_near_edge(point: Point, a: Point, b: Point, gap: Int) -> Bool {
+  claim if result { are_within(point, point, a, b, gap) } by {
+    within_if_nearest_is(point, a, b, gap)
+  }
+
+  (x, y) = (i128(point.x - a.x), i128(point.y - a.y))
+  (east, north) = (i128(b.x - a.x), i128(b.y - a.y))
+  (along, whole) = (x * east + y * north, east * east + north * north)
+  if along <= 0 { return x * x + y * y <= gap * gap }
+  if along >= whole {
+    return (x - east) * (x - east) + (y - north) * (y - north) <= gap * gap
+  }
+
+  aside = y * east - x * north
+  aside * aside <= whole * (gap * gap)
 }

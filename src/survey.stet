@@ -8,8 +8,11 @@ import ./hazards { Hazard, Hazards, Kind }
 import ./mistake { Mistake }
 import ./rig { Design, Rig, is_cut_from }
 import ./river { Position, River, Section, vector_of }
-import ./shapes { Point, Shape, is_within, meets_itself }
+import ./shapes { Bounds, Point, Ring, Shape, is_within, meets_itself }
 import ./tide { TideTable }
+
+// A hazard may lie this many decimetres further from the chart than the clearance.
+const leeway = 1000
 
 type Distance = F64 where 0.0 <= it <= 10_000.0, "must be from 0 to 10000"
 
@@ -80,7 +83,7 @@ pub fn Survey.read(text: Str) -> Survey {
     least_spread_percent: file.crew.least_spread_percent,
   }
 
-  Survey {
+  survey = Survey {
     fishery: Fishery {
       river: River.new(file.river),
       tides: file.tides,
@@ -92,6 +95,9 @@ pub fn Survey.read(text: Str) -> Survey {
     places: file.places,
     starts: starts_of(file.times, file.tides),
   }
+
+  validate_positions(survey.hazards, file.river)
+  survey
 }
 
 fn decode(text: Str) -> SurveyFile {
@@ -158,11 +164,19 @@ spec fn is_rounded_up(decimetres: Int, metres: F64) -> Bool {
 
 // Whether a shape is at most `gap` decimetres from what lies between one section and the next.
 spec fn is_near_chart(shape: Shape, gap: Int, sections: [Section]) -> Bool {
-  any i in 1..sections.size {
-    (upper, lower) = (sections[i - 1], sections[i])
-    corners = [upper.left, lower.left, lower.right, upper.right, upper.left]
-    is_within(shape, gap, corners.map(corner => on_grid(corner)))
+  any i in 0..sections.size - 1 {
+    any ring: Ring {
+      outlines(ring, sections[i], sections[i + 1]) and is_within(shape, gap, ring)
+    }
   }
+}
+
+spec fn outlines(ring: Ring, upper: Section, lower: Section) -> Bool {
+  ring.size == 5
+    and is_nearest(ring[0], upper.left[0], upper.left[1])
+    and is_nearest(ring[1], lower.left[0], lower.left[1])
+    and is_nearest(ring[2], lower.right[0], lower.right[1])
+    and is_nearest(ring[3], upper.right[0], upper.right[1])
 }
 
 fn hazards_of(file: SurveyFile) -> Hazards {
@@ -179,6 +193,37 @@ fn hazards_of(file: SurveyFile) -> Hazards {
 
   // The net and the hazards may each be rounded by half a decimetre, so one more makes up for that.
   Hazards { marked, clearance: decimetres_up(file.crew.clearance_m) + 1 }
+}
+
+// A hazard that's far from the chart protects nothing, and was probably meant to be somewhere else.
+fn validate_positions(hazards: Hazards, sections: [Section]) {
+  claim if succeeds {
+    every hazard in hazards.marked {
+      is_near_chart(hazard.shape, hazards.clearance + 1000, sections)
+    }
+  }
+
+  gap = hazards.clearance + leeway
+  reaches = List.filled_by(sections.size - 1, i => Reach(sections[i], sections[i + 1], gap))
+  for hazard in hazards.marked {
+    Hazard { kind, name, shape } = hazard
+    if not reaches.any(
+      reach => shape.touches(reach.around) and shape.comes_within(gap, reach.ring)
+    ) {
+      fail Mistake { message: "the {kind.noun} {name} is too far from the chart" }
+    }
+  }
+}
+
+// The chart between two sections. Most hazards miss the rectangle around it, which saves measuring.
+data Reach { ring: Ring, around: Bounds }
+
+fn Reach.new(upper: Section, lower: Section, margin: Size) -> Reach {
+  claim outlines(result.ring, upper, lower)
+
+  first = on_grid(upper.left)
+  ring: Ring = [first, on_grid(lower.left), on_grid(lower.right), on_grid(upper.right), first]
+  Reach { ring, around: Bounds.around_ring(ring, margin) }
 }
 
 fn on_grid(position: Position) -> Point {

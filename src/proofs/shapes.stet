@@ -1,5 +1,6 @@
 // Why one corner of a rectangle can stand for all of it, when no edge of a polygon meets it, and
-// why an edge meets a rectangle just when no straight line separates them.
+// why an edge meets a rectangle just when no straight line separates them. Then, which points of
+// two edges show that they come within a gap.
 part of shapes
 
 // Whether all four corners of the rectangle are to the left of the line from a to b.
@@ -213,4 +214,113 @@ proof fn enters(a: Point, b: Point, bounds: Bounds) {
   between_entry_and_exit(a.x, b.x, bounds.west, bounds.east, way)
   between_entry_and_exit(a.y, b.y, bounds.south, bounds.north, way)
   prove is_in_at(a, b, way, region_of(bounds))
+}
+
+proof fn within_at(a: Point, b: Point, c: Point, d: Point, ways: Ways, gap: Int) {
+  claim if are_within_at(a, b, c, d, ways, gap) { are_within(a, b, c, d, gap) }
+}
+
+// The nearest part of an edge is one of its ends, or the foot of the perpendicular.
+proof fn within_if_nearest_is(point: Point, a: Point, b: Point, gap: Int) {
+  spec x = point.x - a.x
+  spec y = point.y - a.y
+  spec east = b.x - a.x
+  spec north = b.y - a.y
+  spec along = x * east + y * north
+  spec whole = east * east + north * north
+  spec aside = y * east - x * north
+  claim if x * x + y * y <= gap * gap { are_within(point, point, a, b, gap) }
+  claim if (x - east) * (x - east) + (y - north) * (y - north) <= gap * gap {
+    are_within(point, point, a, b, gap)
+  }
+
+  claim if 0 < along < whole and aside * aside <= whole * (gap * gap) {
+    are_within(point, point, a, b, gap)
+  }
+
+  within_at(point, point, a, b, Ways { first: 0, second: 0, under: 1 }, gap)
+  within_at(point, point, a, b, Ways { first: 0, second: 1, under: 1 }, gap)
+  foot_is_within(x, y, east, north, gap)
+  within_at(point, point, a, b, Ways { first: 0, second: along, under: whole }, gap)
+}
+
+proof fn foot_is_within(x: Int, y: Int, east: Int, north: Int, gap: Int) {
+  spec along = x * east + y * north
+  spec whole = east * east + north * north
+  spec aside = y * east - x * north
+  spec off_x = x * whole - east * along
+  spec off_y = y * whole - north * along
+  claim if aside * aside <= whole * (gap * gap) {
+    off_x * off_x + off_y * off_y <= gap * gap * whole * whole
+  }
+
+  prove off_x == -north * aside and off_y == east * aside
+  scaled_aside(east, north, aside, whole, off_x, off_y, gap)
+}
+
+proof fn scaled_aside(
+  east: Int,
+  north: Int,
+  aside: Int,
+  whole: Int,
+  off_x: Int,
+  off_y: Int,
+  gap: Int,
+) {
+  require whole == east * east + north * north, off_x == -north * aside, off_y == east * aside
+  claim if aside * aside <= whole * (gap * gap) {
+    off_x * off_x + off_y * off_y <= gap * gap * whole * whole
+  }
+
+  prove off_x * off_x + off_y * off_y == aside * aside * whole
+}
+
+// Edges that cross have a point in common.
+proof fn within_if_crossing(a: Point, b: Point, c: Point, d: Point, gap: Int) {
+  claim if side(a, b, c.x, c.y).sign() * side(a, b, d.x, d.y).sign() < 0
+      and side(c, d, a.x, a.y).sign() * side(c, d, b.x, b.y).sign() < 0 {
+    are_within(a, b, c, d, gap)
+  }
+
+  first = side(c, d, a.x, a.y)
+  second = -side(a, b, c.x, c.y)
+  under = first - side(c, d, b.x, b.y)
+  prove under == second + side(a, b, d.x, d.y)
+  prove (a.x - c.x) * under + (b.x - a.x) * first - (d.x - c.x) * second == 0
+  prove (a.y - c.y) * under + (b.y - a.y) * first - (d.y - c.y) * second == 0
+  within_at(a, b, c, d, Ways { first, second, under }, gap)
+  within_at(a, b, c, d, Ways { first: -first, second: -second, under: -under }, gap)
+}
+
+proof fn within_if_an_end_is(a: Point, b: Point, c: Point, d: Point, gap: Int) {
+  claim if are_within(a, a, c, d, gap)
+      or are_within(b, b, c, d, gap)
+      or are_within(c, c, a, b, gap)
+      or are_within(d, d, a, b, gap) {
+    are_within(a, b, c, d, gap)
+  }
+
+  prove every ways: Ways {
+    if are_within_at(a, a, c, d, ways, gap) { are_within(a, b, c, d, gap) }
+  } by {
+    within_at(a, b, c, d, Ways { ..ways, first: 0 }, gap)
+  }
+
+  prove every ways: Ways {
+    if are_within_at(b, b, c, d, ways, gap) { are_within(a, b, c, d, gap) }
+  } by {
+    within_at(a, b, c, d, Ways { ..ways, first: ways.under }, gap)
+  }
+
+  prove every ways: Ways {
+    if are_within_at(c, c, a, b, ways, gap) { are_within(a, b, c, d, gap) }
+  } by {
+    within_at(a, b, c, d, Ways { ..ways, first: ways.second, second: 0 }, gap)
+  }
+
+  prove every ways: Ways {
+    if are_within_at(d, d, a, b, ways, gap) { are_within(a, b, c, d, gap) }
+  } by {
+    within_at(a, b, c, d, Ways { ..ways, first: ways.second, second: ways.under }, gap)
+  }
 }
