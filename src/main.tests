@@ -197,3 +197,24 @@ test "a sanctuary that surrounds the whole chart is accepted, and kept to" with 
     expect run_command("plan survey.json") == CommandResult { exit_code: 1, stdout }
   })
 }
+
+test "closed dates that were left in last year are a mistake" with scenarios {
+  stale = `"first": "2026-03-01", "last": "2026-04-30"`
+  (survey, place, time) = each(
+    (
+      meghna_survey.replace(`"first": "2027-03-01", "last": "2027-04-30"`, stale),
+      "North ghat",
+      "23:45",
+    ),
+    (with_entry(ferry_survey, "closed", `{"name": "Jatka ban", ` + stale + "}"), "Ghat", "20:00"),
+  )
+
+  expect_mistake(survey, place, "2027-02-28 {time}", "the closed dates of Jatka ban ended in 2026")
+}
+
+test "closed dates that ended earlier in the same year are accepted" with scenarios {
+  winter = `{"name": "Winter ban", "first": "2026-11-01", "last": "2027-01-01"}`
+  with_survey(with_entry(ferry_survey, "closed", winter), () => {
+    expect run_command("plan survey.json") == CommandResult { stdout: ferry_plan }
+  })
+}
