@@ -74,6 +74,13 @@ pub fn Survey.read(text: Str) -> Survey {
     }
   }
 
+  // No closed period ended in a year before that of the earliest proposed time.
+  claim if succeeds {
+    every closure in result.closures {
+      any run in decode(text).times { run.first.date().year <= closure.last.year }
+    }
+  }
+
   file = decode(text)
   file.tides.validate()
   validate_places(file.places)

@@ -1,4 +1,4 @@
-import ./helpers { at, canal_survey }
+import ./helpers { at, canal_survey, ferry_survey, with_entry }
 import ./shapes { Point }
 
 fn mistake_with(right: Str, wrong: Str) -> Text {
@@ -127,4 +127,47 @@ test "whichever field is misspelled, the message gives its line and no other" {
       expect message.words().filter(word => word == "line").size == 1
     }
   }
+}
+
+type Year = Int where 3 <= it <= 9997
+type YearsOn = Int where -2 <= it <= 1
+type Periods = List<(YearsOn, Day)> where it.size <= 4
+
+table Day   | text: Str {
+  first_day | "01-01"
+  midsummer | "06-30"
+  last_day  | "12-31"
+}
+
+// The tides run from one year into the next, and the times may be on either side of midnight.
+test "closed dates are a mistake just when they end in a year before the earliest time's" (
+  year: Year,
+  offsets: [Offset; 2],
+  periods: Periods,
+) {
+  eve = "{year.zero_pad(4)}-12-31"
+  times = offsets.map(offset => `{"first": "` + "{at("{eve} 21:00").plus(offset)}" + `"}`)
+  var survey = ferry_survey
+    .replace(`{"first": "2027-02-28 20:00"}`, "TIMES")
+    .replace("2027-02-28", eve)
+    .replace("2027-03-01", "{(year + 1).zero_pad(4)}-01-01")
+    .replace("TIMES", times.join(", "))
+  earliest_year = if offsets.all(offset => offset >= 180) { year + 1 } else { year }
+
+  var mistakes = List<Text>()
+  for i, (years_on, day) in periods {
+    last = "{(year + years_on).zero_pad(4)}-{day.text}"
+    dates = "\"first\": \"{(year - 3).zero_pad(4)}-01-01\", \"last\": \"{last}\""
+    survey = with_entry(survey, "closed", "\{\"name\": \"Ban {i}\", {dates}}")
+    if year + years_on < earliest_year {
+      mistakes.push("the closed dates of Ban {i} ended in {year + years_on}")
+    }
+  }
+
+  _ = Survey.read(survey) catch e {
+    expect mistakes.has(e.message)
+    return
+  }
+
+  expect mistakes.is_empty()
 }
