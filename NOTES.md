@@ -17,7 +17,7 @@
 4. The net is still spread when we're told to begin hauling.
 5. The hauling time is the latest one that works, so we don't lose fishing time for nothing.
 6. Nothing is recommended on a guess: not beyond the chart or the tide table, and not from a survey with a misspelled or missing list of hazards.
-7. We never get advice from a survey with a hazard that's further from the chart than the clearance plus 100 m.
+7. We never get advice from a survey with a hazard that's further from the chart than the clearance plus 100 m, or with a closed period from a year before that of its earliest time.
 8. A hazard that's on the chart or near it is never refused for where it lies, however large it is.
 
 ## Other rules
@@ -25,6 +25,7 @@
 - The haul begins before the net first loses its spread or a panel folds back, even if it would open again. That's looked at once a minute. It may bunch during the haul.
 - Hauling times are whole minutes, rounded down. A drift is recommended if it leaves at least one minute of fishing.
 - The net has to be out by 23:59 before a closed date.
+- The year of a closed period is compared with the survey's `times`, and not with today's date or the time that's given to `follow`.
 - The clearance is kept around a rectangle that holds each link of up to 10 m, so a net may be stopped by a hazard that's somewhat further off, most of all on a diagonal.
 - The net has to be out before it reaches a bank, an end of the chart, water under half a metre deep, or a time that the tide table doesn't cover. Banks and shoals get no clearance, but count however narrow they are. The depth is taken over a patch around each link, so a shoal may stop a net that's a few metres off.
 - With a lag in the current, the tide table also has to cover the time that much earlier, or later if the lag is negative.

@@ -39,11 +39,14 @@ Start from a copy of [examples/meghna.json](examples/meghna.json), whose figures
 
 **A snag, lane or sanctuary that's too far from the chart is a mistake.** That's when all of it lies further from the chart than the clearance plus 100 m, give or take half a metre. The chart is everything between the banks, wet or dry, from the first section to the last. The distance is measured from a snag's edge, and from any part of an area, its inside included. So a list that serves several charts has to be trimmed for each. A misplaced hazard that lands on or near the chart still goes unnoticed.
 
+**A closed period from an earlier year is a mistake.** That's when its `last` date is in a calendar year before that of the earliest time under `times`. One that ended earlier in the same year is accepted. Other wrong dates still go unnoticed, such as a wrong month, a year that's too late, or last winter's ban if it ended this January.
+
 ## What's proved
 The proofs begin with the survey as it was decoded from JSON, and end with the advice that `plan` and `follow` hand over to be printed. They're about the net as the program moves it, in steps of five seconds on a grid of 10 cm. They don't say that a real net moves that way, or that the program can't crash.
 
 - **The survey.** Every snag, lane, sanctuary and closed date reaches the checks, and so do the crew's figures, the panels, the tides and the places. Radii and the clearance are rounded up, and the clearance gets 10 cm more. Centres and corners go to the nearest point of the grid.
 - **Misplaced hazards.** A survey is only accepted if some part of each snag, lane and sanctuary is within the clearance plus 100 m of the chart, with those roundings and the ends of the sections on the grid. That a nearer one is never refused is only tested.
+- **Old closed dates.** A survey is only accepted if no closed period ended in a year before that of its earliest time. That a later one is never refused is only tested.
 - **The track.** Each place gets advice for each starting time. Its track begins at that place and time, and holds every joint of the net at every step. It only stops early if the model can't move the net on.
 - **Hazards.** A recommended drift keeps its clearance from every snag, lane and sanctuary until the haul is over. That holds for the net between its joints, and between steps.
 - **Closed dates.** No minute from setting the net to the end of the haul is on a closed date.

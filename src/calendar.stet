@@ -27,7 +27,13 @@ pub LocalTime is FromText {
 
 pub fn LocalTime.plus(self, minutes: Int) -> LocalTime { LocalTime { minutes: @minutes + minutes } }
 
-pub fn LocalTime.date(self) -> time.Date { time.date(Moment.from_seconds(@minutes * 60)) }
+pub fn LocalTime.date(self) -> time.Date {
+  claim every date: time.Date {
+    if date.day_number() == @minutes.floor_div(1440) { result == date }
+  }
+
+  time.date(Moment.from_seconds(@minutes * 60))
+}
 
 // The time of day, with its date only if that isn't the start's.
 pub fn LocalTime.seen_from(self, start: LocalTime) -> Text {

@@ -106,7 +106,7 @@ test "the printed times keep off a closed date, on both sides of it" with scenar
     (day, "{eve} 23:39", " (closed date: Jatka ban)."),
     (eve, "{eve} 23:59", " (closed date: Jatka ban)."),
     (eve, "{day} 00:00", ", and begin hauling by 02:00 (longest drift)."),
-    ("1999-01-01", "{eve} 23:00", ", and begin hauling by {day} 01:00 (longest drift)."),
+    ("{eve[..4]}-01-01", "{eve} 23:00", ", and begin hauling by {day} 01:00 (longest drift)."),
   )
 
   survey = canal_survey

@@ -104,6 +104,7 @@ pub fn Survey.read(text: Str) -> Survey {
   }
 
   validate_positions(survey.hazards, file.river)
+  validate_years(file.closed, file.times)
   survey
 }
 
@@ -288,4 +289,15 @@ fn starts_of(times: [Times], tides: TideTable) -> List<LocalTime> {
   starts.sort_by(start => start.minutes)
   starts.dedup()
   starts
+}
+
+// Closed dates from an earlier year close nothing, and were probably left over from its survey.
+fn validate_years(closures: [Closure], times: [Times]) {
+  earliest = times.min_by(run => run.first.minutes) else panic("a survey has times")
+  year = earliest.first.date().year
+  for closure in closures {
+    if closure.last.year < year {
+      fail Mistake { message: "the closed dates of {closure.name} ended in {closure.last.year}" }
+    }
+  }
 }
