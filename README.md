@@ -60,7 +60,7 @@ The proofs begin with the survey as it was decoded from JSON, and end with the a
 The survey's ranges, tides, sections and outlines, and that each volume swept is a number that isn't negative.
 
 ## What's only tested
-- The motion itself: tides, currents, sinking, bowing, that no link stretches, that the tensions balance, and that drawing the line tight doesn't pass one joint over another. Some of it is compared with answers worked out by hand.
+- The motion itself: tides, currents, sinking, bowing, that no link stretches, that the tensions balance, and that drawing the line tight doesn't pass one joint over another. Some of it is compared with answers worked out by hand, including measured bearings on the flood, on the ebb and on both.
 - That a net can be set and moved in open water, that it stops at a shoal or at a bank between its joints, and which of a bank, a shoal, the chart or the tide table is named.
 - The clearance in metres, without the grid, and so that the extra 10 cm makes up for the rounding. It's measured from snags, lanes and sanctuaries in a bending river, on the ebb, on the flood, and with the tide turning either way during the haul.
 - That a hazard is accepted or refused to within half a metre of the limit, measured without the grid. That's tried on bending rivers, with hazards that lie beside, across, inside or around them.

@@ -218,3 +218,24 @@ test "closed dates that ended earlier in the same year are accepted" with scenar
     expect run_command("plan survey.json") == CommandResult { stdout: ferry_plan }
   })
 }
+
+// Along the channel, the net would pass over 400 m from this snag.
+test "a flood that runs off the channel carries the net toward a snag" with scenarios {
+  stdout = """
+    Ghat
+    Set               Haul by  Net out  Hectares  Cubic metres  Limit
+    2027-03-01 02:00  02:32    02:52        17.4     1,046,911  snag: Old ferry
+
+    Best: Set at Ghat at 2027-03-01 02:00, and begin hauling by 02:32 (snag: Old ferry).
+    That sweeps 17.4 hectares, or 1,046,911 cubic metres.
+
+    """
+  survey = ferry_survey
+    .replace(`"flood_mps": 1`, `"flood_mps": 1, "flood_toward": 170`)
+    .replace("[200, 8000]", "[720, 12020]")
+    .replace("[150, 5000]", "[150, 15000]")
+    .replace("2027-02-28 20:00", "2027-03-01 02:00")
+  with_survey(survey, () => {
+    expect run_command("plan survey.json") == CommandResult { stdout }
+  })
+}

@@ -1,7 +1,7 @@
 import math { pi }
 import vectors { vec2 }
 import ./drift { Fishery }
-import ./helpers { at, canal_survey, distance_to_link, is_close, meghna_survey }
+import ./helpers { at, canal_survey, distance_to_link, ferry_survey, is_close, meghna_survey }
 import ./net { Net }
 import ./river { Reading, River, Section, Vector, heading, vector_of }
 
@@ -149,4 +149,30 @@ fn nearest_pass(survey: Survey, start: LocalTime, minutes: Int, point: Vector) -
   }
 
   nearest
+}
+
+type Veer = Int where 1 <= it <= 7
+
+// The net is set an hour before the current runs hardest, and is followed for that hour.
+test "a net goes where the survey's bearings say, on the ebb and on the flood" (veers: [Veer; 2]) {
+  (ebb_veer, flood_veer) =
+    each((0, veers[1]), (veers[0], 0), (veers[0], veers[1]), (-veers[0], -veers[1]))
+  var reading = `"flood_mps": 1`
+  if ebb_veer != 0 { reading += ", \"ebb_toward\": {ebb_veer.floor_mod(360)}" }
+  if flood_veer != 0 { reading += ", \"flood_toward\": {180 + flood_veer}" }
+  survey = Survey.read(ferry_survey.replace(`"flood_mps": 1`, reading))
+  place = Place { name: "midstream", from: [450.0, 10_000.0], toward: 90.0 }
+
+  (ebb, flood) = (heading(F64(ebb_veer.floor_mod(360))), heading(F64(180 + flood_veer)))
+  for (start, running, other) in [
+    ("2027-02-28 20:00", ebb, flood),
+    ("2027-03-01 02:00", flood, ebb),
+  ] {
+    // The current is halfway between the two at slack water, and swings from there as a sine.
+    way = ((running + other) / 2.0 * 3600.0 + (running - other) / 2.0 * (3.0 * 3600.0 / pi))
+      * 0.99914
+    moved = survey.fishery.follow(place, at(start)).snapshots[60].posture.first_end
+      - vector_of(place.from)
+    expect is_close((moved - way).length(), 0.0, 0.1)
+  }
 }

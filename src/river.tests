@@ -172,3 +172,26 @@ test "the water is nowhere deeper or faster than at the readings around it" (
   expect around.any(near => water.depth_m <= near.depth_m + full_ebb.height_m + 1e-6)
   expect around.any(near => water.current.length() <= near.ebb_mps + 1e-6)
 }
+
+type Measured = on_flood | on_ebb | on_both
+type Degrees = Int where 0 <= it <= 360
+
+test "the ebb and the flood each run on their own bearing, or else along the channel" (
+  bearings: [Degrees; 2],
+  speeds: [Speed; 2],
+) {
+  measured = each(Measured.all)
+  ebb_toward: Bearing? = if measured == :on_flood { none } else { F64(bearings[0]) }
+  flood_toward: Bearing? = if measured == :on_ebb { none } else { F64(bearings[1]) }
+  readings = [
+    Reading { ..reading(500.0, 10.0, speeds[0]), flood_mps: speeds[1], ebb_toward, flood_toward },
+  ]
+
+  river = River.new([section(0.0, readings), section(1000.0, readings)])
+  angles = [ebb_toward else 0.0, flood_toward else 180.0].map(degrees => degrees.to_radians())
+  ebb = vec2(angles[0].sin(), angles[0].cos()) * speeds[0]
+  flood = vec2(angles[1].sin(), angles[1].cos()) * speeds[1]
+  for (strength, current) in [(1.0, ebb), (-1.0, flood), (0.0, (ebb + flood) / 2.0)] {
+    expect river.has(500.0, 500.0, Tide { height_m: 0.0, ebb: strength }, 10.0, current)
+  }
+}
