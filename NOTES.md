@@ -1,14 +1,7 @@
 # Notes
 
 ## Open questions
-- **Is it safe to pass over a deep snag?** The spec doesn't say how tall a snag is. For now a snag reaches the surface, so no net may pass over one.
-- **Which part of the net is still out during a haul?** That depends on the end that the crew starts from. For now the whole net counts as drifting until the haul is over.
-- **Does setting the net take time?** The spec only counts hauling. For now the whole net is in the water, straight and at full length, at the starting time.
-- **What is the "water swept"?** For now it's both the area that the net passes over and the volume that its hanging mesh passes through, up to the start of the haul. Drifts are ranked by the volume.
-- **How much should be allowed for currents that were measured wrongly?** For now nothing is, apart from the clearance and any spare minutes that the crew adds to its haul. A net that drifts for an hour at 1 m/s is 180 m further on if the current is 5% faster.
-- **Can a tide here take over 10 hours to rise or fall?** For now it can't, because a slower one looks just like a table with a turn left out. So a river with only one tide a day can't be entered.
-- **Does a fold within one panel count?** For now only a whole panel can fold back. So a net that's entered as one long panel never folds, and fishes until it loses its spread.
-- **Do any nets have a few panels that are heavy enough to anchor the rest?** For now a panel on the bed holds the others back by no more than its share of the mesh. So such a net is shown drifting when it would stand still.
+None.
 
 ## Rules that must always hold
 1. We're never told to make a drift that touches a marked snag, shipping lane or sanctuary, from setting the net until the last of it is hauled in.
@@ -21,15 +14,19 @@
 8. A hazard that's on the chart or near it is never refused for where it lies, however large it is.
 
 ## Other rules
+- A snag reaches the surface, so no net may pass over one.
+- The whole net counts as drifting until the haul is over.
+- The water swept is both the area that the net passes over and the volume that its hanging mesh passes through, up to the start of the haul. Drifts are ranked by the volume.
+- None of our nets is meant to anchor. A panel on the bed holds the others back by no more than its share of the mesh.
 - Spread is the distance between the net's ends across the channel, as a share of its length. So a straight net that lies along the current isn't spread.
-- The haul begins before the net first loses its spread or a panel folds back, even if it would open again. That's looked at once a minute. It may bunch during the haul.
+- The haul begins before the net first loses its spread or a panel folds back, even if it would open again. That's looked at once a minute. It may bunch during the haul. Only a whole panel can fold, since a kink is no reason to haul.
 - Hauling times are whole minutes, rounded down. A drift is recommended if it leaves at least one minute of fishing.
 - The net has to be out by 23:59 before a closed date.
 - The year of a closed period is compared with the survey's `times`, and not with today's date or the time that's given to `follow`.
 - The clearance is kept around a rectangle that holds each link of up to 10 m, so a net may be stopped by a hazard that's somewhat further off, most of all on a diagonal.
 - The net has to be out before it reaches a bank, an end of the chart, water under half a metre deep, or a time that the tide table doesn't cover. Banks and shoals get no clearance, but count however narrow they are. The depth is taken over a patch around each link, so a shoal may stop a net that's a few metres off.
 - With a lag in the current, the tide table also has to cover the time that much earlier, or later if the lag is negative.
-- Turns of the tide that are over 10 and up to 14 hours apart have one missing between them, which is a mistake in the survey. Those that are further apart leave a gap in the table. A start in a gap isn't recommended, and a proposed time before or after the whole table is a mistake in the survey.
+- Our tides come twice a day, so none takes over 10 hours to rise or fall. Turns of the tide that are over 10 and up to 14 hours apart have one missing between them, which is a mistake in the survey. Those that are further apart leave a gap in the table. A start in a gap isn't recommended, and a proposed time before or after the whole table is a mistake in the survey.
 - The river is one channel, whose banks are straight between sections. Depth and current blend between readings, and fade to nothing at a bank that has no reading. That's a depth of zero before the tide is added, and a drying bank keeps its height to the shore.
 - A current with no bearing runs straight down each reach, keeping its share of the width, and turns at the next section. It takes the shortest way past a step in the bank, such as a groyne's side. That's a reach whose length is under a tenth of its width, and whose banks differ by over 45 degrees.
 - Currents on different bearings partly cancel as they blend: by 3% halfway between two that differ by 30 degrees.

@@ -19,7 +19,7 @@ Carries a fishing net down a tidal river, as a jointed line that bows, sinks and
 
 `follow` shows one drift every ten minutes: where the net's ends are, how spread it is, and how far it has bowed and sunk. Both exit with 0 if a drift is recommended, 1 if none is, and 2 for a mistake in the command or the survey.
 
-**The times are only as good as the survey.** The model is simple, has no wind or waves, and hasn't been compared with a real net. It makes too little of a few heavy panels that drag on the bed. If the river runs faster than was measured, the net reaches a snag sooner, so add some minutes to spare to `haul_minutes`.
+**The times are only as good as the survey.** The model is simple, has no wind or waves, and hasn't been compared with a real net. It makes too little of a few heavy panels that drag on the bed. Nothing is allowed for currents that were measured wrongly. If the river runs faster than was measured, the net reaches a snag sooner, so add some minutes to spare to `haul_minutes`.
 
 ## The survey
 Start from a copy of [examples/meghna.json](examples/meghna.json), whose figures are made up. A position is `[east, north]`, in metres from any fixed point, so UTM will do. A bearing is in degrees clockwise from north, and times are local. All ten parts are required, so write `[]` if there are no snags, lanes, sanctuaries or closed dates.
@@ -32,10 +32,10 @@ Start from a copy of [examples/meghna.json](examples/meghna.json), whose figures
 | `lanes`, `sanctuaries` | Each has a `name` and an `outline`, which lists its corners in order around it. |
 | `closed` | Each has a `name`, and its `first` and `last` closed dates. |
 | `tides` | `turns` lists the `time` and `height_m` of each high and low water. `measured_range_m` is the range of the tide on which the currents were measured. `current_lag_minutes` is how long after half tide they run hardest (0 if left out). |
-| `net` | The stretched `mesh_mm`, the `twine_mm` and the `panels` in order. A panel has a `length_m`, a `depth_m`, a number of `floats` that each hold up `float_lift_g`, and a number of `weights` that each weigh `weight_g` under water. |
+| `net` | The stretched `mesh_mm`, the `twine_mm` and the `panels` in order. A panel has a `length_m`, a `depth_m`, a number of `floats` that each hold up `float_lift_g`, and a number of `weights` that each weigh `weight_g` under water. Enter each panel as it's made, because a net that's entered as one panel never folds. |
 | `crew` | `haul_minutes` is how long a haul takes. You may add `longest_drift_minutes` (180), `least_spread_percent` (60) and the `clearance_m` to keep from every hazard (25). |
 | `places` | Each has a `name`, the position `from` where the first panel starts, and the bearing `toward` which the net is laid. |
-| `times` | Each has a `first` time, and may repeat `every_minutes` (60) until a `last`. Every place is tried at every time. |
+| `times` | Each has a `first` time, and may repeat `every_minutes` (60) until a `last`. Every place is tried at every time. A starting time is when the whole net is in the water. |
 
 **A snag, lane or sanctuary that's too far from the chart is a mistake.** That's when all of it lies further from the chart than the clearance plus 100 m, give or take half a metre. The chart is everything between the banks, wet or dry, from the first section to the last. The distance is measured from a snag's edge, and from any part of an area, its inside included. So a list that serves several charts has to be trimmed for each. A misplaced hazard that lands on or near the chart still goes unnoticed.
 
