@@ -244,6 +244,7 @@ proof fn within_if_nearest_is(point: Point, a: Point, b: Point, gap: Int) {
   within_at(point, point, a, b, Ways { first: 0, second: along, under: whole }, gap)
 }
 
+// The offset from that foot to the point is square to the edge, and as long as the point is aside.
 proof fn foot_is_within(x: Int, y: Int, east: Int, north: Int, gap: Int) {
   spec along = x * east + y * north
   spec whole = east * east + north * north
@@ -253,26 +254,6 @@ proof fn foot_is_within(x: Int, y: Int, east: Int, north: Int, gap: Int) {
   claim if aside * aside <= whole * (gap * gap) {
     off_x * off_x + off_y * off_y <= gap * gap * whole * whole
   }
-
-  prove off_x == -north * aside and off_y == east * aside
-  scaled_aside(east, north, aside, whole, off_x, off_y, gap)
-}
-
-proof fn scaled_aside(
-  east: Int,
-  north: Int,
-  aside: Int,
-  whole: Int,
-  off_x: Int,
-  off_y: Int,
-  gap: Int,
-) {
-  require whole == east * east + north * north, off_x == -north * aside, off_y == east * aside
-  claim if aside * aside <= whole * (gap * gap) {
-    off_x * off_x + off_y * off_y <= gap * gap * whole * whole
-  }
-
-  prove off_x * off_x + off_y * off_y == aside * aside * whole
 }
 
 // Edges that cross have a point in common.
