@@ -8,10 +8,13 @@ None.
 2. Our net is never in the water on a closed date, even for the last minute of a haul.
 3. The net keeps all of its panels, in their original order.
 4. The net is still spread when we're told to begin hauling.
-5. The hauling time is the latest one that works, so we don't lose fishing time for nothing.
+5. The hauling time is the latest one that works in every variant, so we don't lose fishing time for nothing.
 6. Nothing is recommended on a guess: not beyond the chart or the tide table, and not from a survey with a misspelled or missing list of hazards.
 7. We never get advice from a survey with a hazard that's further from the chart than the clearance plus 100 m, or with a closed period from a year before that of its earliest time.
 8. A hazard that's on the chart or near it is never refused for where it lies, however large it is.
+9. A drift that's recommended keeps every one of these rules in every variant of the survey's allowance.
+10. An allowance never makes a haul later, and never gets a drift recommended that isn't without it.
+11. A survey with no allowance, or all zeros, is only tried as surveyed. Its output says nothing of variants or an allowance, and takes no longer for them.
 
 ## Other rules
 - A snag reaches the surface, so no net may pass over one.
@@ -35,3 +38,7 @@ None.
 - Each place needs its own name. Capitals count, but whether a letter such as ড় was typed as one character or two doesn't.
 - An outline that crosses, touches or doubles back on itself is a mistake in the survey, and so is an unknown field.
 - Numbers have generous ranges, which catch slips and are named in the message. For example, a drift and a haul may each take up to 24 hours, and every panel has at least one float and one weight.
+- Only the survey as entered can hold a mistake. A variant's current may be over the 10 m/s that a reading may have, and a variant that starts off the chart or outside the tide table just can't be set.
+- An early or a late tide moves the ends of the tide table and its gaps too. Starting times and closed dates stay put.
+- Variants with fewer changes come first. Those with equally many go by their first change, then their second, then their third, in this order: faster current, slower current, early tide, late tide, net forward, net back.
+- A drift that isn't recommended gets the limit of the first variant that isn't, even if a later one would be stopped sooner.
