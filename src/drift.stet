@@ -1,6 +1,7 @@
 // Follows a net from where it's set, and records where it goes. Hazards and closed dates are for
 // the hauling module to judge.
 import json { Json }
+import ./allowance { Variant, as_surveyed }
 import ./calendar { LocalTime }
 import ./hazards { Frame, Kind, Track }
 import ./net { Aground, Net, Swept, is_laid, is_on_chart }
@@ -22,7 +23,38 @@ pub data Practice {
   least_spread_percent: Percent,
 }
 
-pub data Fishery { river: River, tides: TideTable, rig: Rig, practice: Practice }
+pub data Fishery {
+  river: River,
+  tides: TideTable,
+  rig: Rig,
+  practice: Practice,
+  // How far along its bearing the net is set from each place. This isn't added to the Place, since
+  // it may take the net beyond the range of a Position.
+  forward_m: Int = 0,
+}
+
+// The fishery as it would be if the survey were off in this way.
+pub fn Fishery.varied(self, variant: Variant) -> Fishery {
+  claim identical(result.rig, @rig) and result.practice == @practice
+  claim if variant == as_surveyed { identical(result, self) }
+
+  if variant == as_surveyed { return self }
+  Fishery {
+    river: @river.faster_by(variant.faster_percent),
+    tides: @tides.later_by(variant.later_minutes),
+    rig: @rig,
+    practice: @practice,
+    forward_m: @forward_m + variant.forward_m,
+  }
+}
+
+// Where the net's first panel starts.
+pub fn Fishery.first_end(self, place: Place) -> Vector {
+  claim if @forward_m == 0 { identical(result, vector_of(place.from)) }
+
+  if @forward_m == 0 { return vector_of(place.from) }
+  vector_of(place.from) + heading(place.toward) * F64(@forward_m)
+}
 
 // The net's first panel starts at `from`, and the rest lie in a straight line on the bearing.
 pub data Place { name: Text, from: Position, toward: Bearing }
@@ -121,7 +153,7 @@ pub fn Fishery.follow(self, place: Place, start: LocalTime) -> Drift {
   claim if succeeds {
     result.start == start
       and progress(self, place, start, 0) is some(first)
-      and is_laid(first.net, vector_of(place.from), heading(place.toward))
+      and is_laid(first.net, @first_end(place), heading(place.toward))
   }
 
   claim if succeeds { are_frames_of(result.track.frames, self, place, start) }
@@ -168,7 +200,7 @@ pub fn Fishery.follow(self, place: Place, start: LocalTime) -> Drift {
 
 fn Fishery.set(self, place: Place, start: LocalTime) -> Net {
   tide = @tides.at(start, 0.0) else fail Limit.no_tide
-  Net.set(@rig, vector_of(place.from), heading(place.toward), @river, tide) catch e {
+  Net.set(@rig, @first_end(place), heading(place.toward), @river, tide) catch e {
     fail match e {
       Aground(_) => Limit.aground
       Edge(_) => Limit.off_chart

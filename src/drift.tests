@@ -1,6 +1,8 @@
 import math { pi }
-import ./helpers { at, canal, fishery_on, is_close, midstream }
+import ./allowance { Allowance }
+import ./helpers { at, canal, fishery_on, is_close, meghna_survey, midstream, rewritten }
 import ./river { Coordinate, Depth, Reading, Section }
+import ./survey { Survey }
 
 test "the net goes as far as the tide's integral says, through the drift and the haul" {
   drift = fishery_on(canal(500.0, [1.0, 1.0])).follow(midstream, at("2027-01-09 18:00"))
@@ -194,4 +196,26 @@ test "with no bearings, a net passes a groyne or a creek as if it weren't there"
     expect is_close((snapshot.posture.first_end - plain.first_end).length(), 0.0)
     expect is_close(snapshot.posture.spread_percent, 100.0)
   }
+}
+
+// The second place is set on a slant, and the ebb has a measured bearing just above it.
+test "in each variant, the net goes where it would if the survey had said so" {
+  variant = each(Allowance { current_percent: 50, tide_minutes: 45, place_m: 130 }.variants())
+  text = meghna_survey.replace(`"longest_drift_minutes": 150`, `"longest_drift_minutes": 1`)
+  (survey, model) = (Survey.read(text), Survey.read(rewritten(text, variant)))
+  for start in [at("2027-02-28 12:30"), at("2027-02-28 18:30")] {
+    varied = survey.fishery.varied(variant).follow(survey.places[1], start)
+    expected = model.fishery.follow(model.places[1], start)
+    expect varied.ending == expected.ending and varied.track == expected.track
+  }
+}
+
+test "a variant may go beyond the ranges that a survey has to keep to" {
+  start = at("2027-01-09 21:00")
+  fishery = fishery_on(canal(500.0, [10.0, 10.0]))
+  faster = fishery.varied(Variant { faster_percent: 50 }).follow(midstream, start)
+  expect is_close(faster.snapshots[1].posture.first_end.y, 5000.0 + 0.99914 * 15.0 * 60.0, 0.1)
+
+  outermost = Place { ..midstream, from: [1e7, 5000.0] }
+  expect fishery.varied(Variant { forward_m: 500 }).follow(outermost, start) fails Limit.off_chart
 }

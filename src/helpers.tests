@@ -1,5 +1,6 @@
 // Values that the tests of several modules build.
 import time
+import ./allowance { Variant }
 import ./calendar { Closure, LocalTime }
 import ./drift { Fishery, Place, Practice }
 import ./hazards { Frame, Hazard, Track }
@@ -100,3 +101,41 @@ pub fn with_entry(survey: Str, list: Str, entry: Str) -> Text {
   comma = if after.starts_with("]") { "" } else { ", " }
   "{before}{opening}{entry}{comma}{after}"
 }
+
+// The example or the ferry survey as it would have been written, had the variant been measured.
+pub fn rewritten(survey: Str, variant: Variant) -> Text {
+  var text = "{survey}"
+  for field in [`"ebb_mps": `, `"flood_mps": `] {
+    text = with_values(text, field, ascii_set(",}"), value => {
+      "{number(value) * (1.0 + F64(variant.faster_percent) / 100.0)}"
+    })
+  }
+
+  text = with_values(
+    text,
+    `"time": "`,
+    ascii_set("\""),
+    time => "{at(time).plus(variant.later_minutes)}",
+  )
+  with_values(text, `"from": [`, ascii_set("}"), place => {
+    [east, north, toward] = place.replace(`], "toward":`, ",")
+        .split(',')
+        .map(part => number(part))[..]
+      else panic("a place has a position and a bearing")
+    (forward_m, angle) = (F64(variant.forward_m), toward.to_radians())
+    "{east + forward_m * angle.sin()}, {north + forward_m * angle.cos()}], \"toward\": {toward}"
+  })
+}
+
+// Replaces what follows each `opening`, as far as one of the `ends`.
+fn with_values(text: Str, opening: Str, ends: AsciiSet, change: fn(Str) -> Text) -> Text {
+  var parts = text.split_text(opening).map(part => "{part}")
+  for edit part in parts[1..] {
+    end = part.find_in(ends) else panic("a value ends")
+    part = change(part[..end]) + part[end..]
+  }
+
+  parts.join(opening)
+}
+
+fn number(text: Str) -> F64 { text.trim().to_float() else panic("not a number") }

@@ -84,6 +84,20 @@ pub fn River.new(sections: [Section]) -> River {
   River { profiles }
 }
 
+// The river as if every ebb and flood had been measured this much faster, or slower if it's
+// negative.
+pub fn River.faster_by(self, percent: Int) -> River {
+  factor = F64(100 + percent) / 100.0
+  var river = self
+  for edit profile in river.profiles {
+    for edit sample in profile.samples {
+      sample = Sample { ..sample, steady: sample.steady * factor, tidal: sample.tidal * factor }
+    }
+  }
+
+  river
+}
+
 fn is_convex_reach(upper: Section, lower: Section) -> Bool {
   corners = [upper.left, upper.right, lower.right, lower.left].map(corner => vector_of(corner))
   [0, 1, 2, 3].all(i => leftness(corners[i], corners[(i + 1) % 4], corners[(i + 2) % 4]) > 0.0)

@@ -57,7 +57,7 @@ pub fn Survey.read(text: Str) -> Survey {
   claim if succeeds { result.closures == decode(text).closed }
   claim if succeeds {
     file = decode(text)
-    Fishery { tides, rig, practice, .. } = result.fishery
+    Fishery { tides, rig, practice, forward_m, .. } = result.fishery
     practice.haul_minutes == file.crew.haul_minutes
       and practice.longest_drift_minutes == file.crew.longest_drift_minutes
       and practice.least_spread_percent == file.crew.least_spread_percent
@@ -65,6 +65,7 @@ pub fn Survey.read(text: Str) -> Survey {
       and is_cut_from(rig.links, file.net)
       and identical(tides, file.tides)
       and identical(result.places, file.places)
+      and forward_m == 0
   }
 
   // No hazard is further from the chart than the clearance and 100 m.

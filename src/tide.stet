@@ -53,6 +53,16 @@ pub fn TideTable.validate(self) {
   }
 }
 
+// The table with every turn this much later, or earlier if it's negative.
+pub fn TideTable.later_by(self, minutes: Int) -> TideTable {
+  claim result.turns.size == @turns.size and every i, turn in @turns {
+    result.turns[i].time.minutes == turn.time.minutes + minutes
+      and identical(result.turns[i].height_m, turn.height_m)
+  }
+
+  TideTable { ..self, turns: @turns.map(turn => Turn { ..turn, time: turn.time.plus(minutes) }) }
+}
+
 // Whether a time is between the table's first turn and its last.
 pub fn TideTable.spans(self, time: LocalTime) -> Bool {
   @turns.size > 0 and @turns[0].time.minutes <= time.minutes <= @turns[@turns.size - 1].time.minutes
