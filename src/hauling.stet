@@ -7,6 +7,17 @@ import ./posture { Posture }
 // The minutes are counted from setting the net. The limit is what rules out a later haul.
 pub type Advice = haul_after(minutes: Size, limit: Limit) | do_not_set(Limit)
 
+// The minutes of fishing, which are 0 if the net isn't to be set.
+pub fn Advice.minutes(self) -> Size {
+  if self is :haul_after(minutes, _) { minutes } else { 0 }
+}
+
+pub fn Advice.limit(self) -> Limit {
+  match self {
+    :haul_after(_, limit) | :do_not_set(limit) => limit
+  }
+}
+
 // Whether every minute from `first` to `last` is on an open date.
 pub spec fn is_open(closures: [Closure], first: Int, last: Int) -> Bool {
   every minute in first..=last {

@@ -139,3 +139,22 @@ fn with_values(text: Str, opening: Str, ends: AsciiSet, change: fn(Str) -> Text)
 }
 
 fn number(text: Str) -> F64 { text.trim().to_float() else panic("not a number") }
+
+// The survey with an allowance that has these fields.
+pub fn with_allowance(survey: Str, fields: Str) -> Text {
+  survey.replace(`"crew":`, "\"allowance\": \{{fields}}, \"crew\":")
+}
+
+// The survey with these entries in place of those that one of its lists has.
+pub fn with_list(survey: Str, list: Str, entries: [Text]) -> Text {
+  opening = "\"{list}\": ["
+  (before, some(after)) = survey.cut_text(opening) else panic("the survey has that list")
+  var depth = 1, end = 0
+  while depth > 0 {
+    if after[end] == '[' { depth += 1 }
+    if after[end] == ']' { depth -= 1 }
+    end += 1
+  }
+
+  "{before}{opening}{entries.join(", ")}]{after[end..]}"
+}

@@ -38,8 +38,9 @@ fn run(command: Command) -> Bool {
 
   match command {
     :plan(file) => {
-      outcomes = plan.try_all(read_survey(file))
-      print(report.of_plan(outcomes))
+      survey = read_survey(file)
+      outcomes = plan.try_all(survey)
+      print(report.of_plan(outcomes) + report.of_allowance(survey.allowance))
       plan.find_best(outcomes) is not none
     }
     :follow(file, name, start) => {
@@ -47,7 +48,7 @@ fn run(command: Command) -> Bool {
       place = survey.places.first_where(place => nfc(place.name) == nfc(name))
         else fail Mistake { message: "the survey has no place named {name}" }
       trial = plan.try_one(survey, place, start)
-      print(report.of_trial(trial))
+      print(report.of_trial(trial) + report.of_allowance(survey.allowance))
       trial.outcome.trip is not none
     }
   }

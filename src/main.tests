@@ -1,6 +1,8 @@
 // These tests run the real main on a simulated machine.
 import server/scenarios { CommandResult, run_command, write_file }
-import ./helpers { canal_survey, ferry_survey, meghna_survey, with_entry }
+import ./helpers {
+  canal_survey, ferry_survey, meghna_survey, with_allowance, with_entry, with_list,
+}
 
 fn with_survey(survey: Str, scene: fn()) {
   scenarios.run(main, autostart: false, files: [("survey.json", survey)], scene)
@@ -237,5 +239,141 @@ test "a flood that runs off the channel carries the net toward a snag" with scen
     .replace("2027-02-28 20:00", "2027-03-01 02:00")
   with_survey(survey, () => {
     expect run_command("plan survey.json") == CommandResult { stdout }
+  })
+}
+
+// The survey with only these starting times on 2027-02-28.
+fn starting_at(survey: Str, clocks: [Str]) -> Text {
+  with_list(survey, "times", clocks.map(clock => "\{\"first\": \"2027-02-28 {clock}\"}"))
+}
+
+fn expect_plan(survey: Str, allowance: Str, stdout: Str) {
+  with_survey(with_allowance(survey, allowance), () => {
+    expect run_command("plan survey.json") == CommandResult { stdout }
+  })
+}
+
+test "a faster current brings the haul forward, but not a closed date" with scenarios {
+  stdout = """
+    Ghat
+    Set               Haul by  Net out  Hectares  Cubic metres  Limit
+    2027-02-28 20:00  20:27    20:47        14.8       890,237  snag: Old ferry [faster current]
+    2027-02-28 23:20  23:39    23:59         3.0       179,553  closed date: Jatka ban
+
+    Best: Set at Ghat at 2027-02-28 20:00, and begin hauling by 20:27 (snag: Old ferry [faster current]).
+    That sweeps 14.8 hectares, or 890,237 cubic metres.
+    Allowance: current 10%, tide 0 min, place 0 m.
+
+    """
+  ban = `{"name": "Jatka ban", "first": "2027-03-01", "last": "2027-04-30"}`
+  survey = starting_at(with_entry(ferry_survey, "closed", ban), ["20:00", "23:20"])
+  expect_plan(survey, `"current_percent": 10`, stdout)
+}
+
+test "an early or a late tide may be the limit, and moves the end of the table" with scenarios {
+  stdout = """
+    Ghat
+    Set               Haul by    Net out  Hectares  Cubic metres  Limit
+    2027-02-28 18:10  DON'T SET  -               -             -  outside the tide table [late tide]
+    2027-02-28 19:00  19:42      20:02        16.3       975,642  snag: Old ferry [early tide]
+    2027-02-28 21:00  21:29      21:49        17.2     1,032,006  snag: Old ferry [late tide]
+
+    Best: Set at Ghat at 2027-02-28 21:00, and begin hauling by 21:29 (snag: Old ferry [late tide]).
+    That sweeps 17.2 hectares, or 1,032,006 cubic metres.
+    Allowance: current 0%, tide 15 min, place 0 m.
+
+    """
+  expect_plan(starting_at(ferry_survey, ["18:10", "19:00", "21:00"]), `"tide_minutes": 15`, stdout)
+}
+
+test "the net is set forward and back along its own bearing" with scenarios {
+  stdout = """
+    Ghat
+    Set               Haul by  Net out  Hectares  Cubic metres  Limit
+    2027-02-28 20:00  20:32    20:52        17.7     1,063,736  snag: Old ferry [net forward]
+
+    Middle
+    Set               Haul by  Net out  Hectares  Cubic metres  Limit
+    2027-02-28 20:00  20:32    20:52        17.7     1,063,736  snag: Old ferry [net back]
+
+    Far side
+    Set               Haul by    Net out  Hectares  Cubic metres  Limit
+    2027-02-28 20:00  DON'T SET  -               -             -  outside the charted water [net forward]
+
+    Lower
+    Set               Haul by  Net out  Hectares  Cubic metres  Limit
+    2027-02-28 20:00  20:48    21:08        27.2     1,630,039  snag: Old ferry [net forward]
+
+    Best: Set at Lower at 2027-02-28 20:00, and begin hauling by 20:48 (snag: Old ferry [net forward]).
+    That sweeps 27.2 hectares, or 1,630,039 cubic metres.
+    Allowance: current 0%, tide 0 min, place 40 m.
+
+    """
+  places: List<Text> = [
+    `{"name": "Ghat", "from": [40, 5000], "toward": 90}`,
+    `{"name": "Middle", "from": [260, 5000], "toward": 90}`,
+    `{"name": "Far side", "from": [880, 5000], "toward": 90}`,
+    `{"name": "Lower", "from": [360, 4000], "toward": 270}`,
+  ]
+
+  expect_plan(with_list(ferry_survey, "places", places), `"place_m": 40`, stdout)
+}
+
+test "the example's river is planned with all three allowances" with scenarios {
+  set_time_limit(120s)
+  stdout = """
+    North ghat
+    Set               Haul by  Net out  Hectares  Cubic metres  Limit
+    2027-02-28 09:00  10:57    11:22        58.3     3,612,552  snag: Sunken launch [faster current, early tide]
+    2027-02-28 13:00  13:48    14:13        67.4     4,177,456  snag: Sunken launch [faster current, late tide]
+    2027-02-28 21:00  23:30    23:55        66.6     4,129,182  longest drift
+    2027-02-28 23:00  23:34    23:59        30.8     1,909,202  closed date: Jatka ban
+
+    Best: Set at North ghat at 2027-02-28 13:00, and begin hauling by 13:48 (snag: Sunken launch [faster current, late tide]).
+    That sweeps 67.4 hectares, or 4,177,456 cubic metres.
+    Allowance: current 10%, tide 15 min, place 20 m.
+
+    """
+  ghat = `{"name": "North ghat", "from": [850, 8500], "toward": 270}`
+  survey =
+    starting_at(with_list(meghna_survey, "places", [ghat]), ["09:00", "13:00", "21:00", "23:00"])
+  expect_plan(survey, `"current_percent": 10, "tide_minutes": 15, "place_m": 20`, stdout)
+}
+
+test "an allowance of nothing changes nothing" with scenarios {
+  allowance = each("", `"current_percent": 0, "tide_minutes": 0, "place_m": 0`)
+  with_survey(ferry_survey, () => {
+    follow = "follow survey.json Ghat '2027-02-28 20:00'"
+    without = run_command(follow)
+    write_file("survey.json", with_allowance(ferry_survey, allowance))
+    expect run_command(follow) == without
+    expect run_command("plan survey.json") == CommandResult { stdout: ferry_plan }
+  })
+}
+
+test "plan exits with 1 if the allowance leaves nothing to recommend" with scenarios {
+  stdout = """
+    Ghat
+    Set               Haul by    Net out  Hectares  Cubic metres  Limit
+    2027-02-28 20:00  DON'T SET  -               -             -  outside the charted water [net back]
+
+    None of these drifts can be recommended.
+    Allowance: current 50%, tide 120 min, place 500 m.
+
+    """
+  allowance = `"current_percent": 50, "tide_minutes": 120, "place_m": 500`
+  with_survey(with_allowance(ferry_survey, allowance), () => {
+    expect run_command("plan survey.json") == CommandResult { exit_code: 1, stdout }
+  })
+}
+
+test "an allowance that's out of range, a fraction or misspelled is a mistake" with scenarios {
+  (field, most) = each(("current_percent", 50), ("tide_minutes", 120), ("place_m", 500))
+  entry = each("\"{field}\": {most + 1}", "\"{field}\": -1", "\"{field}\": 2.5", "\"{field}s\": 1")
+  with_survey(with_allowance(ferry_survey, entry), () => {
+    for command in ["plan survey.json", "follow survey.json Ghat '2027-02-28 20:00'"] {
+      result = run_command(command)
+      expect result.exit_code == 2 and result.stdout == "" and result.stderr.contains(field)
+    }
   })
 }

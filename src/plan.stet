@@ -1,8 +1,9 @@
-// Tries each proposed place and time, and picks the best.
+// Tries each proposed place and time in every variant, and picks the best.
 import parallel
+import ./allowance { Variant, as_surveyed, is_variant_of }
 import ./calendar { LocalTime }
-import ./drift { Drift, Limit, Place, Snapshot, steps_per_minute }
-import ./hauling { advise, is_open, may_haul_after, rules_out }
+import ./drift { Drift, Fishery, Limit, Place, Snapshot, steps_per_minute }
+import ./hauling { Advice, advise, is_open, may_haul_after, rules_out }
 import ./hazards { is_clear_for }
 import ./net { Swept }
 import ./survey { Survey }
@@ -11,40 +12,80 @@ import ./survey { Survey }
 pub data Trip { haul_at: LocalTime, out_at: LocalTime, swept: Swept }
   where swept.volume_m3 >= 0.0  // A NaN couldn't be ranked.
 
-// The limit says why there's no trip, or why its haul can't begin later.
-pub data Outcome { place: Text, start: LocalTime, trip: Trip?, limit: Limit }
+// The limit says why there's no trip, or why its haul can't begin later, in the variant given.
+pub data Outcome {
+  place: Text,
+  start: LocalTime,
+  trip: Trip?,
+  limit: Limit,
+  variant: Variant = as_surveyed,
+}
 
 // Whether an outcome is the right one for setting the net at this place and time.
 pub spec fn answers(outcome: Outcome, survey: Survey, place: Place, start: LocalTime) -> Bool {
   if outcome.place != place.name or outcome.start != start { return false }
-  if survey.fishery.follow(place, start) returns drift {
-    is_safe(outcome, survey, drift) and is_latest(outcome, survey, drift)
-  } else {
-    outcome.trip is none
+  if outcome.trip is some(trip) {
+    if not is_safe(trip, survey, place, start) { return false }
+    if not is_as_surveyed(trip, survey, place, start) { return false }
   }
+
+  minutes = (outcome.trip?.haul_at else start).minutes - start.minutes
+  is_variant_of(outcome.variant, survey.allowance)
+    and stops_after(minutes, outcome.limit, outcome.variant, survey, place, start)
 }
 
-// Whether the times that the crew is given leave room for the haul, and all between them is safe.
-pub spec fn is_safe(outcome: Outcome, survey: Survey, drift: Drift) -> Bool {
-  trip = outcome.trip else return true
-  steps = (trip.out_at.minutes - outcome.start.minutes) * steps_per_minute
+// Whether the times that the crew is given leave room for the haul, and in every variant they keep
+// the rules and all between them is safe.
+pub spec fn is_safe(trip: Trip, survey: Survey, place: Place, start: LocalTime) -> Bool {
+  steps = (trip.out_at.minutes - start.minutes) * steps_per_minute
   trip.out_at.minutes == trip.haul_at.minutes + survey.fishery.practice.haul_minutes
-    and is_open(survey.closures, outcome.start.minutes, trip.out_at.minutes)
-    and is_clear_for(survey.hazards, drift.track, steps)
+    and is_open(survey.closures, start.minutes, trip.out_at.minutes)
+    and every variant: Variant {
+      if is_variant_of(variant, survey.allowance) {
+        allows(trip.haul_at.minutes - start.minutes, variant, survey, place, start)
+          and drift_in(variant, survey, place, start) is some(drift)
+          and is_clear_for(survey.hazards, drift.track, steps)
+      }
+    }
 }
 
-// Whether the crew fishes for as long as the rules allow, and is told what that sweeps and what
-// stops it. With no trip, they allow no fishing at all.
-pub spec fn is_latest(outcome: Outcome, survey: Survey, drift: Drift) -> Bool {
+// Whether the trip sweeps what the drift as surveyed does until the haul begins.
+pub spec fn is_as_surveyed(trip: Trip, survey: Survey, place: Place, start: LocalTime) -> Bool {
+  survey.fishery.follow(place, start) returns drift
+    and drift.snapshots.get(trip.haul_at.minutes - start.minutes) is some(snapshot)
+    and identical(trip.swept, snapshot.swept)
+}
+
+// The drift in one variant, or none if its net can't be set. This is only for claims.
+fn drift_in(variant: Variant, survey: Survey, place: Place, start: LocalTime) -> Drift? {
+  survey.fishery.varied(variant).follow(place, start) catch _ { none }
+}
+
+// Whether the rules let the haul begin after this many minutes, in one variant.
+pub spec fn allows(
+  minutes: Int,
+  variant: Variant,
+  survey: Survey,
+  place: Place,
+  start: LocalTime,
+) -> Bool {
+  drift_in(variant, survey, place, start) is some(drift)
+    and may_haul_after(minutes, drift, survey.fishery.practice, survey.hazards, survey.closures)
+}
+
+// Whether one variant allows no more than this many minutes of fishing, with the limit in its way.
+pub spec fn stops_after(
+  minutes: Int,
+  limit: Limit,
+  variant: Variant,
+  survey: Survey,
+  place: Place,
+  start: LocalTime,
+) -> Bool {
+  drift = drift_in(variant, survey, place, start) else return minutes == 0
   Survey { hazards, closures, .. } = survey
   practice = survey.fishery.practice
-  minutes = (outcome.trip?.haul_at else outcome.start).minutes - outcome.start.minutes
-  if outcome.trip is some(trip) {
-    if not may_haul_after(minutes, drift, practice, hazards, closures) { return false }
-    if not identical(trip.swept, drift.snapshots[minutes].swept) { return false }
-  }
-
-  rules_out(outcome.limit, minutes + 1, drift, practice, hazards, closures)
+  rules_out(limit, minutes + 1, drift, practice, hazards, closures)
     and every later in minutes + 1..=practice.longest_drift_minutes {
       not may_haul_after(later, drift, practice, hazards, closures)
     }
@@ -67,36 +108,50 @@ pub fn try_all(survey: Survey) -> List<Outcome> {
   })
 }
 
-// An outcome, and the net at each minute until it's out. For a drift that isn't recommended, the
-// snapshots cover the shortest one that was tried.
+// One variant's own answer.
+pub data Verdict { variant: Variant, advice: Advice }
+
+// An outcome, and the net as surveyed at each minute until it's out. For a drift that isn't
+// recommended, the snapshots cover the shortest one that was tried.
 pub data Trial { outcome: Outcome, snapshots: List<Snapshot> }
 
 pub fn try_one(survey: Survey, place: Place, start: LocalTime) -> Trial {
   claim answers(result.outcome, survey, place, start)
 
-  drift = survey.fishery.follow(place, start) catch limit {
-    return Trial { outcome: Outcome { place: place.name, start, trip: none, limit }, snapshots: [] }
+  variants = survey.allowance.variants()
+  surveyed = try_in(survey.fishery, survey, place, start)
+  verdicts = parallel.map(variants, variant => {
+    if variant == as_surveyed { return Verdict { variant, advice: surveyed.advice } }
+    Verdict { variant, advice: try_in(survey.fishery.varied(variant), survey, place, start).advice }
+  })
+
+  Verdict { variant, advice } = verdicts.min_by(verdict => verdict.advice.minutes())
+    else panic("the drift as surveyed is a variant")
+  haul_minutes = survey.fishery.practice.haul_minutes
+  var trip: Trip? = none
+  if advice is :haul_after(minutes, _) {
+    haul_at = start.plus(minutes)
+    swept = surveyed.snapshots[minutes].swept
+    trip = Trip { haul_at, out_at: haul_at.plus(haul_minutes), swept }
   }
 
-  outcome = judge(survey, place, drift)
-  out_at = outcome.trip?.out_at else start.plus(1 + survey.fishery.practice.haul_minutes)
-  Trial { outcome, snapshots: drift.snapshots.first_items(out_at.minutes - start.minutes + 1) }
+  out_at = trip?.out_at else start.plus(1 + haul_minutes)
+  Trial {
+    outcome: Outcome { place: place.name, start, trip, limit: advice.limit(), variant },
+    snapshots: surveyed.snapshots.first_items(out_at.minutes - start.minutes + 1),
+  }
 }
 
-fn judge(survey: Survey, place: Place, drift: Drift) -> Outcome {
-  claim result.place == place.name and result.start == drift.start
-  claim is_safe(result, survey, drift) and is_latest(result, survey, drift)
+// The advice for one variant, and its net at each minute for as long as it was followed.
+data Attempt { advice: Advice, snapshots: List<Snapshot> }
 
-  practice = survey.fishery.practice
-  match advise(drift, practice, survey.hazards, survey.closures) {
-    :do_not_set(limit) => Outcome { place: place.name, start: drift.start, trip: none, limit }
-    :haul_after(minutes, limit) => {
-      haul_at = drift.start.plus(minutes)
-      swept = drift.snapshots[minutes].swept
-      trip = Trip { haul_at, out_at: haul_at.plus(practice.haul_minutes), swept }
-      Outcome { place: place.name, start: drift.start, trip, limit }
-    }
+fn try_in(fishery: Fishery, survey: Survey, place: Place, start: LocalTime) -> Attempt {
+  drift = fishery.follow(place, start) catch limit {
+    return Attempt { advice: :do_not_set(limit), snapshots: [] }
   }
+
+  advice = advise(drift, fishery.practice, survey.hazards, survey.closures)
+  Attempt { advice, snapshots: drift.snapshots }
 }
 
 // Whether the chosen outcome has a trip that none outdoes, and that no earlier one equals.

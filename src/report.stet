@@ -1,6 +1,7 @@
 // What the command prints.
 import printf { replace_control_chars }
 import unicode { format_table }
+import ./allowance { Allowance }
 import ./drift { Limit }
 import ./net { Swept }
 import ./plan { Outcome, Trial, find_best, sweeps_most }
@@ -30,15 +31,14 @@ pub fn of_plan(outcomes: [Outcome]) -> Text {
 }
 
 fn row_of(outcome: Outcome) -> List<Text> {
-  trip = outcome.trip
-    else return ["{outcome.start}", "DON'T SET", "-", "-", "-", describe(outcome.limit)]
+  trip = outcome.trip else return ["{outcome.start}", "DON'T SET", "-", "-", "-", limit_of(outcome)]
   [
     "{outcome.start}",
     trip.haul_at.seen_from(outcome.start),
     trip.out_at.seen_from(outcome.start),
     hectares(trip.swept),
     cubic_metres(trip.swept),
-    describe(outcome.limit),
+    limit_of(outcome),
   ]
 }
 
@@ -77,10 +77,23 @@ fn coordinates(position: Vector) -> Text { "{position.x.to_fixed(0)}, {position.
 
 fn advice_of(outcome: Outcome) -> Text {
   start = "{replace_control_chars(outcome.place)} at {outcome.start}"
-  limit = replace_control_chars(describe(outcome.limit))
+  limit = replace_control_chars(limit_of(outcome))
   trip = outcome.trip else return "Don't set at {start} ({limit}).\n"
   "Set at {start}, and begin hauling by {trip.haul_at.seen_from(outcome.start)} ({limit}).\n"
     + "That sweeps {hectares(trip.swept)} hectares, or {cubic_metres(trip.swept)} cubic metres.\n"
+}
+
+fn limit_of(outcome: Outcome) -> Text {
+  changes = outcome.variant.changes()
+  if changes.is_empty() { return describe(outcome.limit) }
+  "{describe(outcome.limit)} [{changes.join(", ")}]"
+}
+
+// The last line of both reports, which is left out if the survey allows for nothing.
+pub fn of_allowance(allowance: Allowance) -> Text {
+  if allowance == Allowance {} { return "" }
+  Allowance { current_percent, tide_minutes, place_m } = allowance
+  "Allowance: current {current_percent}%, tide {tide_minutes} min, place {place_m} m.\n"
 }
 
 fn describe(limit: Limit) -> Text {

@@ -2,6 +2,7 @@
 import json { Json }
 import scan
 import unicode { nfc }
+import ./allowance { Allowance }
 import ./calendar { Closure, LocalTime }
 import ./drift { Fishery, Minutes, Percent, Place, Practice, is_nearest, nearest_point }
 import ./hazards { Hazard, Hazards, Kind }
@@ -40,6 +41,7 @@ data SurveyFile is Json {
   crew: Crew,
   places: List<Place>,
   times: List<Times>,
+  allowance: Allowance = Allowance {},
 }
 
 // Every place is proposed for every one of the starts, which are in order.
@@ -49,12 +51,14 @@ pub data Survey {
   closures: List<Closure>,
   places: List<Place>,
   starts: List<LocalTime>,
+  allowance: Allowance,
 }
 
 pub fn Survey.read(text: Str) -> Survey {
   // All that the rules depend on reaches the checks as it was written.
   claim if succeeds { marks_all(result.hazards, decode(text)) }
   claim if succeeds { result.closures == decode(text).closed }
+  claim if succeeds { result.allowance == decode(text).allowance }
   claim if succeeds {
     file = decode(text)
     Fishery { tides, rig, practice, forward_m, .. } = result.fishery
@@ -102,6 +106,7 @@ pub fn Survey.read(text: Str) -> Survey {
     closures: file.closed,
     places: file.places,
     starts: starts_of(file.times, file.tides),
+    allowance: file.allowance,
   }
 
   validate_positions(survey.hazards, file.river)
