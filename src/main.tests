@@ -377,3 +377,91 @@ test "an allowance that's out of range, a fraction or misspelled is a mistake" w
     }
   })
 }
+
+fn expect_follow(survey: Str, allowance: Str, time: Str, expected: CommandResult) {
+  with_survey(with_allowance(survey, allowance), () => {
+    expect run_command("follow survey.json Ghat '2027-02-28 {time}'") == expected
+  })
+}
+
+test "follow marks the new haul on the net as surveyed, and lists the variants" with scenarios {
+  stdout = """
+    Time   First end   Last end  Spread  Bow   Sunk
+    20:00  150, 5000  250, 5000    100%  0 m  0.0 m
+    20:10  150, 5532  250, 5532    100%  0 m  0.0 m
+    20:20  150, 6085  250, 6085    100%  0 m  0.0 m
+    20:26  150, 6426  250, 6426    100%  0 m  0.0 m  begin hauling
+    20:30  150, 6657  250, 6657    100%  0 m  0.0 m
+    20:40  150, 7242  250, 7242    100%  0 m  0.0 m
+    20:46  150, 7598  250, 7598    100%  0 m  0.0 m  net out
+
+    Variant                     Haul by  Limit
+    as surveyed                 20:32    snag: Old ferry
+    faster current              20:27    snag: Old ferry
+    slower current              20:37    snag: Old ferry
+    early tide                  20:30    snag: Old ferry
+    late tide                   20:34    snag: Old ferry
+    faster current, early tide  20:26    snag: Old ferry
+    faster current, late tide   20:29    snag: Old ferry
+    slower current, early tide  20:36    snag: Old ferry
+    slower current, late tide   20:40    snag: Old ferry
+
+    Set at Ghat at 2027-02-28 20:00, and begin hauling by 20:26 (snag: Old ferry [faster current, early tide]).
+    That sweeps 14.3 hectares, or 855,794 cubic metres.
+    Allowance: current 10%, tide 15 min, place 0 m.
+
+    """
+  allowance = `"current_percent": 10, "tide_minutes": 15`
+  expect_follow(ferry_survey, allowance, "20:00", CommandResult { stdout })
+}
+
+test "follow refuses a drift that one variant can't set" with scenarios {
+  stdout = """
+    Time   First end   Last end  Spread  Bow   Sunk
+    18:10  150, 5000  250, 5000    100%  0 m  0.0 m
+    18:20  150, 5078  250, 5078    100%  0 m  0.0 m
+    18:30  150, 5208  250, 5208    100%  0 m  0.0 m
+
+    Variant      Haul by    Limit
+    as surveyed  19:31      snag: Old ferry
+    early tide   19:18      snag: Old ferry
+    late tide    DON'T SET  outside the tide table
+
+    Don't set at Ghat at 2027-02-28 18:10 (outside the tide table [late tide]).
+    Allowance: current 0%, tide 15 min, place 0 m.
+
+    """
+  expect_follow(ferry_survey, `"tide_minutes": 15`, "18:10", CommandResult { exit_code: 1, stdout })
+}
+
+test "follow lists the variants of a net that can't be set as surveyed" with scenarios {
+  stdout = """
+    Variant      Haul by    Limit
+    as surveyed  DON'T SET  outside the tide table
+    early tide   19:03      snag: Old ferry
+    late tide    DON'T SET  outside the tide table
+
+    Don't set at Ghat at 2027-02-28 17:55 (outside the tide table).
+    Allowance: current 0%, tide 30 min, place 0 m.
+
+    """
+  expect_follow(ferry_survey, `"tide_minutes": 30`, "17:55", CommandResult { exit_code: 1, stdout })
+}
+
+test "a variant's haul has its date after midnight, and its limit sends no codes" with scenarios {
+  survey = ferry_survey.replace("Old ferry", `Old\u001bferry`).replace("[200, 8000]", "[280, 5000]")
+  with_survey(with_allowance(survey, `"place_m": 20`).replace("[150,", "[130,"), () => {
+    stdout = run_command("follow survey.json Ghat '2027-02-28 23:00'").stdout
+    expect stdout.ends_with("""
+
+      Variant      Haul by           Limit
+      as surveyed  2027-03-01 01:00  longest drift
+      net forward  DON'T SET         snag: Old\u{fffd}ferry
+      net back     2027-03-01 01:00  longest drift
+
+      Don't set at Ghat at 2027-02-28 23:00 (snag: Old\u{fffd}ferry [net forward]).
+      Allowance: current 0%, tide 0 min, place 20 m.
+
+      """)
+  })
+}

@@ -111,9 +111,9 @@ pub fn try_all(survey: Survey) -> List<Outcome> {
 // One variant's own answer.
 pub data Verdict { variant: Variant, advice: Advice }
 
-// An outcome, and the net as surveyed at each minute until it's out. For a drift that isn't
-// recommended, the snapshots cover the shortest one that was tried.
-pub data Trial { outcome: Outcome, snapshots: List<Snapshot> }
+// An outcome, the net as surveyed at each minute until it's out, and each variant's verdict in
+// order. For a drift that isn't recommended, the snapshots cover the shortest one that was tried.
+pub data Trial { outcome: Outcome, snapshots: List<Snapshot>, verdicts: List<Verdict> }
 
 pub fn try_one(survey: Survey, place: Place, start: LocalTime) -> Trial {
   claim answers(result.outcome, survey, place, start)
@@ -139,6 +139,7 @@ pub fn try_one(survey: Survey, place: Place, start: LocalTime) -> Trial {
   Trial {
     outcome: Outcome { place: place.name, start, trip, limit: advice.limit(), variant },
     snapshots: surveyed.snapshots.first_items(out_at.minutes - start.minutes + 1),
+    verdicts,
   }
 }
 

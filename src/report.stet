@@ -42,10 +42,17 @@ fn row_of(outcome: Outcome) -> List<Text> {
   ]
 }
 
-// How the net lies every few minutes, when the haul begins and when it ends, and then the advice.
+// The net as surveyed if it can be set, the variants if there are several, and then the advice.
 pub fn of_trial(trial: Trial) -> Text {
+  var report = ""
+  if not trial.snapshots.is_empty() { report.add("{table_of_postures(trial)}\n") }
+  if trial.verdicts.size > 1 { report.add("{table_of_variants(trial)}\n") }
+  report + advice_of(trial.outcome)
+}
+
+// How the net lies every few minutes, when the haul begins and when it ends.
+fn table_of_postures(trial: Trial) -> Text {
   outcome = trial.outcome
-  if trial.snapshots.is_empty() { return advice_of(outcome) }
   var rows: List<List<Text>> = [["Time", "First end", "Last end", "Spread", "Bow", "Sunk", ""]]
   for minute, snapshot in trial.snapshots {
     time = outcome.start.plus(minute)
@@ -70,7 +77,22 @@ pub fn of_trial(trial: Trial) -> Text {
     ])
   }
 
-  format_table(rows, [:left, :right, :right, :right, :right, :right]) + "\n" + advice_of(outcome)
+  format_table(rows, [:left, :right, :right, :right, :right, :right])
+}
+
+fn table_of_variants(trial: Trial) -> Text {
+  start = trial.outcome.start
+  var rows: List<List<Text>> = [["Variant", "Haul by", "Limit"]]
+  for verdict in trial.verdicts {
+    changes = verdict.variant.changes()
+    name = if changes.is_empty() { "as surveyed" } else { changes.join(", ") }
+    rows.push(match verdict.advice {
+      :haul_after(minutes, limit) => [name, start.plus(minutes).seen_from(start), describe(limit)]
+      :do_not_set(limit) => [name, "DON'T SET", describe(limit)]
+    })
+  }
+
+  format_table(rows, [])
 }
 
 fn coordinates(position: Vector) -> Text { "{position.x.to_fixed(0)}, {position.y.to_fixed(0)}" }

@@ -14,7 +14,8 @@ test "each measure of the net is in its own column" {
   }
 
   outcome = Outcome { place: "Ghat", start: at("2027-02-28 18:00"), trip: none, limit: :bunched }
-  expect of_trial(Trial { outcome, snapshots: [Snapshot { posture, swept: Swept {} }] }) == """
+  snapshots: List<Snapshot> = [Snapshot { posture, swept: Swept {} }]
+  expect of_trial(Trial { outcome, snapshots, verdicts: [] }) == """
     Time   First end  Last end  Spread  Bow   Sunk
     18:00       1, 2      3, 4     55%  6 m  7.5 m
 
