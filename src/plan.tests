@@ -1,7 +1,12 @@
 import math { pi }
+import random
 import vectors { vec2 }
+import ./allowance { Allowance }
 import ./drift { Fishery }
-import ./helpers { at, canal_survey, distance_to_link, ferry_survey, is_close, meghna_survey }
+import ./helpers {
+  at, canal_survey, distance_to_link, ferry_survey, is_close, meghna_survey, rewritten,
+  with_allowance, with_list,
+}
 import ./net { Net }
 import ./river { Reading, River, Section, Vector, heading, vector_of }
 
@@ -175,4 +180,62 @@ test "a net goes where the survey's bearings say, on the ebb and on the flood" (
       - vector_of(place.from)
     expect is_close((moved - way).length(), 0.0, 0.1)
   }
+}
+
+// The example's river with a short net that's set in, near or well away from its hazards and banks.
+fn short_drifts_from(east: Int, north: Int, toward: Int) -> Text {
+  place = "\{\"name\": \"Ghat\", \"from\": [{east}, {north}], \"toward\": {toward}}"
+  panel = `{"length_m": 30, "depth_m": 6, "floats": 10, "float_lift_g": 300, "weights": 15, "weight_g": 120}`
+  with_list(with_list(meghna_survey, "places", [place]), "panels", [panel, panel])
+    .replace(`"haul_minutes": 25`, `"haul_minutes": 5`)
+    .replace(`"longest_drift_minutes": 150`, `"longest_drift_minutes": 25`)
+}
+
+// The model writes each variant out as a survey of its own, with no allowance.
+test "the advice is the worst that any variant would get as a survey of its own" (seed: u64) {
+  set_time_limit(120s)
+  var rng = random.new(seed)
+  (east, north, clock) = each(
+    (1120, 8350, "12:30"),  // above a snag on the ebb
+    (1120, 7450, "18:30"),  // below it on the flood
+    (450, 8500, "16:00"),   // beside the lane as the tide turns
+    (1230, 8700, "19:00"),  // near a bank and the end of the chart
+    (700, 7000, "04:30"),   // near the start of the tide table
+    (700, 7000, "23:35"),   // before a closed date
+  )
+
+  text = short_drifts_from(east + rng.below(60), north + rng.below(200), 240 + rng.below(60))
+  start = at("2027-02-28 {clock}").plus(rng.below(20))
+  [current, tide, place] = [50, 120, 150].map(most => [0, most, rng.below(most)][rng.below(3)])[..]
+    else panic("there are three")
+  fields = "\"current_percent\": {current}, \"tide_minutes\": {tide}, \"place_m\": {place}"
+  survey = Survey.read(with_allowance(text, fields))
+  Trial { outcome, snapshots, verdicts } = try_one(survey, survey.places[0], start)
+
+  variants = Allowance { current_percent: current, tide_minutes: tide, place_m: place }.variants()
+  models = variants.map(variant => {
+    model = Survey.read(rewritten(text, variant))
+    try_one(model, model.places[0], start)
+  })
+
+  minutes = models.map(model => minutes_fished(model.outcome))
+  expect verdicts.map(verdict => verdict.variant) == variants
+  var worst = 0
+  for i, verdict in verdicts {
+    expect verdict.advice.minutes() == minutes[i]
+    expect verdict.advice.limit() == models[i].outcome.limit
+    if minutes[i] < minutes[worst] { worst = i }
+  }
+
+  expect outcome.variant == variants[worst] and outcome.limit == models[worst].outcome.limit
+  expect outcome.trip?.haul_at == models[worst].outcome.trip?.haul_at
+  expect outcome.trip?.out_at == models[worst].outcome.trip?.out_at
+  expect snapshots == models[0].snapshots.first_items(max(minutes[worst], 1) + 5 + 1)
+  if outcome.trip is some(trip) {
+    expect trip.swept == models[0].snapshots[minutes[worst]].swept
+  }
+}
+
+fn minutes_fished(outcome: Outcome) -> Int {
+  (outcome.trip?.haul_at else outcome.start).minutes - outcome.start.minutes
 }
