@@ -30,12 +30,26 @@ pub fn Allowance.variants(self) -> List<Variant> {
   claim every variant: Variant { result.has(variant) == is_variant_of(variant, self) }
   claim result.size >= 1 and result[0] == as_surveyed
 
+  (currents, tides, places) =
+    (choices(@current_percent), choices(-@tide_minutes), choices(@place_m))
   var variants = List<Variant>()
-  for faster_percent in choices(@current_percent) {
-    for later_minutes in choices(-@tide_minutes) {
-      for forward_m in choices(@place_m) {
-        variants.push(Variant { faster_percent, later_minutes, forward_m })
+  for i, faster_percent in currents {
+    invariant every v: Variant {
+      variants.has(v)
+        == (currents[..i].has(v.faster_percent)
+          and tides.has(v.later_minutes)
+          and places.has(v.forward_m))
+    }
+
+    for j, later_minutes in tides {
+      invariant every v: Variant {
+        variants.has(v)
+          == (places.has(v.forward_m)
+            and ((currents[..i].has(v.faster_percent) and tides.has(v.later_minutes))
+              or (v.faster_percent == faster_percent and tides[..j].has(v.later_minutes))))
       }
+
+      variants.append(places.map(forward_m => Variant { faster_percent, later_minutes, forward_m }))
     }
   }
 
@@ -44,6 +58,10 @@ pub fn Allowance.variants(self) -> List<Variant> {
 
 // A change, its opposite and no change. Having that last is what puts the variants in order.
 fn choices(change: Int) -> List<Int> {
+  claim every choice: Int {
+    result.has(choice) == (choice == 0 or choice.abs() == change.abs())
+  }
+
   if change == 0 { [0] } else { [change, -change, 0] }
 }
 

@@ -1,7 +1,7 @@
 // Follows a net from where it's set, and records where it goes. Hazards and closed dates are for
 // the hauling module to judge.
 import json { Json }
-import ./allowance { Variant, as_surveyed }
+import ./allowance { Variant }
 import ./calendar { LocalTime }
 import ./hazards { Frame, Kind, Track }
 import ./net { Aground, Net, Swept, is_laid, is_on_chart }
@@ -36,9 +36,7 @@ pub data Fishery {
 // The fishery as it would be if the survey were off in this way.
 pub fn Fishery.varied(self, variant: Variant) -> Fishery {
   claim identical(result.rig, @rig) and result.practice == @practice
-  claim if variant == as_surveyed { identical(result, self) }
 
-  if variant == as_surveyed { return self }
   Fishery {
     river: @river.faster_by(variant.faster_percent),
     tides: @tides.later_by(variant.later_minutes),

@@ -23,9 +23,8 @@ claim before report.of_plan(outcomes) {
 }
 
 claim before report.of_trial(trial) {
-  last Survey.read returned survey and any place in survey.places {
-    plan.answers(trial.outcome, survey, place, trial.outcome.start)
-  }
+  last Survey.read returned survey
+    and any place in survey.places { plan.is_trial_of(trial, survey, place, trial.outcome.start) }
 }
 
 // Returns true if a drift is recommended.

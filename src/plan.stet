@@ -1,6 +1,6 @@
 // Tries each proposed place and time in every variant, and picks the best.
 import parallel
-import ./allowance { Variant, as_surveyed, is_variant_of }
+import ./allowance { Allowance, Variant, as_surveyed, is_variant_of }
 import ./calendar { LocalTime }
 import ./drift { Drift, Fishery, Limit, Place, Snapshot, steps_per_minute }
 import ./hauling { Advice, advise, is_open, may_haul_after, rules_out }
@@ -32,6 +32,7 @@ pub spec fn answers(outcome: Outcome, survey: Survey, place: Place, start: Local
   minutes = (outcome.trip?.haul_at else start).minutes - start.minutes
   is_variant_of(outcome.variant, survey.allowance)
     and stops_after(minutes, outcome.limit, outcome.variant, survey, place, start)
+    and is_first_to_stop(outcome.variant, minutes, survey, place, start)
 }
 
 // Whether the times that the crew is given leave room for the haul, and in every variant they keep
@@ -43,7 +44,7 @@ pub spec fn is_safe(trip: Trip, survey: Survey, place: Place, start: LocalTime) 
     and every variant: Variant {
       if is_variant_of(variant, survey.allowance) {
         allows(trip.haul_at.minutes - start.minutes, variant, survey, place, start)
-          and drift_in(variant, survey, place, start) is some(drift)
+          and drift_in(variant, survey.fishery, place, start) is some(drift)
           and is_clear_for(survey.hazards, drift.track, steps)
       }
     }
@@ -57,8 +58,8 @@ pub spec fn is_as_surveyed(trip: Trip, survey: Survey, place: Place, start: Loca
 }
 
 // The drift in one variant, or none if its net can't be set. This is only for claims.
-fn drift_in(variant: Variant, survey: Survey, place: Place, start: LocalTime) -> Drift? {
-  survey.fishery.varied(variant).follow(place, start) catch _ { none }
+fn drift_in(variant: Variant, fishery: Fishery, place: Place, start: LocalTime) -> Drift? {
+  follow_in(variant, fishery, place, start) catch _ { none }
 }
 
 // Whether the rules let the haul begin after this many minutes, in one variant.
@@ -69,7 +70,7 @@ pub spec fn allows(
   place: Place,
   start: LocalTime,
 ) -> Bool {
-  drift_in(variant, survey, place, start) is some(drift)
+  drift_in(variant, survey.fishery, place, start) is some(drift)
     and may_haul_after(minutes, drift, survey.fishery.practice, survey.hazards, survey.closures)
 }
 
@@ -82,13 +83,28 @@ pub spec fn stops_after(
   place: Place,
   start: LocalTime,
 ) -> Bool {
-  drift = drift_in(variant, survey, place, start) else return minutes == 0
+  drift = drift_in(variant, survey.fishery, place, start) else return minutes == 0
   Survey { hazards, closures, .. } = survey
   practice = survey.fishery.practice
   rules_out(limit, minutes + 1, drift, practice, hazards, closures)
     and every later in minutes + 1..=practice.longest_drift_minutes {
       not may_haul_after(later, drift, practice, hazards, closures)
     }
+}
+
+// Whether each variant that's listed before this one allows more than this many minutes.
+pub spec fn is_first_to_stop(
+  variant: Variant,
+  minutes: Int,
+  survey: Survey,
+  place: Place,
+  start: LocalTime,
+) -> Bool {
+  variants = survey.allowance.variants()
+  any index, listed in variants {
+    listed == variant
+      and every earlier in 0..index { allows(minutes + 1, variants[earlier], survey, place, start) }
+  }
 }
 
 // Whether these are the outcomes for the first place at each start, then for the second, and so on.
@@ -111,28 +127,77 @@ pub fn try_all(survey: Survey) -> List<Outcome> {
 // One variant's own answer.
 pub data Verdict { variant: Variant, advice: Advice }
 
+// Whether the verdict gives the latest haul that its variant allows, and what stops a later one.
+pub spec fn is_right(verdict: Verdict, survey: Survey, place: Place, start: LocalTime) -> Bool {
+  Verdict { variant, advice } = verdict
+  stops_after(advice.minutes(), advice.limit(), variant, survey, place, start)
+    and (advice is :do_not_set(_) or allows(advice.minutes(), variant, survey, place, start))
+}
+
+// Whether these are the right verdicts for all of the survey's variants, in order.
+pub spec fn are_verdicts_on(
+  verdicts: [Verdict],
+  survey: Survey,
+  place: Place,
+  start: LocalTime,
+) -> Bool {
+  variants = survey.allowance.variants()
+  verdicts.size == variants.size and every i, verdict in verdicts {
+    verdict.variant == variants[i] and is_right(verdict, survey, place, start)
+  }
+}
+
 // An outcome, the net as surveyed at each minute until it's out, and each variant's verdict in
 // order. For a drift that isn't recommended, the snapshots cover the shortest one that was tried.
 pub data Trial { outcome: Outcome, snapshots: List<Snapshot>, verdicts: List<Verdict> }
 
+// This is opaque so that main's proofs can pass it on without looking inside.
+pub spec fn is_trial_of(trial: Trial, survey: Survey, place: Place, start: LocalTime) -> Bool {
+  opaque
+  answers(trial.outcome, survey, place, start)
+    and are_verdicts_on(trial.verdicts, survey, place, start)
+}
+
 pub fn try_one(survey: Survey, place: Place, start: LocalTime) -> Trial {
   claim answers(result.outcome, survey, place, start)
+  claim is_trial_of(result, survey, place, start) by {
+    unfold is_trial_of(result, survey, place, start)
+  }
 
   variants = survey.allowance.variants()
-  surveyed = try_in(survey.fishery, survey, place, start)
+  surveyed = try_in(as_surveyed, survey, place, start)
   verdicts = parallel.map(variants, variant => {
-    if variant == as_surveyed { return Verdict { variant, advice: surveyed.advice } }
-    Verdict { variant, advice: try_in(survey.fishery.varied(variant), survey, place, start).advice }
+    if variant == as_surveyed {
+      surveyed.verdict
+    } else {
+      try_in(variant, survey, place, start).verdict
+    }
   })
 
-  Verdict { variant, advice } = verdicts.min_by(verdict => verdict.advice.minutes())
+  prove are_verdicts_on(verdicts, survey, place, start)
+
+  strictest = verdicts.find_min_by(verdict => verdict.advice.minutes())
     else panic("the drift as surveyed is a variant")
+  Verdict { variant, advice } = verdicts[strictest]
+  prove every verdict in verdicts {
+    every minutes in 1..=verdict.advice.minutes() {
+      allows(minutes, verdict.variant, survey, place, start)
+    }
+  }
+
+  prove is_first_to_stop(variant, advice.minutes(), survey, place, start)
   haul_minutes = survey.fishery.practice.haul_minutes
   var trip: Trip? = none
   if advice is :haul_after(minutes, _) {
+    prove every other: Variant {
+      if is_variant_of(other, survey.allowance) { allows(minutes, other, survey, place, start) }
+    }
+
     haul_at = start.plus(minutes)
     swept = surveyed.snapshots[minutes].swept
     trip = Trip { haul_at, out_at: haul_at.plus(haul_minutes), swept }
+    prove trip is some(made) and is_safe(made, survey, place, start)
+    prove trip is some(made) and is_as_surveyed(made, survey, place, start)
   }
 
   out_at = trip?.out_at else start.plus(1 + haul_minutes)
@@ -143,16 +208,42 @@ pub fn try_one(survey: Survey, place: Place, start: LocalTime) -> Trial {
   }
 }
 
-// The advice for one variant, and its net at each minute for as long as it was followed.
-data Attempt { advice: Advice, snapshots: List<Snapshot> }
+// An allowance never makes a haul later, and never gets a drift recommended that isn't without it.
+pub proof fn allowance_never_adds_time(
+  with_it: Outcome,
+  without: Outcome,
+  survey: Survey,
+  place: Place,
+  start: LocalTime,
+) {
+  require answers(with_it, survey, place, start)
+  require answers(without, Survey { ..survey, allowance: Allowance {} }, place, start)
+  claim if with_it.trip is some(trip) {
+    without.trip is some(plain) and trip.haul_at.minutes <= plain.haul_at.minutes
+  }
+}
 
-fn try_in(fishery: Fishery, survey: Survey, place: Place, start: LocalTime) -> Attempt {
-  drift = fishery.follow(place, start) catch limit {
-    return Attempt { advice: :do_not_set(limit), snapshots: [] }
+// One variant's verdict, and its net at each minute for as long as it was followed.
+data Attempt { verdict: Verdict, snapshots: List<Snapshot> }
+
+fn try_in(variant: Variant, survey: Survey, place: Place, start: LocalTime) -> Attempt {
+  claim result.verdict.variant == variant and is_right(result.verdict, survey, place, start)
+  claim if drift_in(variant, survey.fishery, place, start) is some(drift) {
+    identical(result.snapshots, drift.snapshots)
   }
 
-  advice = advise(drift, fishery.practice, survey.hazards, survey.closures)
-  Attempt { advice, snapshots: drift.snapshots }
+  drift = follow_in(variant, survey.fishery, place, start) catch limit {
+    return Attempt { verdict: Verdict { variant, advice: :do_not_set(limit) }, snapshots: [] }
+  }
+
+  advice = advise(drift, survey.fishery.practice, survey.hazards, survey.closures)
+  Attempt { verdict: Verdict { variant, advice }, snapshots: drift.snapshots }
+}
+
+// The drift as surveyed doesn't need a copy of the chart.
+fn follow_in(variant: Variant, fishery: Fishery, place: Place, start: LocalTime) -> Drift {
+  if variant == as_surveyed { return fishery.follow(place, start) }
+  fishery.varied(variant).follow(place, start)
 }
 
 // Whether the chosen outcome has a trip that none outdoes, and that no earlier one equals.
