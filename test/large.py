@@ -1,9 +1,13 @@
 #!/usr/bin/env python3
-"""Plans a long net on a large chart with the built program, $PROGRAM, at every hour of two days."""
+"""Plans a long net on a large chart with the built program, $PROGRAM, at every hour of two days.
+
+Then follows one drift in all the variants of the largest allowance.
+"""
 import datetime
 import json
 import math
 import os
+import re
 import subprocess
 
 MIDNIGHT = datetime.datetime(2027, 1, 9)
@@ -56,3 +60,15 @@ lines = subprocess.run(command, capture_output=True, text=True, check=True).stdo
 rows = [line for line in lines if line.startswith("2027-")]
 assert len(rows) == 48 and not any("DON'T SET" in row for row in rows), lines
 assert lines[-2].startswith("Best: Set at Midstream"), lines
+
+survey["allowance"] = {"current_percent": 50, "tide_minutes": 120, "place_m": 500}
+survey["places"][0]["from"][0] = west_bank(50_000) + 1400  # so that net forward clears the lane
+with open("large.json", "w") as file:
+    json.dump(survey, file)
+
+command = [os.environ["PROGRAM"], "follow", "large.json", "Midstream", after(5 * 60)]
+report = subprocess.run(command, capture_output=True, text=True, check=True).stdout
+postures, variants, advice = report.split("\n\n")
+hauls = [re.split("  +", row)[1] for row in variants.splitlines()[1:]]
+assert len(hauls) == 27 and f"begin hauling by {min(hauls)} " in advice, report
+assert advice.endswith("Allowance: current 50%, tide 120 min, place 500 m.\n"), report
