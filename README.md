@@ -19,10 +19,10 @@ Carries a fishing net down a tidal river, as a jointed line that bows, sinks and
 
 `follow` shows one drift every ten minutes: where the net's ends are, how spread it is, and how far it has bowed and sunk. Both exit with 0 if a drift is recommended, 1 if none is, and 2 for a mistake in the command or the survey.
 
-**The times are only as good as the survey.** The model is simple, has no wind or waves, and hasn't been compared with a real net. It makes too little of a few heavy panels that drag on the bed. Nothing is allowed for currents that were measured wrongly. If the river runs faster than was measured, the net reaches a snag sooner, so add some minutes to spare to `haul_minutes`.
+**The times are only as good as the survey.** The model is simple, has no wind or waves, and hasn't been compared with a real net. It makes too little of a few heavy panels that drag on the bed. Nothing is allowed for errors in the survey unless you give it an [allowance](#allowing-for-errors).
 
 ## The survey
-Start from a copy of [examples/meghna.json](examples/meghna.json), whose figures are made up. A position is `[east, north]`, in metres from any fixed point, so UTM will do. A bearing is in degrees clockwise from north, and times are local. All ten parts are required, so write `[]` if there are no snags, lanes, sanctuaries or closed dates.
+Start from a copy of [examples/meghna.json](examples/meghna.json), whose figures are made up. A position is `[east, north]`, in metres from any fixed point, so UTM will do. A bearing is in degrees clockwise from north, and times are local. All ten parts below are required, so write `[]` if there are no snags, lanes, sanctuaries or closed dates.
 
 | Part | What it holds |
 |-|-|
@@ -41,18 +41,42 @@ Start from a copy of [examples/meghna.json](examples/meghna.json), whose figures
 
 **A closed period from an earlier year is a mistake.** That's when its `last` date is in a calendar year before that of the earliest time under `times`. One that ended earlier in the same year is accepted. Other wrong dates still go unnoticed, such as a wrong month, a year that's too late, or last winter's ban if it ended this January.
 
+## Allowing for errors
+Currents, tide times and starting places are never exact. To say how far off they may be, add one more part to the survey:
+
+    "allowance": {"current_percent": 10, "tide_minutes": 15, "place_m": 20}
+
+Each is a whole number, and is 0 if left out.
+
+| Field | Range | Its two changes |
+|-|-|-|
+| `current_percent` | 0 to 50 | `faster current`, `slower current`: every `ebb_mps` and `flood_mps` is that much more, or less. |
+| `tide_minutes` | 0 to 120 | `early tide`, `late tide`: every turn of the tide comes that much earlier, or later. |
+| `place_m` | 0 to 500 | `net forward`, `net back`: the whole net is set that far along its bearing `toward`, or the opposite way. |
+
+Each drift is then tried in up to 27 variants, which take one change, or none, from each field that isn't 0. The hauling time is the earliest of theirs, and if any of them can't be recommended, neither can the drift. The limit is that of the first variant that gives this answer, with its changes in brackets. The water swept is that of the drift as surveyed, up to the new hauling time. With the allowance above, the example's best haul comes 12 minutes sooner:
+
+    Best: Set at North ghat at 2027-02-28 13:00, and begin hauling by 13:48 (snag: Sunken launch [faster current, late tide]).
+    That sweeps 67.4 hectares, or 4,177,456 cubic metres.
+    Allowance: current 10%, tide 15 min, place 20 m.
+
+`follow` still shows the net as surveyed, and then lists each variant's own hauling time and limit.
+
+**Only these variants are tried.** Errors between them aren't, so a small snag could lie between two variants' tracks. Nor are errors in just one part of the river, or a net that's set to one side of its line. A run takes longer for each variant, so with all three fields it's about 27 times the work.
+
 ## What's proved
 The proofs begin with the survey as it was decoded from JSON, and end with the advice that `plan` and `follow` hand over to be printed. They're about the net as the program moves it, in steps of five seconds on a grid of 10 cm. They don't say that a real net moves that way, or that the program can't crash.
 
-- **The survey.** Every snag, lane, sanctuary and closed date reaches the checks, and so do the crew's figures, the panels, the tides and the places. Radii and the clearance are rounded up, and the clearance gets 10 cm more. Centres and corners go to the nearest point of the grid.
+- **The survey.** Every snag, lane, sanctuary and closed date reaches the checks, and so do the crew's figures, the panels, the tides, the places and the allowance. Radii and the clearance are rounded up, and the clearance gets 10 cm more. Centres and corners go to the nearest point of the grid.
 - **Misplaced hazards.** A survey is only accepted if some part of each snag, lane and sanctuary is within the clearance plus 100 m of the chart, with those roundings and the ends of the sections on the grid. That a nearer one is never refused is only tested.
 - **Old closed dates.** A survey is only accepted if no closed period ended in a year before that of its earliest time. That a later one is never refused is only tested.
-- **The track.** Each place gets advice for each starting time. Its track begins at that place and time, and holds every joint of the net at every step. It only stops early if the model can't move the net on.
+- **The allowance.** Every variant is tried, and no others. What's said below of a recommended drift holds in each of them, on that variant's own track and tide table. An allowance never makes a haul later, and never gets a drift recommended that isn't without it. Making a variant's currents, tides and place from the survey's is only tested.
+- **The track.** Each place gets advice for each starting time. Its track begins at that place and time, unless a variant moves the place, and holds every joint of the net at every step. It only stops early if the model can't move the net on.
 - **Hazards.** A recommended drift keeps its clearance from every snag, lane and sanctuary until the haul is over. That holds for the net between its joints, and between steps.
 - **Closed dates.** No minute from setting the net to the end of the haul is on a closed date.
 - **Panels.** The net keeps all of its panels, joined in their original order. At every step, each joint keeps its place in the line and its own share of the mesh, floats and weights, and goes to the position that was worked out for it. Working out those shares and positions is only tested.
 - **Spread.** At each minute until the haul begins, the net's measured spread is enough, and no panel was found to be folded back. The measuring is only tested.
-- **The latest haul.** No later hauling time on that track meets those rules, and a net that can be set is only refused if none does. A hazard counts when it's within the clearance of the rectangle around a link's step. The hazard, closed date or loss of shape that's named as the limit really is in the way.
+- **The latest haul.** No later hauling time meets those rules in every variant, and a net that can be set in all of them is only refused if none does. A hazard counts when it's within the clearance of the rectangle around a link's step. The hazard, closed date or loss of shape that's named as the limit really is in the way, in the variant that's named, and each variant that's listed before it allows a later haul. In `follow`'s table, each variant has its own latest haul and limit in the same way.
 - **No guesses.** Every joint is on the chart at every step, and the tide table covers the start and the middle of every step.
 - **The best drift** is the recommended one with the largest computed volume, or the first of several that tie. There's a best one whenever any is recommended.
 
@@ -64,6 +88,7 @@ The survey's ranges, tides, sections and outlines, and that each volume swept is
 - That a net can be set and moved in open water, that it stops at a shoal or at a bank between its joints, and which of a bank, a shoal, the chart or the tide table is named.
 - The clearance in metres, without the grid, and so that the extra 10 cm makes up for the rounding. It's measured from snags, lanes and sanctuaries in a bending river, on the ebb, on the flood, and with the tide turning either way during the haul.
 - That a hazard is accepted or refused to within half a metre of the limit, measured without the grid. That's tried on bending rivers, with hazards that lie beside, across, inside or around them.
+- The variants' order and names, and that each one's track and answer are those of a survey that's rewritten with its changes.
 - Measuring the water swept.
 - Decoding the survey, accepting a sound one, charting its river, listing its starting times, and printing the report.
-- Size: a 2 km net on a 100 km chart with 1,000 snags takes about 0.4 seconds of one core for each four-hour drift.
+- Size: a 2 km net on a 100 km chart with 1,000 snags takes about 0.4 seconds of one core for each four-hour drift, in each variant.
