@@ -14,6 +14,7 @@ import ./tide { TideTable, is_tabled }
 pub const steps_per_minute = 12
 
 pub type Minutes = Int where 1 <= it <= 24 * 60
+pub type PayOutMinutes = Int where 0 <= it <= 120
 pub type Percent = Int where 0 <= it <= 99
 
 // How the crew fishes.
@@ -21,6 +22,8 @@ pub data Practice {
   haul_minutes: Minutes,
   longest_drift_minutes: Minutes,
   least_spread_percent: Percent,
+  // For this long before the start, the net is in the water but is held on its line.
+  pay_out_minutes: PayOutMinutes = 0,
 }
 
 pub data Fishery {

@@ -34,7 +34,7 @@ pub spec fn stays_spread(drift: Drift, practice: Practice, minutes: Int) -> Bool
 }
 
 // Whether the haul may begin after this many minutes. The net has to be spread until then, and
-// clear and legal until the haul is over.
+// clear until the haul is over. It has to be legal for all the time that it's in the water.
 pub spec fn may_haul_after(
   minutes: Int,
   drift: Drift,
@@ -45,7 +45,7 @@ pub spec fn may_haul_after(
   out = minutes + practice.haul_minutes
   1 <= minutes <= practice.longest_drift_minutes
     and is_clear_for(hazards, drift.track, out * steps_per_minute)
-    and is_open(closures, drift.start.minutes, drift.start.minutes + out)
+    and is_open(closures, drift.start.minutes - practice.pay_out_minutes, drift.start.minutes + out)
     and stays_spread(drift, practice, minutes)
 }
 
@@ -60,15 +60,15 @@ pub spec fn rules_out(
 ) -> Bool {
   out = minutes + practice.haul_minutes
   if limit == drift.ending and out * steps_per_minute >= drift.track.frames.size { return true }
+  pay_out_at = drift.start.minutes - practice.pay_out_minutes
   fished = drift.snapshots[..(minutes + 1).clamp(0, drift.snapshots.size)]
   match limit {
     :hazard(kind, name) => any step in 0..out * steps_per_minute {
       nears(hazards, kind, name, drift.track, step)
     }
     :closed(name) => any closure in closures {
-      closure.name == name and any minute in drift.start.minutes..=drift.start.minutes + out {
-        is_closed(closure, minute)
-      }
+      closure.name == name
+        and any minute in pay_out_at..=drift.start.minutes + out { is_closed(closure, minute) }
     }
     :bunched => any snapshot in fished {
       not (snapshot.posture.spread_percent >= F64(practice.least_spread_percent))
@@ -103,9 +103,10 @@ pub fn advise(drift: Drift, practice: Practice, hazards: Hazards, closures: [Clo
     limit: clear.limit,
   }
 
-  if next_closing(closures, drift.start) is some(closing) {
-    // The net has to be out by the last open minute.
-    latest.bring_forward(closing.in_minutes - 1 - practice.haul_minutes, :closed(closing.name))
+  if next_closing(closures, drift.start.plus(-practice.pay_out_minutes)) is some(closing) {
+    // The net has to be paid out, fished and hauled in by the last open minute.
+    minutes = closing.in_minutes - 1 - practice.pay_out_minutes - practice.haul_minutes
+    latest.bring_forward(minutes, :closed(closing.name))
   }
 
   if first_collapse(drift, practice) is some((minute, limit)) {

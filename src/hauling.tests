@@ -63,3 +63,17 @@ test "the haul begins before the net bunches or folds, even if it would open aga
   drift.snapshots[0].posture.spread_percent = 0.0
   expect advice_for(drift) == :do_not_set(:bunched)
 }
+
+test "paying out takes no time from a drift, but may not begin on a closed date" {
+  pay_out_minutes = each(0, 1, 15, 120)
+  crew = Practice { ..practice, pay_out_minutes }
+  hazards = Hazards { marked: [], clearance: 0 }
+  closures = [closure("ban", "2027-03-01", "2027-04-30")]
+  var drift = drift_of(80)
+  expect advise(drift, crew, hazards, closures) == :haul_after(39, :closed("ban"))
+
+  drift.start = at("2027-05-01 00:00").plus(pay_out_minutes)
+  expect advise(drift, crew, hazards, closures) == :haul_after(60, :longest)
+  drift.start = drift.start.plus(-1)
+  expect advise(drift, crew, hazards, closures) == :do_not_set(:closed("ban"))
+}

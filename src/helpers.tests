@@ -145,6 +145,11 @@ pub fn with_allowance(survey: Str, fields: Str) -> Text {
   survey.replace(`"crew":`, "\"allowance\": \{{fields}}, \"crew\":")
 }
 
+// The survey with this value for `pay_out_minutes`.
+pub fn with_pay_out(survey: Str, value: Str) -> Text {
+  survey.replace(`"haul_minutes":`, "\"pay_out_minutes\": {value}, \"haul_minutes\":")
+}
+
 // The survey with these entries in place of those that one of its lists has.
 pub fn with_list(survey: Str, list: Str, entries: [Text]) -> Text {
   opening = "\"{list}\": ["

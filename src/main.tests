@@ -1,7 +1,7 @@
 // These tests run the real main on a simulated machine.
 import server/scenarios { CommandResult, run_command, write_file }
 import ./helpers {
-  canal_survey, ferry_survey, meghna_survey, with_allowance, with_entry, with_list,
+  canal_survey, ferry_survey, meghna_survey, with_allowance, with_entry, with_list, with_pay_out,
 }
 
 fn with_survey(survey: Str, scene: fn()) {
@@ -463,5 +463,36 @@ test "a variant's haul has its date after midnight, and its limit sends no codes
       Allowance: current 0%, tide 0 min, place 20 m.
 
       """)
+  })
+}
+
+test "minutes of paying out that are out of range or a fraction are a mistake" with scenarios {
+  with_survey(with_pay_out(ferry_survey, each("121", "-1", "2.5", "null")), () => {
+    for command in ["plan survey.json", "follow survey.json Ghat '2027-02-28 20:00'"] {
+      result = run_command(command)
+      expect result.exit_code == 2 and result.stdout == ""
+      expect result.stderr.contains("pay_out_minutes")
+    }
+  })
+}
+
+const rest_day: Str = `{"name": "Rest day", "first": "2027-02-28", "last": "2027-02-28"}`
+
+test "follow refuses in every variant a drift that's paid out on a closed date" with scenarios {
+  survey = with_pay_out(with_entry(ferry_survey, "closed", rest_day), "15")
+  with_survey(with_allowance(survey, `"tide_minutes": 30`), () => {
+    result = run_command("follow survey.json Ghat '2027-03-01 00:14'")
+    expect result.exit_code == 1 and result.stdout.ends_with("""
+
+      Variant      Haul by    Limit
+      as surveyed  DON'T SET  closed date: Rest day
+      early tide   DON'T SET  closed date: Rest day
+      late tide    DON'T SET  closed date: Rest day
+
+      Don't set at Ghat at 2027-03-01 00:14 (closed date: Rest day).
+      Allowance: current 0%, tide 30 min, place 0 m.
+
+      """)
+    expect run_command("follow survey.json Ghat '2027-03-01 00:15'").exit_code == 0
   })
 }

@@ -4,7 +4,9 @@ import scan
 import unicode { nfc }
 import ./allowance { Allowance }
 import ./calendar { Closure, LocalTime }
-import ./drift { Fishery, Minutes, Percent, Place, Practice, is_nearest, nearest_point }
+import ./drift {
+  Fishery, Minutes, PayOutMinutes, Percent, Place, Practice, is_nearest, nearest_point,
+}
 import ./hazards { Hazard, Hazards, Kind }
 import ./mistake { Mistake }
 import ./rig { Design, Rig, is_cut_from }
@@ -25,6 +27,7 @@ data Crew is Json {
   longest_drift_minutes: Minutes = 180,
   least_spread_percent: Percent = 60,
   clearance_m: Distance = 25.0,
+  pay_out_minutes: PayOutMinutes = 0,
 }
 
 data Times is Json { first: LocalTime, last: LocalTime? = none, every_minutes: Minutes = 60 }
@@ -65,6 +68,7 @@ pub fn Survey.read(text: Str) -> Survey {
     practice.haul_minutes == file.crew.haul_minutes
       and practice.longest_drift_minutes == file.crew.longest_drift_minutes
       and practice.least_spread_percent == file.crew.least_spread_percent
+      and practice.pay_out_minutes == file.crew.pay_out_minutes
       and identical(rig.panels, file.net.panels)
       and is_cut_from(rig.links, file.net)
       and identical(tides, file.tides)
@@ -93,6 +97,7 @@ pub fn Survey.read(text: Str) -> Survey {
     haul_minutes: file.crew.haul_minutes,
     longest_drift_minutes: file.crew.longest_drift_minutes,
     least_spread_percent: file.crew.least_spread_percent,
+    pay_out_minutes: file.crew.pay_out_minutes,
   }
 
   survey = Survey {
