@@ -18,8 +18,10 @@ type Command =
 Command is cli.Cli
 
 // Each report is made from the right outcomes for the survey that was read.
-claim before report.of_plan(outcomes) {
-  last Survey.read returned survey and plan.answers_all(outcomes, survey)
+claim before report.of_plan(outcomes, practice) {
+  last Survey.read returned survey
+    and plan.answers_all(outcomes, survey)
+    and practice == survey.fishery.practice
 }
 
 claim before report.of_trial(trial) {
@@ -39,7 +41,9 @@ fn run(command: Command) -> Bool {
     :plan(file) => {
       survey = read_survey(file)
       outcomes = plan.try_all(survey)
-      print(report.of_plan(outcomes) + report.of_allowance(survey.allowance))
+      print(
+        report.of_plan(outcomes, survey.fishery.practice) + report.of_allowance(survey.allowance)
+      )
       plan.find_best(outcomes) is not none
     }
     :follow(file, name, start) => {

@@ -9,7 +9,7 @@ import ./net { Swept }
 import ./survey { Survey }
 
 // A recommended drift. What's swept is counted until the haul begins.
-pub data Trip { haul_at: LocalTime, out_at: LocalTime, swept: Swept }
+pub data Trip { pay_out_at: LocalTime, haul_at: LocalTime, out_at: LocalTime, swept: Swept }
   where swept.volume_m3 >= 0.0  // A NaN couldn't be ranked.
 
 // The limit says why there's no trip, or why its haul can't begin later, in the variant given.
@@ -35,12 +35,13 @@ pub spec fn answers(outcome: Outcome, survey: Survey, place: Place, start: Local
     and is_first_to_stop(outcome.variant, minutes, survey, place, start)
 }
 
-// Whether the times that the crew is given leave room for the haul, and in every variant they keep
-// the rules and all between them is safe.
+// Whether the times that the crew is given leave room for paying out and for the haul, and in every
+// variant they keep the rules and all between them is safe.
 pub spec fn is_safe(trip: Trip, survey: Survey, place: Place, start: LocalTime) -> Bool {
   steps = (trip.out_at.minutes - start.minutes) * steps_per_minute
-  trip.out_at.minutes == trip.haul_at.minutes + survey.fishery.practice.haul_minutes
-    and is_open(survey.closures, start.minutes, trip.out_at.minutes)
+  trip.pay_out_at.minutes == start.minutes - survey.fishery.practice.pay_out_minutes
+    and trip.out_at.minutes == trip.haul_at.minutes + survey.fishery.practice.haul_minutes
+    and is_open(survey.closures, trip.pay_out_at.minutes, trip.out_at.minutes)
     and every variant: Variant {
       if is_variant_of(variant, survey.allowance) {
         allows(trip.haul_at.minutes - start.minutes, variant, survey, place, start)
@@ -193,9 +194,10 @@ pub fn try_one(survey: Survey, place: Place, start: LocalTime) -> Trial {
       if is_variant_of(other, survey.allowance) { allows(minutes, other, survey, place, start) }
     }
 
+    pay_out_at = start.plus(-survey.fishery.practice.pay_out_minutes)
     haul_at = start.plus(minutes)
     swept = surveyed.snapshots[minutes].swept
-    trip = Trip { haul_at, out_at: haul_at.plus(haul_minutes), swept }
+    trip = Trip { pay_out_at, haul_at, out_at: haul_at.plus(haul_minutes), swept }
     prove trip is some(made) and is_safe(made, survey, place, start)
     prove trip is some(made) and is_as_surveyed(made, survey, place, start)
   }

@@ -49,6 +49,7 @@ test "the best trip sweeps the most water, and a tie goes to the first" {
     place: "Ghat",
     start,
     trip: volume.map(volume_m3 => Trip {
+      pay_out_at: start,
       haul_at: start,
       out_at: start,
       swept: Swept { volume_m3 },

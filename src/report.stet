@@ -1,28 +1,26 @@
 // What the command prints.
 import printf { replace_control_chars }
-import unicode { format_table }
+import unicode { Align, format_table }
 import ./allowance { Allowance }
-import ./drift { Limit }
+import ./calendar { LocalTime }
+import ./drift { Limit, Practice }
 import ./net { Swept }
-import ./plan { Outcome, Trial, find_best, sweeps_most }
+import ./plan { Outcome, Trial, Trip, find_best, sweeps_most }
 import ./river { Vector }
 
 const minutes_between_rows = 10
+const pay_out_column = 1
 
 // A table for each place, and then the best trip of all.
-pub fn of_plan(outcomes: [Outcome]) -> Text {
+pub fn of_plan(outcomes: [Outcome], practice: Practice) -> Text {
   claim before advice_of(best) {
     any index, outcome in outcomes { identical(outcome, best) and sweeps_most(outcomes, index) }
   }
 
   var report = ""
   for at_place in outcomes.chunks_by(outcome => outcome.place[..]) {
-    var rows: List<List<Text>> = [
-      ["Set", "Haul by", "Net out", "Hectares", "Cubic metres", "Limit"],
-    ]
-    for outcome in at_place { rows.push(row_of(outcome)) }
     report.add("{replace_control_chars(at_place[0].place)}\n")
-    report.add(format_table(rows, [:left, :left, :left, :right, :right]))
+    report.add(table_of_outcomes(at_place, practice))
     report.add("\n")
   }
 
@@ -30,10 +28,26 @@ pub fn of_plan(outcomes: [Outcome]) -> Text {
   report + "Best: {advice_of(outcomes[best])}"
 }
 
+fn table_of_outcomes(outcomes: [Outcome], practice: Practice) -> Text {
+  var rows: List<List<Text>> = [
+    ["Set", "Pay out", "Haul by", "Net out", "Hectares", "Cubic metres", "Limit"],
+  ]
+  var alignments: List<Align> = [:left, :left, :left, :left, :right, :right]
+  for outcome in outcomes { rows.push(row_of(outcome)) }
+  if practice.pay_out_minutes == 0 {
+    for edit row in rows { _ = row.remove(pay_out_column) }
+    _ = alignments.remove(pay_out_column)
+  }
+
+  format_table(rows, alignments)
+}
+
 fn row_of(outcome: Outcome) -> List<Text> {
-  trip = outcome.trip else return ["{outcome.start}", "DON'T SET", "-", "-", "-", limit_of(outcome)]
+  trip =
+    outcome.trip else return ["{outcome.start}", "-", "DON'T SET", "-", "-", "-", limit_of(outcome)]
   [
     "{outcome.start}",
+    trip.pay_out_at.seen_from(outcome.start),
     trip.haul_at.seen_from(outcome.start),
     trip.out_at.seen_from(outcome.start),
     hectares(trip.swept),
@@ -103,6 +117,12 @@ fn advice_of(outcome: Outcome) -> Text {
   trip = outcome.trip else return "Don't set at {start} ({limit}).\n"
   "Set at {start}, and begin hauling by {trip.haul_at.seen_from(outcome.start)} ({limit}).\n"
     + "That sweeps {hectares(trip.swept)} hectares, or {cubic_metres(trip.swept)} cubic metres.\n"
+    + pay_out_line(trip, outcome.start)
+}
+
+fn pay_out_line(trip: Trip, start: LocalTime) -> Text {
+  if trip.pay_out_at == start { return "" }
+  "Begin paying out at {trip.pay_out_at.seen_from(start)}.\n"
 }
 
 fn limit_of(outcome: Outcome) -> Text {
