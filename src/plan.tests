@@ -2,10 +2,10 @@ import math { pi }
 import random
 import vectors { vec2 }
 import ./allowance { Allowance }
-import ./drift { Fishery }
+import ./drift { Fishery, PayOutMinutes }
 import ./helpers {
   at, canal_survey, distance_to_link, ferry_survey, is_close, meghna_survey, rewritten,
-  with_allowance, with_list,
+  with_allowance, with_entry, with_list, with_pay_out,
 }
 import ./net { Net }
 import ./river { Reading, River, Section, Vector, heading, vector_of }
@@ -239,4 +239,28 @@ test "the advice is the worst that any variant would get as a survey of its own"
 
 fn minutes_fished(outcome: Outcome) -> Int {
   (outcome.trip?.haul_at else outcome.start).minutes - outcome.start.minutes
+}
+
+type AroundMidnight = Int where -150 <= it <= 150
+
+// The net drifts to the snag on the ebb, and away from it on the flood after midnight.
+test "paying out changes no advice, unless it would begin on a closed date" (
+  pay_out: PayOutMinutes,
+  offset: AroundMidnight,
+) {
+  closed = each("2027-02-27", "2027-02-28", "2027-03-01")
+  ban = "\{\"name\": \"Ban\", \"first\": \"{closed}\", \"last\": \"{closed}\"}"
+  text = with_allowance(with_entry(ferry_survey, "closed", ban), `"tide_minutes": 20`)
+  start = at("2027-03-01 00:00").plus(offset)
+  (plain, survey) = (Survey.read(text), Survey.read(with_pay_out(text, "{pay_out}")))
+  without = try_one(plain, plain.places[0], start)
+  with_it = try_one(survey, survey.places[0], start)
+
+  pay_out_at = start.plus(-pay_out)
+  if "{pay_out_at}".starts_with(closed) {
+    expect with_it.outcome.trip is none and with_it.outcome.limit == :closed("Ban")
+  } else {
+    trip = without.outcome.trip.map(trip => Trip { ..trip, pay_out_at })
+    expect with_it == Trial { ..without, outcome: Outcome { ..without.outcome, trip } }
+  }
 }

@@ -1,7 +1,8 @@
 #!/usr/bin/env python3
 """Plans a long net on a large chart with the built program, $PROGRAM, at every hour of two days.
 
-Then follows one drift in all the variants of the largest allowance.
+Then follows one drift in all the variants of the largest allowance. The crew takes as long
+to pay out as it may.
 """
 import datetime
 import json
@@ -47,7 +48,7 @@ survey = {
         "turns": [{"time": after(372 * i), "height_m": 2 * (i % 2)} for i in range(1400)],
     },
     "net": {"mesh_mm": 90, "twine_mm": 0.4, "panels": [panel] * 40},
-    "crew": {"haul_minutes": 90, "longest_drift_minutes": 240},
+    "crew": {"haul_minutes": 90, "longest_drift_minutes": 240, "pay_out_minutes": 120},
     "places": [{"name": "Midstream", "from": [west_bank(50_000) + 1500, 50_000], "toward": 90}],
     "times": [{"first": after(0), "last": after(47 * 60)}],
 }
@@ -59,7 +60,11 @@ command = [os.environ["PROGRAM"], "plan", "large.json"]
 lines = subprocess.run(command, capture_output=True, text=True, check=True).stdout.splitlines()
 rows = [line for line in lines if line.startswith("2027-")]
 assert len(rows) == 48 and not any("DON'T SET" in row for row in rows), lines
-assert lines[-2].startswith("Best: Set at Midstream"), lines
+assert lines[-3].startswith("Best: Set at Midstream"), lines
+assert lines[-1].startswith("Begin paying out at "), lines
+for hour, row in enumerate(rows):
+    start, pay_out = re.split("  +", row)[:2]
+    assert pay_out == after(hour * 60 - 120).removeprefix(start[:11]), row
 
 survey["allowance"] = {"current_percent": 50, "tide_minutes": 120, "place_m": 500}
 survey["places"][0]["from"][0] = west_bank(50_000) + 1400  # so that net forward clears the lane
@@ -71,4 +76,5 @@ report = subprocess.run(command, capture_output=True, text=True, check=True).std
 postures, variants, advice = report.split("\n\n")
 hauls = [re.split("  +", row)[1] for row in variants.splitlines()[1:]]
 assert len(hauls) == 27 and f"begin hauling by {min(hauls)} " in advice, report
+assert advice.splitlines()[-2] == "Begin paying out at 03:00.", report
 assert advice.endswith("Allowance: current 50%, tide 120 min, place 500 m.\n"), report
