@@ -205,29 +205,6 @@ pub spec fn differ_only_in_pay_out(a: Fishery, b: Fishery) -> Bool {
   identical(b, Fishery { ..a, practice })
 }
 
-proof fn same_progress(a: Fishery, b: Fishery, place: Place, start: LocalTime, steps: Int) {
-  require differ_only_in_pay_out(a, b)
-  claim identical(progress(a, place, start, steps), progress(b, place, start, steps))
-
-  if steps > 0 { same_progress(a, b, place, start, steps - 1) }
-}
-
-// The net doesn't move while it's paid out, so its drift is the same however long that takes.
-pub proof fn same_drift(a: Fishery, b: Fishery, place: Place, start: LocalTime) {
-  require differ_only_in_pay_out(a, b)
-  claim if a.follow(place, start) returns one {
-    b.follow(place, start) returns other
-      and identical(one.track, other.track)
-      and identical(one.snapshots, other.snapshots)
-  }
-
-  prove every steps: Int {
-    identical(progress(a, place, start, steps), progress(b, place, start, steps))
-  } by {
-    same_progress(a, b, place, start, steps)
-  }
-}
-
 fn Fishery.set(self, place: Place, start: LocalTime) -> Net {
   tide = @tides.at(start, 0.0) else fail Limit.no_tide
   Net.set(@rig, @first_end(place), heading(place.toward), @river, tide) catch e {

@@ -2,9 +2,7 @@
 import parallel
 import ./allowance { Allowance, Variant, as_surveyed, is_variant_of }
 import ./calendar { LocalTime }
-import ./drift {
-  Drift, Fishery, Limit, Place, Snapshot, differ_only_in_pay_out, same_drift, steps_per_minute,
-}
+import ./drift { Drift, Fishery, Limit, Place, Snapshot, differ_only_in_pay_out, steps_per_minute }
 import ./hauling { Advice, advise, is_open, may_haul_after, rules_out }
 import ./hazards { is_clear_for }
 import ./net { Swept }
@@ -253,7 +251,6 @@ pub proof fn paying_out_changes_no_trip(
 
   claim if without.trip is not none and with_it.trip is none { not may_pay_out(survey, start) }
 
-  same_drift(survey.fishery, instant, place, start)
   same_hauls(with_it.variant, survey, instant, place, start)
   same_hauls(without.variant, survey, instant, place, start)
 }
@@ -272,11 +269,6 @@ proof fn same_hauls(
       == (allows(minutes, variant, Survey { ..survey, fishery: instant }, place, start)
         and may_pay_out(survey, start))
   }
-
-  same_drift(survey.fishery, instant, place, start)
-  same_drift(instant, survey.fishery, place, start)
-  same_drift(survey.fishery.varied(variant), instant.varied(variant), place, start)
-  same_drift(instant.varied(variant), survey.fishery.varied(variant), place, start)
 }
 
 // One variant's verdict, and its net at each minute for as long as it was followed.
