@@ -33,13 +33,29 @@ Start from a copy of [examples/meghna.json](examples/meghna.json), whose figures
 | `closed` | Each has a `name`, and its `first` and `last` closed dates. |
 | `tides` | `turns` lists the `time` and `height_m` of each high and low water. `measured_range_m` is the range of the tide on which the currents were measured. `current_lag_minutes` is how long after half tide they run hardest (0 if left out). |
 | `net` | The stretched `mesh_mm`, the `twine_mm` and the `panels` in order. A panel has a `length_m`, a `depth_m`, a number of `floats` that each hold up `float_lift_g`, and a number of `weights` that each weigh `weight_g` under water. Enter each panel as it's made, because a net that's entered as one panel never folds. |
-| `crew` | `haul_minutes` is how long a haul takes. You may add `longest_drift_minutes` (180), `least_spread_percent` (60) and the `clearance_m` to keep from every hazard (25). |
+| `crew` | `haul_minutes` is how long a haul takes. You may add `longest_drift_minutes` (180), `least_spread_percent` (60), the `clearance_m` to keep from every hazard (25) and [`pay_out_minutes`](#paying-out) (0). |
 | `places` | Each has a `name`, the position `from` where the first panel starts, and the bearing `toward` which the net is laid. |
 | `times` | Each has a `first` time, and may repeat `every_minutes` (60) until a `last`. Every place is tried at every time. A starting time is when the whole net is in the water. |
 
 **A snag, lane or sanctuary that's too far from the chart is a mistake.** That's when all of it lies further from the chart than the clearance plus 100 m, give or take half a metre. The chart is everything between the banks, wet or dry, from the first section to the last. The distance is measured from a snag's edge, and from any part of an area, its inside included. So a list that serves several charts has to be trimmed for each. A misplaced hazard that lands on or near the chart still goes unnoticed.
 
 **A closed period from an earlier year is a mistake.** That's when its `last` date is in a calendar year before that of the earliest time under `times`. One that ended earlier in the same year is accepted. Other wrong dates still go unnoticed, such as a wrong month, a year that's too late, or last winter's ban if it ended this January.
+
+## Paying out
+A starting time is when the whole net is in the water. To be told when to begin, give `crew` its `pay_out_minutes`, a whole number from 0 to 120. If that isn't 0, `plan` has one more column, and both commands add a line to their advice. With 12 minutes, part of the example reads:
+
+    North ghat
+    Set               Pay out  Haul by    Net out  Hectares  Cubic metres  Limit
+    2027-02-28 13:00  12:48    14:00      14:25        81.6     5,052,998  snag: Sunken launch
+    2027-02-28 23:45  -        DON'T SET  -               -             -  closed date: Jatka ban
+
+    Best: Set at North ghat at 2027-02-28 13:00, and begin hauling by 14:00 (snag: Sunken launch).
+    That sweeps 81.6 hectares, or 5,052,998 cubic metres.
+    Begin paying out at 12:48.
+
+The crew holds the net on its line until the starting time, so it neither drifts nor fishes, and `follow` shows it from then on. The tide table needn't cover those minutes, and the depth isn't checked during them. They don't count toward `longest_drift_minutes`, and an allowance doesn't vary them.
+
+**A drift isn't recommended if paying out would fall on a closed date,** since the net is in the water by then. With 12 minutes, the first start after a ban is 00:12.
 
 ## Allowing for errors
 Currents, tide times and starting places are never exact. To say how far off they may be, add one more part to the survey:
@@ -73,7 +89,8 @@ The proofs begin with the survey as it was decoded from JSON, and end with the a
 - **The allowance.** Every variant is tried, and no others. What's said below of a recommended drift holds in each of them, on that variant's own track and tide table. An allowance never makes a haul later, and never gets a drift recommended that isn't without it. Making a variant's currents, tides and place from the survey's is only tested.
 - **The track.** Each place gets advice for each starting time. Its track begins at that place and time, unless a variant moves the place, and holds every joint of the net at every step. It only stops early if the model can't move the net on.
 - **Hazards.** A recommended drift keeps its clearance from every snag, lane and sanctuary until the haul is over. That holds for the net between its joints, and between steps.
-- **Closed dates.** No minute from setting the net to the end of the haul is on a closed date.
+- **Closed dates.** No minute from beginning to pay out to the end of the haul is on a closed date.
+- **Paying out.** It begins exactly `pay_out_minutes` before the starting time. A recommended drift has the same hauling time and sweeps the same water as it would with 0. One that's recommended with 0 is only refused if paying out would fall on a closed date.
 - **Panels.** The net keeps all of its panels, joined in their original order. At every step, each joint keeps its place in the line and its own share of the mesh, floats and weights, and goes to the position that was worked out for it. Working out those shares and positions is only tested.
 - **Spread.** At each minute until the haul begins, the net's measured spread is enough, and no panel was found to be folded back. The measuring is only tested.
 - **The latest haul.** No later hauling time meets those rules in every variant, and a net that can be set in all of them is only refused if none does. A hazard counts when it's within the clearance of the rectangle around a link's step. The hazard, closed date or loss of shape that's named as the limit really is in the way, in the variant that's named, and each variant that's listed before it allows a later haul. In `follow`'s table, each variant has its own latest haul and limit in the same way.
@@ -90,5 +107,6 @@ The survey's ranges, tides, sections and outlines, and that each volume swept is
 - That a hazard is accepted or refused to within half a metre of the limit, measured without the grid. That's tried on bending rivers, with hazards that lie beside, across, inside or around them.
 - The variants' order and names, and that each one's track and answer are those of a survey that's rewritten with its changes.
 - Measuring the water swept.
+- That the column and the line on paying out are printed just when `pay_out_minutes` isn't 0.
 - Decoding the survey, accepting a sound one, charting its river, listing its starting times, and printing the report.
 - Size: a 2 km net on a 100 km chart with 1,000 snags takes about 0.4 seconds of one core for each four-hour drift, in each variant.
