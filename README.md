@@ -81,21 +81,24 @@ Each drift is then tried in up to 27 variants, which take one change, or none, f
 **Only these variants are tried.** Errors between them aren't, so a small snag could lie between two variants' tracks. Nor are errors in just one part of the river, or a net that's set to one side of its line. A run takes longer for each variant, so with all three fields it's about 27 times the work.
 
 ## What's proved
-The proofs begin with the survey as it was decoded from JSON, and end with the advice that `plan` and `follow` hand over to be printed. They're about the net as the program moves it, in steps of five seconds on a grid of 10 cm. They don't say that a real net moves that way, or that the program can't crash.
+The proofs cover the work between reading the survey's JSON and printing the advice. They don't say that the program can't crash.
+
+They're about the net's track as the program works it out, in steps of five seconds on a grid of 10 cm. **Working out the currents and the net's motion is only tested.** If the track is wrong, a drift that's proved clear can still meet a snag, as [REVIEWS.md](REVIEWS.md) shows beside a jog in a bank.
 
 - **The survey.** Every snag, lane, sanctuary and closed date reaches the checks, and so do the crew's figures, the panels, the tides, the places and the allowance. Radii and the clearance are rounded up, and the clearance gets 10 cm more. Centres and corners go to the nearest point of the grid.
-- **Misplaced hazards.** A survey is only accepted if some part of each snag, lane and sanctuary is within the clearance plus 100 m of the chart, with those roundings and the ends of the sections on the grid. That a nearer one is never refused is only tested.
+- **Misplaced hazards.** A survey is only accepted if some part of each snag, lane and sanctuary is within the clearance plus 100 m of the chart, as measured on the grid. That a nearer one is never refused is only tested.
 - **Old closed dates.** A survey is only accepted if no closed period ended in a year before that of its earliest time. That a later one is never refused is only tested.
 - **The allowance.** Every variant is tried, and no others. What's said below of a recommended drift holds in each of them, on that variant's own track and tide table. An allowance never makes a haul later, and never gets a drift recommended that isn't without it. Making a variant's currents, tides and place from the survey's is only tested.
-- **The track.** Each place gets advice for each starting time. Its track begins at that place and time, unless a variant moves the place, and holds every joint of the net at every step. It only stops early if the model can't move the net on.
+- **The track.** Each place gets advice for each starting time. The track begins at that place and time, unless a variant moves the place. It holds every joint of the net at every step, and only stops early if the model can't move the net on.
 - **Hazards.** A recommended drift keeps its clearance from every snag, lane and sanctuary until the haul is over. That holds for the net between its joints, and between steps.
 - **Closed dates.** No minute from beginning to pay out to the end of the haul is on a closed date.
-- **Paying out.** It begins exactly `pay_out_minutes` before the starting time. A recommended drift has the same hauling time and sweeps the same water as it would with 0. One that's recommended with 0 is only refused if paying out would fall on a closed date.
+- **Paying out.** It begins exactly `pay_out_minutes` before the starting time. A recommended drift has the same hauling time and sweeps the same water as it would with 0. Paying out only rules out a drift if it would fall on a closed date.
 - **Panels.** The net keeps all of its panels, joined in their original order. At every step, each joint keeps its place in the line and its own share of the mesh, floats and weights, and goes to the position that was worked out for it. Working out those shares and positions is only tested.
 - **Spread.** At each minute until the haul begins, the net's measured spread is enough, and no panel was found to be folded back. The measuring is only tested.
-- **The latest haul.** No later hauling time meets those rules in every variant, and a net that can be set in all of them is only refused if none does. A hazard counts when it's within the clearance of the rectangle around a link's step. The hazard, closed date or loss of shape that's named as the limit really is in the way, in the variant that's named, and each variant that's listed before it allows a later haul. In `follow`'s table, each variant has its own latest haul and limit in the same way.
-- **No guesses.** Every joint is on the chart at every step, and the tide table covers the start and the middle of every step.
-- **The best drift** is the recommended one with the largest computed volume, or the first of several that tie. There's a best one whenever any is recommended.
+- **The latest haul.** No later hauling time keeps those rules in every variant, within the longest drift and before a track stops. If the net can be set in every variant, a drift is only refused when no hauling time keeps them. The clearance is measured generously here: it's added to each side of a rectangle around each link's step, so on a diagonal a hazard counts from 1.4 times the clearance, plus up to about a link's length.
+- **The limit.** A hazard, closed date or loss of shape that's named as the limit really is in the way of a later haul, in the variant that's named. Each variant that's listed before that one allows a later haul. In `follow`'s table, each variant likewise has its own latest haul and limit. The reason that's given for a net that can't be set at all is only tested.
+- **The chart and the tide table.** Every joint is on the chart at every step, and the tide table covers the start and the middle of every step.
+- **The best drift** is the recommended one with the largest computed volume, or the first of several that tie exactly. Volumes are compared before they're rounded, so of two that print the same, either may be named. There's a best one whenever any is recommended.
 
 ## What's checked on every run
 The survey's ranges, tides, sections and outlines, and that each volume swept is a number that isn't negative.
