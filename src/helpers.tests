@@ -163,3 +163,32 @@ pub fn with_list(survey: Str, list: Str, entries: [Text]) -> Text {
 
   "{before}{opening}{entries.join(", ")}]{after[end..]}"
 }
+
+// A section's text, from [left east, left north, right east, right north]. It's 20 m deep from bank
+// to bank, and its ebb and its flood run at 1 m/s.
+pub fn even_section(banks: [Int; 4]) -> Text {
+  (east, north) = (banks[2] - banks[0], banks[3] - banks[1])
+  section_with(banks, [(0, 20), ((east * east + north * north).isqrt(), 20)])
+}
+
+// The same, but with these depths at these distances from its left bank.
+pub fn section_with(banks: [Int; 4], depths: [(Int, Int)]) -> Text {
+  readings = depths.map(((from_left_m, depth_m)) => {
+    "\{\"from_left_m\": {from_left_m}, \"depth_m\": {depth_m}, \"ebb_mps\": 1, \"flood_mps\": 1}"
+  })
+
+  "\{\"left\": [{banks[0]}, {banks[1]}], \"right\": [{banks[2]}, {banks[3]}], "
+    + "\"readings\": [{readings.join(", ")}]}"
+}
+
+pub fn place_text(name: Str, east: Int, north: Int, toward: Int = 90) -> Text {
+  "\{\"name\": \"{name}\", \"from\": [{east}, {north}], \"toward\": {toward}}"
+}
+
+// The ferry survey's net and tides on another river, with no snag and one start at 21:00.
+pub fn survey_of(sections: [Text], places: [Text], haul_minutes: Int, drift_minutes: Int) -> Text {
+  with_list(with_list(with_list(ferry_survey, "river", sections), "places", places), "snags", [])
+    .replace(`"haul_minutes": 20`, "\"haul_minutes\": {haul_minutes}")
+    .replace(`"longest_drift_minutes": 120`, "\"longest_drift_minutes\": {drift_minutes}")
+    .replace("2027-02-28 20:00", "2027-02-28 21:00")
+}

@@ -1,7 +1,8 @@
 // These tests run the real main on a simulated machine.
 import server/scenarios { CommandResult, run_command, write_file }
 import ./helpers {
-  canal_survey, ferry_survey, meghna_survey, with_allowance, with_entry, with_list, with_pay_out,
+  at, canal_survey, even_section, ferry_survey, meghna_survey, place_text, survey_of,
+  with_allowance, with_entry, with_list, with_pay_out,
 }
 
 fn with_survey(survey: Str, scene: fn()) {
@@ -660,4 +661,89 @@ test "no minutes of paying out change nothing" with scenarios {
     expect run_command(follow) == without
     expect run_command("plan survey.json") == CommandResult { stdout: ferry_plan }
   })
+}
+
+fn expect_plan_of(survey: Str, expected: CommandResult) {
+  with_survey(survey, () => { expect run_command("plan survey.json") == expected })
+}
+
+fn with_wreck(survey: Str, east: Int, north: Int, radius_m: Int) -> Text {
+  wreck = "\{\"name\": \"Wreck\", \"at\": [{east}, {north}], \"radius_m\": {radius_m}}"
+  with_entry(survey, "snags", wreck)
+}
+
+fn with_ten_starts(survey: Str) -> Text {
+  run = `{"first": "2027-02-28 20:55", "last": "2027-02-28 21:04", "every_minutes": 1}`
+  with_list(survey, "times", [run])
+}
+
+test "a wreck is met below a bank that steps out at a slanting section" with scenarios {
+  stdout = """
+    Ghat
+    Set               Haul by  Net out  Hectares  Cubic metres  Limit
+    2027-02-28 21:00  21:09    21:34         5.3       316,562  snag: Wreck
+
+    Best: Set at Ghat at 2027-02-28 21:00, and begin hauling by 21:09 (snag: Wreck).
+    That sweeps 5.3 hectares, or 316,562 cubic metres.
+
+    """
+  west = each(-60, -65)
+  sections = [
+    even_section([0, 0, 1000, 0]),
+    even_section([0, 5000, 1000, 5000]),
+    even_section([west, 5060, 1000, 5600]),
+    even_section([west, 20_000, 1000, 20_000]),
+  ]
+
+  survey = survey_of(sections, [place_text("Ghat", 450, 4000)], 25, 30)
+  expect_plan_of(with_wreck(survey, 500, 6040, 15), CommandResult { stdout })
+}
+
+test "a jog opposite a groyne hides neither a wreck nor the groyne" with scenarios {
+  var stdout = ""
+  for (place, limit) in [("Ghat", "snag: Wreck"), ("Inshore", "reaches the bank")] {
+    stdout.add("{place}\nSet               Haul by    Net out  Hectares  Cubic metres  Limit\n")
+    for minute in 0..10 {
+      start = at("2027-02-28 20:55").plus(minute)
+      stdout.add("{start}  DON'T SET  -               -             -  {limit}\n")
+    }
+
+    stdout.add("\n")
+  }
+
+  stdout.add("None of these drifts can be recommended.\n")
+  east = each(1004, 1006)
+  sections = [
+    even_section([0, 0, 1000, 0]),
+    even_section([0, 6000, 1000, 6000]),
+    even_section([300, 6005, east, 6005]),
+    even_section([300, 6010, east, 6010]),
+    even_section([0, 6015, east, 6015]),
+    even_section([0, 20_000, east, 20_000]),
+  ]
+
+  places = [place_text("Ghat", 450, 5300), place_text("Inshore", 150, 5300)]
+  survey = with_ten_starts(survey_of(sections, places, 25, 30))
+  expect_plan_of(with_wreck(survey, 500, 6300, 15), CommandResult { exit_code: 1, stdout })
+}
+
+test "a wreck is met below a bend whose sections nearly meet on the inner bank" with scenarios {
+  stdout = """
+    Ghat
+    Set               Haul by    Net out  Hectares  Cubic metres  Limit
+    2027-02-28 21:00  DON'T SET  -               -             -  snag: Wreck
+
+    None of these drifts can be recommended.
+
+    """
+  further = each(0, 15)
+  sections = [
+    even_section([0, 0, 1000, 0]),
+    even_section([0, 5000, 1000, 5000]),
+    even_section([-20, 5005 + further, 846, 5505 + further]),
+    even_section([-5020, 13_665 + further, -4154, 14_165 + further]),
+  ]
+
+  survey = survey_of(sections, [place_text("Ghat", 750, 4800)], 25, 30)
+  expect_plan_of(with_wreck(survey, 410, 5880, 40), CommandResult { exit_code: 1, stdout })
 }
