@@ -19,6 +19,7 @@
 12. The time to begin paying out is exactly `pay_out_minutes` before the starting time.
 13. Paying out doesn't change a recommended drift's hauling time or the water that it sweeps.
 14. A survey with no `pay_out_minutes`, or 0, gets output that says nothing of paying out, and is the same either way.
+15. A jog in a bank never moves a net in midstream much further than the jog's own size.
 
 ## Other rules
 - A snag reaches the surface, so no net may pass over one.
@@ -37,7 +38,7 @@
 - With a lag in the current, the tide table also has to cover the time that much earlier, or later if the lag is negative.
 - Our tides come twice a day, so none takes over 10 hours to rise or fall. Turns of the tide that are over 10 and up to 14 hours apart have one missing between them, which is a mistake in the survey. Those that are further apart leave a gap in the table. A start in a gap isn't recommended, and a proposed time before or after the whole table is a mistake in the survey.
 - The river is one channel, whose banks are straight between sections. Depth and current blend between readings, and fade to nothing at a bank that has no reading. That's a depth of zero before the tide is added, and a drying bank keeps its height to the shore.
-- A current with no bearing runs straight down each reach, keeping its share of the width, and turns at the next section. It takes the shortest way past a step in the bank, such as a groyne's side. That's a reach whose length is under a tenth of its width, and whose banks differ by over 45 degrees.
+- A current with no bearing runs straight down each reach, keeping its share of the width, and turns at the next section. README.md gives the rule for a step in a bank. There, a reach's width is that of its wider section, its length is taken in midstream and square to its sections, and the river's course runs from one width above it to one width below.
 - Currents on different bearings partly cancel as they blend: by 3% halfway between two that differ by 30 degrees.
 - The tidal part of the current grows in proportion to the tide's range. The river's own flow, which is half the difference between the ebb and the flood, stays the same.
 - Water that's swept twice, as the tide turns, counts twice. Of equal drifts, the best is the one that's printed first.

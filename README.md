@@ -41,6 +41,16 @@ Start from a copy of [examples/meghna.json](examples/meghna.json), whose figures
 
 **A closed period from an earlier year is a mistake.** That's when its `last` date is in a calendar year before that of the earliest time under `times`. One that ended earlier in the same year is accepted. Other wrong dates still go unnoticed, such as a wrong month, a year that's too late, or last winter's ban if it ended this January.
 
+## Steps in a bank
+A current with no bearing follows the banks, keeping its share of the width. **At a step, such as a groyne's side, it runs square to the sections instead.** So a net in midstream goes straight past, and one that's set inshore meets the bank.
+
+A step is a reach that's no longer than 10% of its width, and in which a bank moves across the river by at least 1.5 times that length. The current follows the banks in full once the reach is 15% of its width long, or once neither bank moves further than the reach is long. In between, it does some of each.
+
+**The rule has its limits,** since a chart can't say just how the water runs there:
+- It knows nothing of eddies, or of the faster water off a groyne's tip. The net may really pass to one side of its track by as much as the step's own size, so give a hazard below a step that much more room, or enter measured bearings.
+- Draw the sections at a step close together, and square to the current. If a groyne's side lies in a longer reach, as it may when a section slants, the water is taken to carry a net around it.
+- A steep flare that's drawn with many close sections counts as a row of steps, and the net doesn't fan out with it. Give it one section at each end.
+
 ## Paying out
 A starting time is when the whole net is in the water. To be told when to begin, give `crew` its `pay_out_minutes`, a whole number from 0 to 120. If that isn't 0, `plan` has one more column, and both commands add a line to their advice. With 12 minutes, part of the example reads:
 
@@ -83,7 +93,7 @@ Each drift is then tried in up to 27 variants, which take one change, or none, f
 ## What's proved
 The proofs cover the work between reading the survey's JSON and printing the advice. They don't say that the program can't crash.
 
-They're about the net's track as the program works it out, in steps of five seconds on a grid of 10 cm. **Working out the currents and the net's motion is only tested.** If the track is wrong, a drift that's proved clear can still meet a snag, as [REVIEWS.md](REVIEWS.md) shows beside a jog in a bank.
+They're about the net's track as the program works it out, in steps of five seconds on a grid of 10 cm. **Working out the currents and the net's motion is only tested.** If the track is wrong, a drift that's proved clear can still meet a snag.
 
 - **The survey.** Every snag, lane, sanctuary and closed date reaches the checks, and so do the crew's figures, the panels, the tides, the places and the allowance. Radii and the clearance are rounded up, and the clearance gets 10 cm more. Centres and corners go to the nearest point of the grid.
 - **Misplaced hazards.** A survey is only accepted if some part of each snag, lane and sanctuary is within the clearance plus 100 m of the chart, as measured on the grid. That a nearer one is never refused is only tested.
@@ -105,6 +115,7 @@ The survey's ranges, tides, sections and outlines, and that each volume swept is
 
 ## What's only tested
 - The motion itself: tides, currents, sinking, bowing, that no link stretches, that the tensions balance, and that drawing the line tight doesn't pass one joint over another. Some of it is compared with answers worked out by hand, including measured bearings on the flood, on the ebb and on both.
+- That a jog in a bank moves a net in midstream by little more than its own size. In 1 m/s, the tests allow the net's middle 1.5 times the jog plus 10 m, or twice the jog plus 15 m at a groyne, and its ends twice the jog plus 25 m.
 - That a net can be set and moved in open water, that it stops at a shoal or at a bank between its joints, and which of a bank, a shoal, the chart or the tide table is named.
 - The clearance in metres, without the grid, and so that the extra 10 cm makes up for the rounding. It's measured from snags, lanes and sanctuaries in a bending river, on the ebb, on the flood, and with the tide turning either way during the haul.
 - That a hazard is accepted or refused to within half a metre of the limit, measured without the grid. That's tried on bending rivers, with hazards that lie beside, across, inside or around them.

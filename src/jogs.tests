@@ -2,7 +2,7 @@
 // the jog, so they know nothing of how the current gets past it.
 import random
 import vectors { vec2 }
-import ./drift { Place, Practice }
+import ./drift { Limit, Place, Practice }
 import ./helpers { at, fishery_on }
 import ./river { Reading, River, Section, Vector, heading }
 
@@ -121,4 +121,20 @@ test "between straight banks, a net goes straight however the sections are drawn
   chart = Chart { cuts, west: 0.0, east: 1000.0, toward: 270.0 * rng.float() }
   ends = chart.ends_after(each(true, false), 20.0)
   expect (ends - vec2(400.0, 600.0)).max_abs_component() < 0.1
+}
+
+test "a net that's set inshore meets a step, but follows a bank that closes in over a longer way" {
+  (length, ending) = each((0.5, Limit.bank), (100.0, Limit.bank), (150.0, Limit.longest))
+  right = 1000.0 - each(0.0, 6.0, 40.0)
+  cuts: List<Cut> = [
+    Cut { north_at_west: 0.0, north_at_east: 0.0 },
+    Cut { north_at_west: 5100.0, north_at_east: 5100.0 },
+    Cut { north_at_west: 5100.0 + length, north_at_east: 5100.0 + length, left: 300.0, right },
+    Cut { north_at_west: 20_000.0, north_at_east: 20_000.0, left: 300.0, right },
+  ]
+
+  chart = Chart { cuts, west: 0.0, east: 1000.0, toward: 0.0 }
+  fishery = fishery_on(River.new(cuts.map(cut => chart.section(cut))))
+  inshore = Place { name: "inshore", from: [150.0, 5000.0], toward: 90.0 }
+  expect fishery.follow(inshore, at("2027-01-09 21:00")).ending == ending
 }

@@ -3,6 +3,7 @@
 import json { Json }
 import vectors { Vec2, vec2 }
 import ./mistake { Mistake }
+import ./reach { Reach, reaches_between }
 import ./tide { Tide }
 
 // A net that's this near a section is measured against the reaches on both sides of it.
@@ -54,7 +55,7 @@ Sample is vector
 data Profile { left: Vector, right: Vector, fractions: List<F64>, samples: List<Sample> }
 
 // Reach i lies between profiles i and i + 1.
-pub type River { profiles: List<Profile> }
+pub type River { profiles: List<Profile>, reaches: List<Reach> }
 
 // `along` and `across` go from 0 to 1: down the reach, and from its left bank to its right.
 pub data Spot { reach: Size, along: F64, across: F64 }
@@ -81,7 +82,7 @@ pub fn River.new(sections: [Section]) -> River {
 
   var profiles = List<Profile>()
   for index, section in sections { profiles.push(profile_of(section, index)) }
-  River { profiles }
+  River { profiles, reaches: reaches_between(profiles.map(one => (one.left, one.right))) }
 }
 
 // The river as if every ebb and flood had been measured this much faster, or slower if it's
@@ -228,33 +229,16 @@ fn River.spot_in(self, reach: Size, point: Vector) -> Spot {
   Spot { reach, along, across: (offset - bank * along).dot(line) / line.length_squared() }
 }
 
-// The way from the top of a reach to its foot, keeping to one fraction of its width. A river
-// doesn't swerve for a step in its bank, such as a groyne's side, so there it's the shortest way.
-fn River.way_down(self, reach: Size, across: F64) -> Vector {
-  upper = @profiles[reach]
-  lower = @profiles[reach + 1]
-  (left, right) = (lower.left - upper.left, lower.right - upper.right)
-  are_splayed = left.dot(right) < left.cross(right).abs()  // by more than 45 degrees
-  if are_splayed {
-    shortest_at = left.dot(left - right) / (left - right).length_squared()
-    shortest = left.mix(right, shortest_at.clamp(0.0, 1.0))
-    width = max((upper.right - upper.left).length(), (lower.right - lower.left).length())
-    if shortest.length() < width / 10.0 { return shortest }
-  }
-
-  left.mix(right, across)
-}
-
 // The unit vector down the channel. On a section, it's halfway between those of the two reaches.
 pub fn River.seaward_at(self, spot: Spot) -> Vector {
-  way = @way_down(spot.reach, spot.across)
+  way = @reaches[spot.reach].way_down(spot.across)
   neighbour = if spot.along < 0.5 {
     max(spot.reach - 1, 0)
   } else {
     min(spot.reach + 1, @profiles.size - 2)
   }
 
-  beyond = @way_down(neighbour, spot.across).normalize_or_zero()
+  beyond = @reaches[neighbour].way_down(spot.across).normalize_or_zero()
   to_section_m = way.length() * min(spot.along, 1.0 - spot.along)
   share = max(1.0 - to_section_m / turning_m, 0.0) / 2.0
   way.normalize_or_zero().mix(beyond, share).normalize_or_zero()
@@ -265,7 +249,7 @@ pub fn River.water_at(self, spot: Spot, tide: Tide) -> Water {
   lower = @profiles[spot.reach + 1].sample_at(spot.across)
   sample = upper + (lower - upper) * spot.along
   current = sample.steady + sample.tidal * tide.ebb
-  seaward = @way_down(spot.reach, spot.across).normalize_or_zero()
+  seaward = @reaches[spot.reach].way_down(spot.across).normalize_or_zero()
   Water {
     depth_m: sample.depth_m + tide.height_m,
     current: current.on_bearing + seaward * current.seaward_mps,
