@@ -747,3 +747,40 @@ test "a wreck is met below a bend whose sections nearly meet on the inner bank" 
   survey = survey_of(sections, [place_text("Ghat", 750, 4800)], 25, 30)
   expect_plan_of(with_wreck(survey, 410, 5880, 40), CommandResult { exit_code: 1, stdout })
 }
+
+fn straight_river() -> List<Text> {
+  [even_section([0, 0, 1000, 0]), even_section([0, 20_000, 1000, 20_000])]
+}
+
+// A ban ends on 31 December, and the crew takes 15 minutes to pay out for these starts next day.
+fn at_new_year(clocks: [Str]) -> Text {
+  ban = `{"name": "Winter ban", "first": "2026-12-01", "last": "2026-12-31"}`
+  turns: List<Text> = [
+    `{"time": "2026-12-31 21:00", "height_m": 2}`,
+    `{"time": "2027-01-01 03:00", "height_m": 0}`,
+  ]
+
+  survey = with_pay_out(survey_of(straight_river(), [place_text("Ghat", 450, 4800)], 10, 30), "15")
+  times = clocks.map(clock => "\{\"first\": \"2027-01-01 {clock}\"}")
+  with_list(with_list(with_entry(survey, "closed", ban), "turns", turns), "times", times)
+}
+
+test "last year's ban is kept to if paying out would begin on its last day" with scenarios {
+  stdout = """
+    Ghat
+    Set               Pay out  Haul by    Net out  Hectares  Cubic metres  Limit
+    2027-01-01 00:14  -        DON'T SET  -               -             -  closed date: Winter ban
+    2027-01-01 00:15  00:00    00:45      00:55        17.0     1,017,143  longest drift
+
+    Best: Set at Ghat at 2027-01-01 00:15, and begin hauling by 00:45 (longest drift).
+    That sweeps 17.0 hectares, or 1,017,143 cubic metres.
+    Begin paying out at 00:00.
+
+    """
+  expect_plan_of(at_new_year(["00:14", "00:15"]), CommandResult { stdout })
+}
+
+test "last year's ban is a mistake if all paying out is in the new year" with scenarios {
+  message = "the closed dates of Winter ban ended in 2026"
+  expect_mistake(at_new_year(["00:15"]), "Ghat", "2027-01-01 00:15", message)
+}
