@@ -1,4 +1,4 @@
-import ./helpers { at, canal_survey, ferry_survey, with_entry }
+import ./helpers { at, canal_survey, ferry_survey, with_entry, with_pay_out }
 import ./shapes { Point }
 
 fn mistake_with(right: Str, wrong: Str) -> Text {
@@ -140,19 +140,23 @@ table Day   | text: Str {
 }
 
 // The tides run from one year into the next, and the times may be on either side of midnight.
-test "closed dates are a mistake just when they end in a year before the earliest time's" (
+test "closed dates are a mistake just when they end in a year before the net is first wet" (
   year: Year,
   offsets: [Offset; 2],
   periods: Periods,
+  drawn_pay_out: PayOutMinutes,
 ) {
+  // The last two begin just at midnight and just before it, if they can.
+  after_midnight = min(offsets[0], offsets[1]) - 180
+  pay_out = each(0, drawn_pay_out, after_midnight.clamp(0, 120), (after_midnight + 1).clamp(0, 120))
   eve = "{year.zero_pad(4)}-12-31"
   times = offsets.map(offset => `{"first": "` + "{at("{eve} 21:00").plus(offset)}" + `"}`)
-  var survey = ferry_survey
+  var survey = with_pay_out(ferry_survey, "{pay_out}")
     .replace(`{"first": "2027-02-28 20:00"}`, "TIMES")
     .replace("2027-02-28", eve)
     .replace("2027-03-01", "{(year + 1).zero_pad(4)}-01-01")
     .replace("TIMES", times.join(", "))
-  earliest_year = if offsets.all(offset => offset >= 180) { year + 1 } else { year }
+  earliest_year = if offsets.all(offset => offset - pay_out >= 180) { year + 1 } else { year }
 
   var mistakes = List<Text>()
   for i, (years_on, day) in periods {
