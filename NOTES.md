@@ -1,8 +1,7 @@
 # Notes
 
 ## Open questions
-- May the crew pay out on a closed date, for a start just after it? The ticket on paying out doesn't mention closed dates, but the net is in the water then, so rule 2 is kept and that drift isn't recommended. With 15 minutes to pay out, the first start after a ban is 00:15.
-- Should rule 7 count from the time to begin paying out? It still counts from the earliest starting time. So if that's just after midnight on 1 January, a ban that ended on 31 December is a mistake, though paying out would fall on it. Deleting the ban loses that protection, and adding a time on 31 December keeps it.
+None.
 
 ## Rules that must always hold
 1. We're never told to make a drift that touches a marked snag, shipping lane or sanctuary, from beginning to pay out the net until the last of it is hauled in.
@@ -11,7 +10,7 @@
 4. The net is still spread when we're told to begin hauling.
 5. The hauling time is the latest one that works in every variant, so we don't lose fishing time for nothing.
 6. Nothing is recommended on a guess: not beyond the chart or the tide table, and not from a survey with a misspelled or missing list of hazards. The table needn't cover paying out, when the net is held on its line.
-7. We never get advice from a survey with a hazard that's further from the chart than the clearance plus 100 m, or with a closed period from a year before that of its earliest time.
+7. We never get advice from a survey with a hazard that's further from the chart than the clearance plus 100 m, or with a closed period from a year before that of its earliest time to begin paying out.
 8. A hazard that's on the chart or near it is never refused for where it lies, however large it is.
 9. A drift that's recommended keeps every one of these rules in every variant of the survey's allowance.
 10. An allowance never makes a haul later, and never gets a drift recommended that isn't without it.
@@ -32,7 +31,7 @@
 - The net has to be out by 23:59 before a closed date.
 - A drift whose paying out would fall on a closed date has that as its limit in every variant whose net can be set, even if a hazard would stop it too.
 - While the net is paid out, it's taken to lie where it does at the starting time. The depth there is only checked from the starting time on.
-- The year of a closed period is compared with the survey's `times`, and not with today's date or the time that's given to `follow`.
+- The year of a closed period is compared with the survey's `times`, less the paying out, and not with today's date or the time that's given to `follow`.
 - The clearance is kept around a rectangle that holds each link of up to 10 m, so a net may be stopped by a hazard that's somewhat further off, most of all on a diagonal.
 - The net has to be out before it reaches a bank, an end of the chart, water under half a metre deep, or a time that the tide table doesn't cover. Banks and shoals get no clearance, but count however narrow they are. The depth is taken over a patch around each link, so a shoal may stop a net that's a few metres off.
 - With a lag in the current, the tide table also has to cover the time that much earlier, or later if the lag is negative.

@@ -39,7 +39,7 @@ Start from a copy of [examples/meghna.json](examples/meghna.json), whose figures
 
 **A snag, lane or sanctuary that's too far from the chart is a mistake.** That's when all of it lies further from the chart than the clearance plus 100 m, give or take half a metre. The chart is everything between the banks, wet or dry, from the first section to the last. The distance is measured from a snag's edge, and from any part of an area, its inside included. So a list that serves several charts has to be trimmed for each. A misplaced hazard that lands on or near the chart still goes unnoticed.
 
-**A closed period from an earlier year is a mistake.** That's when its `last` date is in a calendar year before that of the earliest time under `times`. One that ended earlier in the same year is accepted. Other wrong dates still go unnoticed, such as a wrong month, a year that's too late, or last winter's ban if it ended this January.
+**A closed period from an earlier year is a mistake.** That's when its `last` date is in a calendar year before that of the earliest time to begin paying out, which is the earliest under `times`, less `pay_out_minutes`. One that ended earlier in the same year is accepted. Other wrong dates still go unnoticed, such as a wrong month, a year that's too late, or last winter's ban if it ended this January.
 
 ## Steps in a bank
 A current with no bearing follows the banks, keeping its share of the width. **At a step, such as a groyne's side, it runs square to the sections instead.** So a net in midstream goes straight past, and one that's set inshore meets the bank.
@@ -97,7 +97,7 @@ They're about the net's track as the program works it out, in steps of five seco
 
 - **The survey.** Every snag, lane, sanctuary and closed date reaches the checks, and so do the crew's figures, the panels, the tides, the places and the allowance. Radii and the clearance are rounded up, and the clearance gets 10 cm more. Centres and corners go to the nearest point of the grid.
 - **Misplaced hazards.** A survey is only accepted if some part of each snag, lane and sanctuary is within the clearance plus 100 m of the chart, as measured on the grid. That a nearer one is never refused is only tested.
-- **Old closed dates.** A survey is only accepted if no closed period ended in a year before that of its earliest time. That a later one is never refused is only tested.
+- **Old closed dates.** A survey is only accepted if no closed period ended in a year before that of its earliest time to begin paying out. That a later one is never refused is only tested.
 - **The allowance.** Every variant is tried, and no others. What's said below of a recommended drift holds in each of them, on that variant's own track and tide table. An allowance never makes a haul later, and never gets a drift recommended that isn't without it. Making a variant's currents, tides and place from the survey's is only tested.
 - **The track.** Each place gets advice for each starting time. The track begins at that place and time, unless a variant moves the place. It holds every joint of the net at every step, and only stops early if the model can't move the net on.
 - **Hazards.** A recommended drift keeps its clearance from every snag, lane and sanctuary until the haul is over. That holds for the net between its joints, and between steps.

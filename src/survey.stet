@@ -83,10 +83,13 @@ pub fn Survey.read(text: Str) -> Survey {
     }
   }
 
-  // No closed period ended in a year before that of the earliest proposed time.
+  // No closed period ended in a year before that of the earliest time to begin paying out.
   claim if succeeds {
+    file = decode(text)
     every closure in result.closures {
-      any run in decode(text).times { run.first.date().year <= closure.last.year }
+      any run in file.times {
+        run.first.plus(-file.crew.pay_out_minutes).date().year <= closure.last.year
+      }
     }
   }
 
@@ -115,7 +118,7 @@ pub fn Survey.read(text: Str) -> Survey {
   }
 
   validate_positions(survey.hazards, file.river)
-  validate_years(file.closed, file.times)
+  validate_years(file.closed, file.times, file.crew.pay_out_minutes)
   survey
 }
 
@@ -303,9 +306,9 @@ fn starts_of(times: [Times], tides: TideTable) -> List<LocalTime> {
 }
 
 // Closed dates from an earlier year close nothing, and were probably left over from its survey.
-fn validate_years(closures: [Closure], times: [Times]) {
+fn validate_years(closures: [Closure], times: [Times], pay_out_minutes: PayOutMinutes) {
   earliest = times.min_by(run => run.first.minutes) else panic("a survey has times")
-  year = earliest.first.date().year
+  year = earliest.first.plus(-pay_out_minutes).date().year
   for closure in closures {
     if closure.last.year < year {
       fail Mistake { message: "the closed dates of {closure.name} ended in {closure.last.year}" }
