@@ -784,3 +784,29 @@ test "last year's ban is a mistake if all paying out is in the new year" with sc
   message = "the closed dates of Winter ban ended in 2026"
   expect_mistake(at_new_year(["00:15"]), "Ghat", "2027-01-01 00:15", message)
 }
+
+test "a net is spread across a measured current, and not along it" with scenarios {
+  stdout = """
+    Along
+    Set               Haul by    Net out  Hectares  Cubic metres  Limit
+    2027-02-28 21:00  DON'T SET  -               -             -  loses its spread
+
+    Across
+    Set               Haul by  Net out  Hectares  Cubic metres  Limit
+    2027-02-28 21:00  21:10    21:20         5.5       330,451  longest drift
+
+    Best: Set at Across at 2027-02-28 21:00, and begin hauling by 21:10 (longest drift).
+    That sweeps 5.5 hectares, or 330,451 cubic metres.
+
+    """
+  places = [place_text("Along", 100, 4800, 40), place_text("Across", 100, 4800, 150)]
+  survey = survey_of(straight_river(), places, 10, 10)
+    .replace(`"flood_mps": 1`, `"flood_mps": 1, "ebb_toward": 40, "flood_toward": 220`)
+  with_survey(survey, () => {
+    expect run_command("plan survey.json") == CommandResult { stdout }
+    along = run_command("follow survey.json Along '2027-02-28 21:00'")
+    expect along.exit_code == 1 and along.stdout.contains("164, 4877      0%")
+    across = run_command("follow survey.json Across '2027-02-28 21:00'")
+    expect across.exit_code == 0 and across.stdout.contains("150, 4713     94%")
+  })
+}
