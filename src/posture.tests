@@ -1,6 +1,8 @@
 import vectors { vec2 }
-import ./helpers { canal, is_close, panel, rig_of }
-import ./river { Reading, Section, Speed, heading }
+import ./calendar { LocalTime }
+import ./drift { Minutes, Place, Practice }
+import ./helpers { at, canal, fishery_on, is_close, panel, rig_of }
+import ./river { Bearing, Reading, Section, Speed, heading }
 import ./tide { Tide }
 
 // Sets a net of four panels across the middle of the river, and lets it drift.
@@ -102,4 +104,98 @@ test "a net is as sunk as its deepest panel" {
   var net = Net.set(rig, vec2(400.0, 1000.0), vec2(1.0, 0.0), river, tide)
   for _ in 0..60 { _ = net.advance(river, tide, 5.0) }
   expect Posture.of(net, river).sunk_m >= net.joints[10].hang.sunk_m > 8.0
+}
+
+// A current at its hardest, which follows the channel if it has no bearing.
+data Stream { tenths_mps: Tenths, toward: Degrees? }
+type Tenths = Int where 1 <= it <= 20
+
+// A wide river that runs north, with the same water everywhere.
+fn river_with(ebb: Stream, flood: Stream) -> River {
+  readings = [0.0, 10_000.0].map(from_left_m => Reading {
+    from_left_m,
+    depth_m: 20.0,
+    ebb_mps: F64(ebb.tenths_mps) / 10.0,
+    flood_mps: F64(flood.tenths_mps) / 10.0,
+    ebb_toward: ebb.toward.map(degrees => F64(degrees)),
+    flood_toward: flood.toward.map(degrees => F64(degrees)),
+  })
+
+  River.new([0.0, 10_000.0].map(north => Section {
+    left: [0.0, north],
+    right: [10_000.0, north],
+    readings,
+  }))
+}
+
+// The net at each minute. The ebb is hardest at 21:00, and the flood at 03:00.
+fn postures_in(river: River, toward: Bearing, start: LocalTime, minutes: Minutes) -> List<Posture> {
+  var fishery = fishery_on(river)
+  fishery.practice = Practice {
+    ..fishery.practice,
+    haul_minutes: 1,
+    longest_drift_minutes: minutes,
+  }
+
+  drift = fishery.follow(Place { name: "midstream", from: [5000.0, 5000.0], toward }, start)
+  drift.snapshots[..minutes + 1].map(snapshot => snapshot.posture)
+}
+
+fn percent_across(toward: Degrees, stream: Stream) -> F64 {
+  100.0 * F64(toward - (stream.toward else 0)).to_radians().sin().abs()
+}
+
+test "spread is measured across the ebb on the ebb, and across the flood on the flood" (
+  ebb: Stream,
+  flood: Stream,
+  toward: Degrees,
+) {
+  (start, running) = each(("2027-01-09 21:00", ebb), ("2027-01-10 03:00", flood))
+  for posture in postures_in(river_with(ebb, flood), F64(toward), at(start), 3) {
+    expect is_close(posture.spread_percent, percent_across(toward, running))
+  }
+}
+
+type Offset = Int where 0 <= it <= 390
+
+// A strong ebb keeps running for a while after the tide has begun to rise.
+test "a net that's laid along the way that the water carries it isn't spread" (
+  bearings: [Degrees?; 2],
+  offset: Offset,
+) {
+  river = river_with(
+    Stream { tenths_mps: 20, toward: bearings[0] },
+    Stream { tenths_mps: 2, toward: bearings[1] },
+  )
+
+  start = at("2027-01-09 18:00").plus(offset)
+  ends = postures_in(river, 0.0, start, 1).map(posture => posture.first_end)
+  way = ends[1] - ends[0]
+  toward = way.x.atan2(way.y).to_degrees() + 180.0
+  for posture in postures_in(river, toward, start, 1) { expect posture.spread_percent < 35.0 }
+}
+
+// Between an ebb and a flood that aren't opposite, the water swings round through other directions.
+test "slack water doesn't cost a net its spread" (ebb: Stream, flood: Stream, toward: Degrees) {
+  start = at("2027-01-09 23:55")
+  least = min(percent_across(toward, ebb), percent_across(toward, flood))
+  river = river_with(ebb, each(flood, Stream { ..flood, tenths_mps: ebb.tenths_mps }))
+  for posture in postures_in(river, F64(toward), start, 10) {
+    expect posture.spread_percent >= least - 1e-6
+  }
+}
+
+test "a net that's set at slack water is spread if it's across the current that follows" (
+  bearings: [Degrees; 2],
+) {
+  streams = bearings.map(toward => Stream { tenths_mps: 10, toward })
+  (start, coming) = each(("2027-01-09 18:00", bearings[0]), ("2027-01-10 00:00", bearings[1]))
+  toward = F64((coming + 90) % 360)
+  for posture in postures_in(river_with(streams[0], streams[1]), toward, at(start), 2) {
+    expect is_close(posture.spread_percent, 100.0)
+  }
+}
+
+test "in still water, spread is measured across the channel" {
+  expect is_close(posture_after(1, [0.0, 0.0]).spread_percent, 100.0)
 }
