@@ -1,7 +1,7 @@
 # Notes
 
 ## Open questions
-None.
+- Should a net lose its spread in the sideways set as the tide turns? If the ebb and the flood aren't opposite, the water swings from one to the other without quite stopping, and for some minutes it may run along a net that's spread across both. That's taken as slack water, and not as a current under rule 16.
 
 ## Rules that must always hold
 1. We're never told to make a drift that touches a marked snag, shipping lane or sanctuary, from beginning to pay out the net until the last of it is hauled in.
@@ -19,13 +19,14 @@ None.
 13. Paying out doesn't change a recommended drift's hauling time or the water that it sweeps.
 14. A survey with no `pay_out_minutes`, or 0, gets output that says nothing of paying out, and is the same either way.
 15. A jog in a bank never moves a net in midstream much further than the jog's own size.
+16. A net that lies along the current is never counted as spread.
 
 ## Other rules
 - A snag reaches the surface, so no net may pass over one.
 - The whole net counts as drifting until the haul is over.
 - The water swept is both the area that the net passes over and the volume that its hanging mesh passes through, up to the start of the haul. Drifts are ranked by the volume.
 - None of our nets is meant to anchor. A panel on the bed holds the others back by no more than its share of the mesh.
-- Spread is the distance between the net's ends across the channel, as a share of its length. So a straight net that lies along the current isn't spread.
+- Spread is measured at the net's middle joint, against the ebb or the flood, whichever has the larger part in the current there. So a strong ebb still counts for a while after low water. When they're equal, the larger spread counts. With `least_spread_percent` at 0, any spread is enough.
 - The haul begins before the net first loses its spread or a panel folds back, even if it would open again. That's looked at once a minute. It may bunch during the haul. Only a whole panel can fold, since a kink is no reason to haul.
 - Hauling times are whole minutes, rounded down. A drift is recommended if it leaves at least one minute of fishing.
 - The net has to be out by 23:59 before a closed date.

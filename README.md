@@ -17,7 +17,9 @@ Carries a fishing net down a tidal river, as a jointed line that bows, sinks and
     Best: Set at North ghat at 2027-02-28 13:00, and begin hauling by 14:00 (snag: Sunken launch).
     That sweeps 81.6 hectares, or 5,052,998 cubic metres.
 
-`follow` shows one drift every ten minutes: where the net's ends are, how spread it is, and how far it has bowed and sunk. Both exit with 0 if a drift is recommended, 1 if none is, and 2 for a mistake in the command or the survey.
+`follow` shows one drift every ten minutes: where the net's ends are, how spread it is, and how far it has bowed and sunk. Spread is how far apart its ends are, as a share of its length, across the way that the water runs: the ebb's on the ebb, and the flood's on the flood. That's the channel where no bearing is given, and slack water doesn't cost a net its spread.
+
+Both commands exit with 0 if a drift is recommended, 1 if none is, and 2 for a mistake in the command or the survey.
 
 **The times are only as good as the survey.** The model is simple, has no wind or waves, and hasn't been compared with a real net. It makes too little of a few heavy panels that drag on the bed. Nothing is allowed for errors in the survey unless you give it an [allowance](#allowing-for-errors).
 
@@ -104,7 +106,7 @@ They're about the net's track as the program works it out, in steps of five seco
 - **Closed dates.** No minute from beginning to pay out to the end of the haul is on a closed date.
 - **Paying out.** It begins exactly `pay_out_minutes` before the starting time. A recommended drift has the same hauling time and sweeps the same water as it would with 0. Paying out only rules out a drift if it would fall on a closed date.
 - **Panels.** The net keeps all of its panels, joined in their original order. At every step, each joint keeps its place in the line and its own share of the mesh, floats and weights, and goes to the position that was worked out for it. Working out those shares and positions is only tested.
-- **Spread.** At each minute until the haul begins, the net's measured spread is enough, and no panel was found to be folded back. The measuring is only tested.
+- **Spread.** At each minute until the haul begins, the net's measured spread is enough, and no panel was found to be folded back. The measuring is only tested, and so is finding the way that the water runs.
 - **The latest haul.** No later hauling time keeps those rules in every variant, within the longest drift and before a track stops. If the net can be set in every variant, a drift is only refused when no hauling time keeps them. The clearance is measured generously here: it's added to each side of a rectangle around each link's step, so on a diagonal a hazard counts from 1.4 times the clearance, plus up to about a link's length.
 - **The limit.** A hazard, closed date or loss of shape that's named as the limit really is in the way of a later haul, in the variant that's named. Each variant that's listed before that one allows a later haul. In `follow`'s table, each variant likewise has its own latest haul and limit. The reason that's given for a net that can't be set at all is only tested.
 - **The chart and the tide table.** Every joint is on the chart at every step, and the tide table covers the start and the middle of every step.

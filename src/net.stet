@@ -28,6 +28,7 @@ fn Joint.point(self) -> Vec3<F64> { Vec3.of(@position, @hang.sunk_m) }
 pub type Net {
   pub readonly rig: Rig,
   pub readonly joints: List<Joint>,
+  pub readonly tide: Tide,  // the one in which it was set, or last moved
   lengths: List<F64>,
   drags: List<F64>,
 }
@@ -86,7 +87,7 @@ pub fn Net.set(rig: Rig, from: Vector, toward: Vector, river: River, tide: Tide)
   }
 
   check_passage(joints, joints, river, tide)
-  Net { rig, joints, lengths: rig.links.map(link => link.length_m), drags }
+  Net { rig, joints, tide, lengths: rig.links.map(link => link.length_m), drags }
 }
 
 fn water_afloat(river: River, spot: Spot, tide: Tide) -> Water {
@@ -151,6 +152,7 @@ pub fn Net.advance(edit self, river: River, tide: Tide, seconds: F64) -> Swept {
   check_passage(@joints, moved, river, tide)
   swept = swept_between(@joints, moved)
   @joints = moved
+  @tide = tide
   swept
 }
 

@@ -6,7 +6,7 @@ import ./river { River, Vector }
 pub data Posture {
   first_end: Vector,
   last_end: Vector,
-  // How far apart the ends are across the channel, as a share of the net's length. It's measured
+  // How far apart the ends are across the current, as a share of the net's length. It's measured
   // that way because a net that lies along the current catches little, however straight it is.
   spread_percent: F64,
   bow_m: F64,   // the furthest that the net is from the straight line between its ends
@@ -25,11 +25,11 @@ pub fn Posture.of(net: Net, river: River) -> Posture {
     sunk_m = max(sunk_m, joint.hang.sunk_m)
   }
 
-  seaward = river.seaward_at(net.joints[net.joints.size / 2].spot)
+  middle = net.joints[net.joints.size / 2].spot
   Posture {
     first_end,
     last_end,
-    spread_percent: 100.0 * chord.cross(seaward).abs() / net.rig.length_m(),
+    spread_percent: 100.0 * river.breadth_of(chord, middle, net.tide) / net.rig.length_m(),
     bow_m,
     sunk_m,
     is_folded: is_folded(net.rig.links, positions),

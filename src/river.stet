@@ -9,6 +9,9 @@ import ./tide { Tide }
 // A net that's this near a section is measured against the reaches on both sides of it.
 const turning_m = 10.0
 
+// The water is slack when the ebb and the flood are equally strong, but for the rounding of floats.
+const slack_mps = 1e-9
+
 pub type Vector = Vec2<F64>
 
 // This is wide enough for UTM coordinates.
@@ -230,7 +233,7 @@ fn River.spot_in(self, reach: Size, point: Vector) -> Spot {
 }
 
 // The unit vector down the channel. On a section, it's halfway between those of the two reaches.
-pub fn River.seaward_at(self, spot: Spot) -> Vector {
+fn River.seaward_at(self, spot: Spot) -> Vector {
   way = @reaches[spot.reach].way_down(spot.across)
   neighbour = if spot.along < 0.5 {
     max(spot.reach - 1, 0)
@@ -244,16 +247,36 @@ pub fn River.seaward_at(self, spot: Spot) -> Vector {
   way.normalize_or_zero().mix(beyond, share).normalize_or_zero()
 }
 
+// How far a line reaches across the ebb or the flood, whichever is running at a spot. The current
+// itself won't do, since it swings round through other directions as the tide turns.
+pub fn River.breadth_of(self, line: Vector, spot: Spot, tide: Tide) -> F64 {
+  Sample { steady, tidal, .. } = @sample_at(spot)
+  seaward = @seaward_at(spot)
+  (ebb, flood) = ((steady + tidal).velocity(seaward), (steady - tidal).velocity(seaward))
+  across_ebb = line.cross(ebb.normalize() else seaward).abs()
+  across_flood = line.cross(flood.normalize() else seaward).abs()
+
+  // The current is a blend of the two, and the one that's running has the larger part in it.
+  lead_mps = (ebb * (1.0 + tide.ebb)).length() - (flood * (1.0 - tide.ebb)).length()
+  if lead_mps.abs() < slack_mps { return max(across_ebb, across_flood) }
+  if lead_mps > 0.0 { across_ebb } else { across_flood }
+}
+
 pub fn River.water_at(self, spot: Spot, tide: Tide) -> Water {
-  upper = @profiles[spot.reach].sample_at(spot.across)
-  lower = @profiles[spot.reach + 1].sample_at(spot.across)
-  sample = upper + (lower - upper) * spot.along
-  current = sample.steady + sample.tidal * tide.ebb
+  sample = @sample_at(spot)
   seaward = @reaches[spot.reach].way_down(spot.across).normalize_or_zero()
   Water {
     depth_m: sample.depth_m + tide.height_m,
-    current: current.on_bearing + seaward * current.seaward_mps,
+    current: (sample.steady + sample.tidal * tide.ebb).velocity(seaward),
   }
+}
+
+fn Current.velocity(self, seaward: Vector) -> Vector { @on_bearing + seaward * @seaward_mps }
+
+fn River.sample_at(self, spot: Spot) -> Sample {
+  upper = @profiles[spot.reach].sample_at(spot.across)
+  lower = @profiles[spot.reach + 1].sample_at(spot.across)
+  upper + (lower - upper) * spot.along
 }
 
 fn Profile.sample_at(self, across: F64) -> Sample {
