@@ -1,7 +1,7 @@
 // These tests run the real main on a simulated machine.
 import server/scenarios { CommandResult, run_command, write_file }
 import ./helpers {
-  at, canal_survey, even_section, ferry_survey, meghna_survey, place_text, survey_of,
+  at, canal_survey, even_section, ferry_survey, meghna_survey, place_text, section_with, survey_of,
   with_allowance, with_entry, with_list, with_pay_out,
 }
 
@@ -809,4 +809,37 @@ test "a net is spread across a measured current, and not along it" with scenario
     across = run_command("follow survey.json Across '2027-02-28 21:00'")
     expect across.exit_code == 0 and across.stdout.contains("150, 4713     94%")
   })
+}
+
+test "a net that passes a groyne in deep water doesn't run aground on a far flat" with scenarios {
+  stdout = """
+    Ghat
+    Set               Haul by  Net out  Hectares  Cubic metres  Limit
+    2027-02-28 20:55  21:05    21:20         5.9       352,002  longest drift
+    2027-02-28 20:56  21:06    21:21         5.9       351,985  longest drift
+    2027-02-28 20:57  21:07    21:22         5.9       351,941  longest drift
+    2027-02-28 20:58  21:08    21:23         5.9       351,870  longest drift
+    2027-02-28 20:59  21:09    21:24         5.9       351,773  longest drift
+    2027-02-28 21:00  21:10    21:25         5.9       351,649  longest drift
+    2027-02-28 21:01  21:11    21:26         5.9       351,498  longest drift
+    2027-02-28 21:02  21:12    21:27         5.9       351,320  longest drift
+    2027-02-28 21:03  21:13    21:28         5.9       351,116  longest drift
+    2027-02-28 21:04  21:14    21:29         5.8       350,885  longest drift
+
+    Best: Set at Ghat at 2027-02-28 20:55, and begin hauling by 21:05 (longest drift).
+    That sweeps 5.9 hectares, or 352,002 cubic metres.
+
+    """
+  flat = [(0, -2), (150, -2), (200, 20), (1000, 20)]
+  sections = [
+    section_with([0, 0, 1000, 0], flat),
+    section_with([0, 6000, 1000, 6000], flat),
+    even_section([300, 6005, 1000, 6005]),
+    even_section([300, 6010, 1000, 6010]),
+    section_with([0, 6015, 1000, 6015], flat),
+    section_with([0, 20_000, 1000, 20_000], flat),
+  ]
+
+  survey = survey_of(sections, [place_text("Ghat", 400, 4800)], 15, 10)
+  expect_plan_of(with_ten_starts(survey), CommandResult { stdout })
 }
