@@ -1,0 +1,144 @@
+// Tests that a net is stopped by the shoals that it reaches, and by no others.
+import random
+import vectors { vec2 }
+import ./drift { Limit, Place, Practice }
+import ./helpers { at, distance_to_link, fishery_on, panel, rig_of }
+import ./net { Aground, Net }
+import ./river { Bearing, Reading, River, Section, Vector, heading }
+import ./tide { Tide }
+
+const full_ebb = Tide { height_m: 0.0, ebb: 1.0 }
+
+// The depths are at these fractions of the way from left to right.
+fn section(
+  left: Vector,
+  right: Vector,
+  depths: [(F64, F64)],
+  ebb_toward: Bearing? = none,
+) -> Section {
+  readings = depths.map(((fraction, depth_m)) => Reading {
+    from_left_m: fraction * (right - left).length(),
+    depth_m,
+    ebb_mps: 1.0,
+    flood_mps: 1.0,
+    ebb_toward,
+  })
+
+  Section { left: [left.x, left.y], right: [right.x, right.y], readings }
+}
+
+type Jut = Int where -300 <= it <= 300 and it.abs() >= 30
+type Flank = Int where 1 <= it <= 20
+type Depth = Int where 1 <= it <= 20
+type Overlap = Int where 1 <= it <= 40
+type Minute = Int where 0 <= it <= 9
+
+// Every section has the bar at the same distance east, so the readings alone say where it is.
+test "at a groyne or a creek, a bar stops a net that's over it and none that's beside it" (
+  jut: Jut,
+  flank: Flank,
+  depth: Depth,
+  overlap: Overlap,
+  minute: Minute,
+) {
+  (bar_side, is_over) = (each(-1.0, 1.0), each(false, true))
+
+  // The net lies from 400 to 600 m east. The bar dries 5 m, and is 60 m wide at its foot.
+  gap = if is_over { -30.0 - F64(overlap) } else { F64(overlap) / 2.0 }
+  crest = 500.0 + bar_side * (130.0 + gap)
+  outline = [
+    (0, 0),
+    (5100, 0),
+    (5110, 0),
+    (5110 + flank, jut),
+    (5140, jut),
+    (5140 + flank, 0),
+    (20_000, 0),
+  ]
+  river = River.new(outline.map(((north, west)) => {
+    crest_m = if is_over and north <= 5100 { F64(depth) } else { -5.0 }
+    across = [F64(west), crest - 30.0, crest, crest + 30.0, 1000.0]
+    depths = across.map(
+      east => (
+        (east - F64(west)) / F64(1000 - west),
+        if east == crest { crest_m } else { F64(depth) },
+      )
+    )
+
+    section(vec2(F64(west), F64(north)), vec2(1000.0, F64(north)), depths, 0.0)
+  }))
+
+  var fishery = fishery_on(river)
+  fishery.practice = Practice { ..fishery.practice, haul_minutes: 1, longest_drift_minutes: 6 }
+  place = Place { name: "midstream", from: [400.0, 5000.0], toward: 90.0 }
+  drift = fishery.follow(place, at("2027-01-09 21:00").plus(minute))
+  expect drift.ending == if is_over { Limit.aground } else { Limit.longest }
+}
+
+// Five sections that may step, slant or nearly meet, each with a dry peak of its own.
+fn draw_sections(edit rng: random.Rng) -> List<Section> {
+  var sections = List<Section>(), norths = vec2(0.0, 0.0)
+  bearing: Bearing? = if rng.below(2) == 0 { none } else { 360.0 * rng.float() }
+  for _ in 0..5 {
+    length = 2.0 * F64(200).pow(rng.float())
+    norths += vec2(length, [length, 2.0 * F64(200).pow(rng.float())][rng.below(2)])
+    (left, right) = (vec2(0.0, norths.x), vec2(1000.0, norths.y))
+    (peak, foot) = (0.3 + 0.4 * rng.float(), 0.01 + 0.2 * rng.float().powi(3))
+    depths = [(0.0, 10.0), (peak - foot, 10.0), (peak, -5.0), (peak + foot, 10.0), (1.0, 10.0)]
+    inset = [0.0, 0.6 * rng.float()][rng.below(2)]
+    sections.push(section(left.mix(right, inset), right, depths, bearing))
+  }
+
+  sections
+}
+
+fn depth_at(river: River, point: Vector) -> F64? {
+  river.water_at(try river.find(point), full_ebb).depth_m
+}
+
+// Sounds every 20 cm, and so may miss the shallowest spot by a metre or so of depth.
+fn is_near_shoal(river: River, from: Vector, to: Vector, metres: F64) -> Bool {
+  for east in -90..=90 {
+    for north in -90..=90 {
+      point = from.mix(to, 0.5) + vec2(F64(east), F64(north)) * 0.2
+      if distance_to_link(point, from, to) > metres { continue }
+      if depth_at(river, point) is some(depth_m) and depth_m < 2.0 { return true }
+    }
+  }
+
+  false
+}
+
+// This sounds the water point by point, around a net of one link that's set and takes one step.
+test "however the river is drawn, a net is stopped just by a shoal that's at it or close by" (
+  seed: u64,
+) {
+  set_time_limit(120s)
+  var rng = random.new(seed)
+  sections = draw_sections(edit rng)
+  river = River.new(sections)
+  for _ in 0..40 {
+    Section { left, right, .. } = sections[1 + rng.below(3)]
+    on_section = vec2(left[0], left[1]).mix(vec2(right[0], right[1]), rng.float())
+    from = on_section + heading(360.0 * rng.float()) * F64(100).pow(rng.float())
+    toward = heading(360.0 * rng.float())
+    to = from + toward * 10.0
+    var net = Net.set(rig_of([panel(10.0)]), from, toward, river, full_ebb) catch e {
+      if e is Aground(_) { expect is_near_shoal(river, from, to, 6.0) }
+      continue
+    }
+
+    _ = net.advance(river, full_ebb, 5.0) catch e {
+      if e is Aground(_) { expect is_near_shoal(river, from, to, 6.0 + 5.0) }
+      continue
+    }
+
+    for i in 0..=20 {
+      before = from.mix(to, F64(i) / 20.0)
+      after = net.joints[0].position.mix(net.joints[1].position, F64(i) / 20.0)
+      for j in 0..=20 {
+        expect depth_at(river, before.mix(after, F64(j) / 20.0)) is some(depth_m) and depth_m >= 0.5
+      }
+    }
+  }
+}
