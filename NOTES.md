@@ -20,6 +20,7 @@
 14. A survey with no `pay_out_minutes`, or 0, gets output that says nothing of paying out, and is the same either way.
 15. A jog in a bank never moves a net in midstream much further than the jog's own size.
 16. A net that lies along the current is never counted as spread.
+17. Only a shoal at the net, or a few metres off, stops it. One that it reaches always does, however narrow.
 
 ## Other rules
 - A snag reaches the surface, so no net may pass over one.
@@ -34,10 +35,10 @@
 - While the net is paid out, it's taken to lie where it does at the starting time. The depth there is only checked from the starting time on.
 - The year of a closed period is compared with the survey's `times`, less the paying out, and not with today's date or the time that's given to `follow`.
 - The clearance is kept around a rectangle that holds each link of up to 10 m, so a net may be stopped by a hazard that's somewhat further off, most of all on a diagonal.
-- The net has to be out before it reaches a bank, an end of the chart, water under half a metre deep, or a time that the tide table doesn't cover. Banks and shoals get no clearance, but count however narrow they are. The depth is taken over a patch around each link, so a shoal may stop a net that's a few metres off.
+- The net has to be out before it reaches a bank, an end of the chart, water under half a metre deep, or a time that the tide table doesn't cover. Banks and shoals get no clearance, but count however narrow they are. The depth is taken in slices under each link, so a shoal may stop a net that's up to 5 m off.
 - With a lag in the current, the tide table also has to cover the time that much earlier, or later if the lag is negative.
 - Our tides come twice a day, so none takes over 10 hours to rise or fall. Turns of the tide that are over 10 and up to 14 hours apart have one missing between them, which is a mistake in the survey. Those that are further apart leave a gap in the table. A start in a gap isn't recommended, and a proposed time before or after the whole table is a mistake in the survey.
-- The river is one channel, whose banks are straight between sections. Depth and current blend between readings, and fade to nothing at a bank that has no reading. That's a depth of zero before the tide is added, and a drying bank keeps its height to the shore.
+- The river is one channel, whose banks are straight between sections. Depth and current blend between readings: from section to section by share of the width, or straight across a full step in a bank. They fade to nothing at a bank that has no reading. That's a depth of zero before the tide is added, and a drying bank keeps its height to the shore.
 - A current with no bearing runs straight down each reach, keeping its share of the width, and turns at the next section. README.md gives the rule for a step in a bank. There, a reach's width is that of its wider section, its length is taken in midstream and square to its sections, and the river's course runs from one width above it to one width below.
 - Currents on different bearings partly cancel as they blend: by 3% halfway between two that differ by 30 degrees.
 - The tidal part of the current grows in proportion to the tide's range. The river's own flow, which is half the difference between the ebb and the flood, stays the same.

@@ -44,7 +44,7 @@ Start from a copy of [examples/meghna.json](examples/meghna.json), whose figures
 **A closed period from an earlier year is a mistake.** That's when its `last` date is in a calendar year before that of the earliest time to begin paying out, which is the earliest under `times`, less `pay_out_minutes`. One that ended earlier in the same year is accepted. Other wrong dates still go unnoticed, such as a wrong month, a year that's too late, or last winter's ban if it ended this January.
 
 ## Steps in a bank
-A current with no bearing follows the banks, keeping its share of the width. **At a step, such as a groyne's side, it runs square to the sections instead.** So a net in midstream goes straight past, and one that's set inshore meets the bank.
+A current with no bearing follows the banks, keeping its share of the width. **At a step, such as a groyne's side, it runs square to the sections instead.** So a net in midstream goes straight past, and one that's set inshore meets the bank. Depths blend straight across a step too, so a shoal stays where its readings put it.
 
 A step is a reach that's no longer than 10% of its width, and in which a bank moves across the river by at least 1.5 times that length. The current follows the banks in full once the reach is 15% of its width long, or once neither bank moves further than the reach is long. In between, it does some of each.
 
@@ -118,7 +118,7 @@ The survey's ranges, tides, sections and outlines, and that each volume swept is
 ## What's only tested
 - The motion itself: tides, currents, sinking, bowing, that no link stretches, that the tensions balance, and that drawing the line tight doesn't pass one joint over another. Some of it is compared with answers worked out by hand, including measured bearings on the flood, on the ebb and on both.
 - That a jog in a bank moves a net in midstream by little more than its own size. In 1 m/s, the tests allow the net's middle 1.5 times the jog plus 10 m, or twice the jog plus 15 m at a groyne, and its ends twice the jog plus 25 m.
-- That a net can be set and moved in open water, that it stops at a shoal or at a bank between its joints, and which of a bank, a shoal, the chart or the tide table is named.
+- That a net can be set and moved in open water, that it stops at a shoal or at a bank between its joints, that no shoal more than a few metres off stops it, and which of a bank, a shoal, the chart or the tide table is named.
 - The clearance in metres, without the grid, and so that the extra 10 cm makes up for the rounding. It's measured from snags, lanes and sanctuaries in a bending river, on the ebb, on the flood, and with the tide turning either way during the haul.
 - That a hazard is accepted or refused to within half a metre of the limit, measured without the grid. That's tried on bending rivers, with hazards that lie beside, across, inside or around them.
 - The variants' order and names, and that each one's track and answer are those of a survey that's rewritten with its changes.

@@ -106,7 +106,14 @@ fn check_passage(before: [Joint], after: [Joint], river: River, tide: Tide) {
   if river.least_depth_m(whole, tide) >= least_depth_m { return }
   for link in 1..before.size {
     patch = patch_passed(before, after, link, river)
-    if river.least_depth_m(patch, tide) < least_depth_m { fail Aground {} }
+    if river.least_depth_m(patch, tide) >= least_depth_m { continue }
+    outline = [
+      before[link].position,
+      after[link].position,
+      after[link - 1].position,
+      before[link - 1].position,
+    ]
+    if river.has_shoal(outline, patch, least_depth_m, tide) { fail Aground {} }
   }
 }
 
@@ -123,7 +130,7 @@ fn patch_passed(before: [Joint], after: [Joint], end: Size, river: River) -> Pat
 fn include_line(edit patch: Patch, from: Joint, to: Joint, river: River) {
   patch.include(Patch.at(to.spot))
   for reach in min(from.spot.reach, to.spot.reach)..max(from.spot.reach, to.spot.reach) {
-    patch.include(Patch.at(river.crossing(reach + 1, from.position, to.position)))
+    patch.include(river.crossing(reach + 1, from.position, to.position))
   }
 }
 

@@ -9,6 +9,9 @@ import ./tide { Tide }
 // A net that's this near a section is measured against the reaches on both sides of it.
 const turning_m = 10.0
 
+// A shoal may stop a net that's up to this far from it.
+const sounding_m = 5.0
+
 // The water is slack when the ebb and the flood are equally strong, but for the rounding of floats.
 const slack_mps = 1e-9
 
@@ -60,7 +63,8 @@ data Profile { left: Vector, right: Vector, fractions: List<F64>, samples: List<
 // Reach i lies between profiles i and i + 1.
 pub type River { profiles: List<Profile>, reaches: List<Reach> }
 
-// `along` and `across` go from 0 to 1: down the reach, and from its left bank to its right.
+// `along` and `across` go from 0 to 1: down the reach, and from its left bank to its right. In a
+// step, `across` is the fraction of the upper section that's abreast, and may be beyond its ends.
 pub data Spot { reach: Size, along: F64, across: F64 }
 
 pub data Water { depth_m: F64, current: Vector }
@@ -228,6 +232,11 @@ fn River.spot_in(self, reach: Size, point: Vector) -> Spot {
   b = span_change.cross(offset) - span.cross(bank)
   c = span.cross(offset)
   along = 2.0 * c / (max(b * b - 4.0 * a * c, 0.0).sqrt() - b)
+  if @reaches[reach].is_step {
+    way = @reaches[reach].way_down(0.0)
+    return Spot { reach, along, across: offset.cross(way) / span.cross(way) }
+  }
+
   line = span + span_change * along
   Spot { reach, along, across: (offset - bank * along).dot(line) / line.length_squared() }
 }
@@ -241,7 +250,7 @@ fn River.seaward_at(self, spot: Spot) -> Vector {
     min(spot.reach + 1, @profiles.size - 2)
   }
 
-  beyond = @reaches[neighbour].way_down(spot.across).normalize_or_zero()
+  beyond = @reaches[neighbour].way_down(spot.across.clamp(0.0, 1.0)).normalize_or_zero()
   to_section_m = way.length() * min(spot.along, 1.0 - spot.along)
   share = max(1.0 - to_section_m / turning_m, 0.0) / 2.0
   way.normalize_or_zero().mix(beyond, share).normalize_or_zero()
@@ -274,19 +283,27 @@ pub fn River.water_at(self, spot: Spot, tide: Tide) -> Water {
 fn Current.velocity(self, seaward: Vector) -> Vector { @on_bearing + seaward * @seaward_mps }
 
 fn River.sample_at(self, spot: Spot) -> Sample {
-  upper = @profiles[spot.reach].sample_at(spot.across)
-  lower = @profiles[spot.reach + 1].sample_at(spot.across)
+  (upper, lower) = @samples_in_line(spot.reach, spot.across)
   upper + (lower - upper) * spot.along
 }
 
+// The samples where one line of the water enters a reach, and where it leaves.
+fn River.samples_in_line(self, reach: Size, across: F64) -> (Sample, Sample) {
+  (
+    @profiles[reach].sample_at(across),
+    @profiles[reach + 1].sample_at(@reaches[reach].on_lower(across)),
+  )
+}
+
+// Beyond a bank, this is the sample at that bank.
 fn Profile.sample_at(self, across: F64) -> Sample {
   next = 1 + @fractions[1..@fractions.size - 1].partition_point(fraction => fraction <= across)
   share = (across - @fractions[next - 1]) / (@fractions[next] - @fractions[next - 1])
-  @samples[next - 1] + (@samples[next] - @samples[next - 1]) * share
+  @samples[next - 1] + (@samples[next] - @samples[next - 1]) * share.clamp(0.0, 1.0)
 }
 
 // A part of the river. It goes from `first` to `last`, counted in reaches from the top of the
-// chart, and from `left` to `right` as fractions of the width.
+// chart, and from `left` to `right` as a Spot's `across` does.
 pub data Patch { first: F64, last: F64, left: F64, right: F64 }
 
 pub fn Patch.at(spot: Spot) -> Patch {
@@ -301,41 +318,114 @@ pub fn Patch.include(edit self, other: Patch) {
   if other.right > @right { @right = other.right }
 }
 
-// Where the straight line between two points crosses the section at the top of a reach. Fails with
-// Edge.bank if it misses the section, which it can only do over land.
-pub fn River.crossing(self, reach: Size, from: Vector, to: Vector) -> Spot {
+// Where the straight line between two points crosses the section at the top of a reach, as seen
+// from both sides. Fails with Edge.bank if it misses the section, which it can only do over land.
+pub fn River.crossing(self, reach: Size, from: Vector, to: Vector) -> Patch {
   (before, after) = (@seaward_of(reach, from), @seaward_of(reach, to))
   way = if before == 0.0 { 0.0 } else { before / (before - after) }
   span = @profiles[reach].right - @profiles[reach].left
   across = (from.mix(to, way) - @profiles[reach].left).dot(span) / span.length_squared()
   if not (0.0 <= way <= 1.0 and 0.0 <= across <= 1.0) { fail Edge.bank }
-  Spot { reach, along: 0.0, across }
+  above = @reaches[reach - 1].on_upper(across)
+  Patch { first: F64(reach), last: F64(reach), left: min(across, above), right: max(across, above) }
 }
 
-// A depth that the water has at least, all over a patch.
+// The least depth in a patch.
 pub fn River.least_depth_m(self, patch: Patch, tide: Tide) -> F64 {
-  last_reach = @profiles.size - 2
   var least = F64.infinity()
-  for reach in patch.first.to_int_clamped(0, last_reach)..=patch.last.to_int_clamped(
-    0,
-    last_reach,
-  ) {
-    upper = @profiles[reach].least_depth_m(patch)
-    lower = @profiles[reach + 1].least_depth_m(patch)
-    for end in [patch.first, patch.last] {
-      least = min(least, upper + (lower - upper) * (end - F64(reach)).clamp(0.0, 1.0))
-    }
+  for reach in @reach_at(patch.first)..=@reach_at(patch.last) {
+    least = min(least, @least_depth_in(reach, patch, tide))
+  }
+
+  least
+}
+
+fn River.reach_at(self, reaches: F64) -> Int { reaches.to_int_clamped(0, @reaches.size - 1) }
+
+// The depth changes evenly down the reach and between readings, so it's least at an edge of the
+// patch or in line with a reading.
+fn River.least_depth_in(self, reach: Size, patch: Patch, tide: Tide) -> F64 {
+  var least =
+    min(@least_in_line(reach, patch, patch.left), @least_in_line(reach, patch, patch.right))
+  for across in @profiles[reach].fractions_between(patch.left, patch.right) {
+    least = min(least, @least_in_line(reach, patch, across))
+  }
+
+  lines = @reaches[reach]
+  (left, right) = (lines.on_lower(patch.left), lines.on_lower(patch.right))
+  for across in @profiles[reach + 1].fractions_between(left, right) {
+    least = min(least, @least_in_line(reach, patch, lines.on_upper(across)))
   }
 
   least + tide.height_m
 }
 
-fn Profile.least_depth_m(self, patch: Patch) -> F64 {
-  var least = min(@sample_at(patch.left).depth_m, @sample_at(patch.right).depth_m)
-  for i in @fractions.partition_point(fraction => fraction <= patch.left)..@fractions.size {
-    if @fractions[i] >= patch.right { break }
-    least = min(least, @samples[i].depth_m)
+fn River.least_in_line(self, reach: Size, patch: Patch, across: F64) -> F64 {
+  (upper, lower) = @samples_in_line(reach, across)
+  fall_m = lower.depth_m - upper.depth_m
+  end = if fall_m > 0.0 { patch.first } else { patch.last }
+  upper.depth_m + fall_m * (end - F64(reach)).clamp(0.0, 1.0)
+}
+
+fn Profile.fractions_between(self, left: F64, right: F64) -> [F64] {
+  rest = @fractions[@fractions.partition_point(fraction => fraction <= left)..]
+  rest[..rest.partition_point(fraction => fraction < right)]
+}
+
+// Whether the water is under `depth_m` deep anywhere in an outline, which the patch has to hold. It
+// may also be true if that's only so within `sounding_m` of the outline.
+pub fn River.has_shoal(self, outline: [Vector], patch: Patch, depth_m: F64, tide: Tide) -> Bool {
+  for reach in @reach_at(patch.first)..=@reach_at(patch.last) {
+    if @has_shoal_in(Slice { reach, first: 0.0, last: 1.0 }, outline, depth_m, tide) { return true }
   }
 
-  least
+  false
+}
+
+// All of a reach's width, from one `along` to another.
+data Slice { reach: Size, first: F64, last: F64 }
+
+// Where the banks turn, the patch around an outline can reach far from it. The patch around a thin
+// slice of it can't, so a slice that may have a shoal is halved until it's thin.
+fn River.has_shoal_in(self, slice: Slice, outline: [Vector], depth_m: F64, tide: Tide) -> Bool {
+  Slice { reach, first, last } = slice
+  (top_left, top_right) = @line_across(reach, first)
+  (foot_left, foot_right) = @line_across(reach, last)
+  below_top = part_where(outline, corner => leftness(top_left, top_right, corner))
+  part = part_where(below_top, corner => -leftness(foot_left, foot_right, corner))
+  if part.is_empty() { return false }
+
+  var patch = Patch.at(@spot_in(reach, part[0]))
+  for corner in part[1..] { patch.include(Patch.at(@spot_in(reach, corner))) }
+  if @least_depth_in(reach, patch, tide) >= depth_m { return false }
+  if max((foot_left - top_left).length(), (foot_right - top_right).length()) <= sounding_m {
+    return true
+  }
+
+  middle = (first + last) / 2.0
+  @has_shoal_in(Slice { ..slice, last: middle }, part, depth_m, tide)
+    or @has_shoal_in(Slice { ..slice, first: middle }, part, depth_m, tide)
+}
+
+// The ends of the line that has slid this far down a reach. Unlike `mix`, this is exact at both
+// sections, so nothing can fall between two reaches.
+fn River.line_across(self, reach: Size, along: F64) -> (Vector, Vector) {
+  (upper, lower) = (@profiles[reach], @profiles[reach + 1])
+  (
+    upper.left * (1.0 - along) + lower.left * along,
+    upper.right * (1.0 - along) + lower.right * along,
+  )
+}
+
+// The part of an outline that's on a line or to one side of it, where `side` is positive.
+fn part_where(outline: [Vector], side: fn(Vector) -> F64) -> List<Vector> {
+  var part = List<Vector>()
+  for i, from in outline {
+    to = outline[(i + 1) % outline.size]
+    (before, after) = (side(from), side(to))
+    if before >= 0.0 { part.push(from) }
+    if before * after < 0.0 { part.push(from.mix(to, before / (before - after))) }
+  }
+
+  part
 }

@@ -114,7 +114,8 @@ test "no spot in a patch is shallower than its least depth" (
 }
 
 test "a line that passes either end of a section has crossed a bank" {
-  expect deepening().crossing(1, vec2(100.0, 990.0), vec2(500.0, 1030.0)).across == 0.2
+  expect deepening().crossing(1, vec2(100.0, 990.0), vec2(500.0, 1030.0))
+    == Patch { first: 1.0, last: 1.0, left: 0.2, right: 0.2 }
   east = each(-1.0, 1001.0)
   expect deepening().crossing(1, vec2(east, 990.0), vec2(east, 1010.0)) fails Edge.bank
 }
