@@ -107,23 +107,24 @@ fn check_passage(before: [Joint], after: [Joint], river: River, tide: Tide) {
   for link in 1..before.size {
     patch = patch_passed(before, after, link, river)
     if river.least_depth_m(patch, tide) >= least_depth_m { continue }
-    outline = [
-      before[link].position,
-      after[link].position,
-      after[link - 1].position,
-      before[link - 1].position,
-    ]
-    if river.has_shoal(outline, patch, least_depth_m, tide) { fail Aground {} }
+
+    // The outline takes in both diagonals, as the patch does.
+    (a, b) = (before[link].position, after[link].position)
+    (c, d) = (after[link - 1].position, before[link - 1].position)
+    if river.has_shoal([a, b, c, d, a, c, b, d], patch, least_depth_m, tide) { fail Aground {} }
   }
 }
 
-// The patch around what's passed by the link that ends at this joint.
+// The patch around what's passed by the link that ends at this joint. The diagonals count too,
+// since a link that twists passes over water outside the four sides.
 fn patch_passed(before: [Joint], after: [Joint], end: Size, river: River) -> Patch {
   var patch = Patch.at(before[end].spot)
   include_line(edit patch, before[end], after[end], river)
   include_line(edit patch, after[end], after[end - 1], river)
   include_line(edit patch, after[end - 1], before[end - 1], river)
   include_line(edit patch, before[end - 1], before[end], river)
+  include_line(edit patch, before[end], after[end - 1], river)
+  include_line(edit patch, before[end - 1], after[end], river)
   patch
 }
 

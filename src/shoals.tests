@@ -109,11 +109,20 @@ fn is_near_shoal(river: River, from: Vector, to: Vector, metres: F64) -> Bool {
   false
 }
 
-// This sounds the water point by point, around a net of one link that's set and takes one step.
 test "however the river is drawn, a net is stopped just by a shoal that's at it or close by" (
   seed: u64,
 ) {
   set_time_limit(120s)
+  check_soundings(seed)
+}
+
+// In each, a link slides along itself as it turns, and so bulges past the lines between its ends.
+test "a link that twists is stopped by a bank or a shoal that only its middle reaches" {
+  check_soundings(each(12_489, 21_581, 61_378, 111_999))
+}
+
+// Sounds the water point by point, around nets of one link that are set and take one step.
+fn check_soundings(seed: u64) {
   var rng = random.new(seed)
   sections = draw_sections(edit rng)
   river = River.new(sections)
