@@ -843,3 +843,21 @@ test "a net that passes a groyne in deep water doesn't run aground on a far flat
   survey = survey_of(sections, [place_text("Ghat", 400, 4800)], 15, 10)
   expect_plan_of(with_ten_starts(survey), CommandResult { stdout })
 }
+
+test "of two drifts that print the same cubic metres, the first is the best" with scenarios {
+  stdout = """
+    Upper
+    Set               Haul by  Net out  Hectares  Cubic metres  Limit
+    2027-02-28 21:00  21:30    21:40        17.4     1,044,159  longest drift
+
+    Lower
+    Set               Haul by  Net out  Hectares  Cubic metres  Limit
+    2027-02-28 21:00  21:30    21:40        17.4     1,044,159  longest drift
+
+    Best: Set at Upper at 2027-02-28 21:00, and begin hauling by 21:30 (longest drift).
+    That sweeps 17.4 hectares, or 1,044,159 cubic metres.
+
+    """
+  places = [place_text("Upper", 450, 4800), place_text("Lower", 450, 7000)]
+  expect_plan_of(survey_of(straight_river(), places, 10, 30), CommandResult { stdout })
+}
