@@ -294,14 +294,15 @@ fn follow_in(variant: Variant, fishery: Fishery, place: Place, start: LocalTime)
   fishery.varied(variant).follow(place, start)
 }
 
-// Whether the chosen outcome has a trip that none outdoes, and that no earlier one equals.
+// Whether the chosen outcome has a trip that none outdoes, and that no earlier one equals, in the
+// whole cubic metres that are printed.
 pub spec fn sweeps_most(outcomes: [Outcome], chosen: Int) -> Bool {
   0 <= chosen < outcomes.size
     and outcomes[chosen].trip is some(best)
     and every index, outcome in outcomes {
       if outcome.trip is some(trip) {
-        trip.swept.volume_m3 <= best.swept.volume_m3
-          and (index >= chosen or trip.swept.volume_m3 < best.swept.volume_m3)
+        (volume, most) = (trip.swept.volume_m3.round(), best.swept.volume_m3.round())
+        volume <= most and (index >= chosen or volume < most)
       }
     }
 }
