@@ -42,7 +42,7 @@
 - A current with no bearing runs straight down each reach, keeping its share of the width, and turns at the next section. README.md gives the rule for a step in a bank. There, a reach's width is that of its wider section, its length is taken in midstream and square to its sections, and the river's course runs from one width above it to one width below.
 - Currents on different bearings partly cancel as they blend: by 3% halfway between two that differ by 30 degrees.
 - The tidal part of the current grows in proportion to the tide's range. The river's own flow, which is half the difference between the ebb and the flood, stays the same.
-- Water that's swept twice, as the tide turns, counts twice. Of equal drifts, the best is the one that's printed first.
+- Water that's swept twice, as the tide turns, counts twice. Drifts are equal when their printed cubic metres are, and then the best is the one that's printed first.
 - Each place needs its own name. Capitals count, but whether a letter such as ড় was typed as one character or two doesn't.
 - An outline that crosses, touches or doubles back on itself is a mistake in the survey, and so is an unknown field.
 - Numbers have generous ranges, which catch slips and are named in the message. For example, a drift and a haul may each take up to 24 hours, and every panel has at least one float and one weight.

@@ -110,7 +110,7 @@ They're about the net's track as the program works it out, in steps of five seco
 - **The latest haul.** No later hauling time keeps those rules in every variant, within the longest drift and before a track stops. If the net can be set in every variant, a drift is only refused when no hauling time keeps them. The clearance is measured generously here: it's added to each side of a rectangle around each link's step, so on a diagonal a hazard counts from 1.4 times the clearance, plus up to about a link's length.
 - **The limit.** A hazard, closed date or loss of shape that's named as the limit really is in the way of a later haul, in the variant that's named. Each variant that's listed before that one allows a later haul. In `follow`'s table, each variant likewise has its own latest haul and limit. The reason that's given for a net that can't be set at all is only tested.
 - **The chart and the tide table.** Every joint is on the chart at every step, and the tide table covers the start and the middle of every step.
-- **The best drift** is the recommended one with the largest computed volume, or the first of several that tie exactly. Volumes are compared before they're rounded, so of two that print the same, either may be named. There's a best one whenever any is recommended.
+- **The best drift** is the recommended one that sweeps the most, to the nearest cubic metre, or the first of several that tie. There's a best one whenever any is recommended. That the report prints those same cubic metres is only tested.
 
 ## What's checked on every run
 The survey's ranges, tides, sections and outlines, and that each volume swept is a number that isn't negative.

@@ -307,7 +307,7 @@ pub spec fn sweeps_most(outcomes: [Outcome], chosen: Int) -> Bool {
     }
 }
 
-// The position of the trip that sweeps the most water, or of the first such trip.
+// The position of the trip that sweeps the most whole cubic metres, or of the first such trip.
 pub fn find_best(outcomes: [Outcome]) -> Size? {
   claim if result is some(index) { sweeps_most(outcomes, index) }
   claim (result is none) == outcomes.all(outcome => outcome.trip is none)
@@ -317,15 +317,16 @@ pub fn find_best(outcomes: [Outcome]) -> Size? {
     invariant if best is some(chosen) {
       sweeps_most(outcomes[..index], chosen)
         and outcomes[chosen].trip is some(trip)
-        and identical(trip.swept.volume_m3, most)
+        and identical(trip.swept.volume_m3.round(), most)
     } else {
       outcomes[..index].all(earlier => earlier.trip is none)
     }
 
     trip = outcome.trip else continue
-    if best is none or trip.swept.volume_m3 > most {
+    volume = trip.swept.volume_m3.round()
+    if best is none or volume > most {
       best = index
-      most = trip.swept.volume_m3
+      most = volume
     }
   }
 
