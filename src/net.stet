@@ -115,21 +115,27 @@ fn check_passage(before: [Joint], after: [Joint], river: River, tide: Tide) {
   }
 }
 
-// The patch around what's passed by the link that ends at this joint. The diagonals count too,
-// since a link that twists passes over water outside the four sides.
+// The patch around what's passed by the link that ends at this joint.
 fn patch_passed(before: [Joint], after: [Joint], end: Size, river: River) -> Patch {
-  var patch = Patch.at(before[end].spot)
-  include_line(edit patch, before[end], after[end], river)
-  include_line(edit patch, after[end], after[end - 1], river)
-  include_line(edit patch, after[end - 1], before[end - 1], river)
-  include_line(edit patch, before[end - 1], before[end], river)
-  include_line(edit patch, before[end], after[end - 1], river)
-  include_line(edit patch, before[end - 1], after[end], river)
+  (a, b, c, d) = (before[end], after[end], after[end - 1], before[end - 1])
+  var patch = Patch.at(a.spot)
+  patch.include(Patch.at(b.spot))
+  patch.include(Patch.at(c.spot))
+  patch.include(Patch.at(d.spot))
+  if a.spot.reach == b.spot.reach == c.spot.reach == d.spot.reach { return patch }
+
+  include_crossings(edit patch, a, b, river)
+  include_crossings(edit patch, b, c, river)
+  include_crossings(edit patch, c, d, river)
+  include_crossings(edit patch, d, a, river)
+
+  // A link that twists passes over water that's outside those four sides.
+  include_crossings(edit patch, a, c, river)
+  include_crossings(edit patch, d, b, river)
   patch
 }
 
-fn include_line(edit patch: Patch, from: Joint, to: Joint, river: River) {
-  patch.include(Patch.at(to.spot))
+fn include_crossings(edit patch: Patch, from: Joint, to: Joint, river: River) {
   for reach in min(from.spot.reach, to.spot.reach)..max(from.spot.reach, to.spot.reach) {
     patch.include(river.crossing(reach + 1, from.position, to.position))
   }

@@ -288,7 +288,7 @@ fn River.sample_at(self, spot: Spot) -> Sample {
 }
 
 // The samples where one line of the water enters a reach, and where it leaves.
-fn River.samples_in_line(self, reach: Size, across: F64) -> (Sample, Sample) {
+inline fn River.samples_in_line(self, reach: Size, across: F64) -> (Sample, Sample) {
   (
     @profiles[reach].sample_at(across),
     @profiles[reach + 1].sample_at(@reaches[reach].on_lower(across)),
