@@ -1,4 +1,4 @@
-import ./helpers { at, closure }
+import ./helpers/basics { at, closure }
 
 test "a time prints as it was written" {
   text = each("2027-01-09 05:40", "2028-02-29 00:00", "1969-12-31 23:59", "9999-12-31 23:59")

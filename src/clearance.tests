@@ -5,9 +5,10 @@ import vectors { vec2 }
 import ./calendar { LocalTime }
 import ./drift { Fishery }
 import ./hazards { Kind }
-import ./helpers { at, meghna_survey }
+import ./helpers/basics { at }
+import ./helpers/obstacles { Obstacle, gap_between, obstacle_at }
+import ./helpers/surveys { meghna_survey }
 import ./net { Net }
-import ./obstacles { Obstacle, gap_between, obstacle_at }
 import ./plan { Outcome, try_one }
 import ./river { Vector, heading, vector_of }
 import ./survey { Survey }

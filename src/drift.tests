@@ -1,6 +1,8 @@
 import math { pi }
 import ./allowance { Allowance }
-import ./helpers { at, canal, fishery_on, is_close, meghna_survey, midstream, rewritten }
+import ./helpers/basics { at, is_close }
+import ./helpers/rivers { canal, fishery_on, midstream }
+import ./helpers/surveys { meghna_survey, rewritten }
 import ./river { Coordinate, Depth, Reading, Section }
 import ./survey { Survey }
 

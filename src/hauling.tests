@@ -1,7 +1,7 @@
 import vectors { Vec2 }
 import ./drift { Snapshot }
 import ./hazards { Hazard }
-import ./helpers { at, closure, eastward, snag }
+import ./helpers/basics { at, closure, eastward, snag }
 import ./net { Swept }
 
 const practice = Practice { haul_minutes: 20, longest_drift_minutes: 60, least_spread_percent: 60 }

@@ -1,4 +1,4 @@
-import ./helpers { eastward, snag }
+import ./helpers/basics { eastward, snag }
 
 fn steps_before(hazard: Hazard, clearance: Size) -> Size? {
   Hazards { marked: [hazard], clearance }.first_touch(eastward(10))?.after_steps

@@ -3,7 +3,8 @@
 import random
 import vectors { vec2 }
 import ./drift { Limit, Place, Practice }
-import ./helpers { at, fishery_on }
+import ./helpers/basics { at }
+import ./helpers/rivers { fishery_on, midstream }
 import ./river { Reading, River, Section, Vector, heading }
 
 // The line of a section, and where the banks are on it. The river runs north before it's turned.

@@ -1,4 +1,4 @@
-import ./helpers { is_close }
+import ./helpers/basics { is_close }
 
 test "a slack line is left as it is" {
   slack = [vec3(0.0, 0.0, 0.0), vec3(3.0, 4.0, 0.0), vec3(3.0, 4.0, 0.0)]

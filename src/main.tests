@@ -1,7 +1,8 @@
 // These tests run the real main on a simulated machine.
 import server/scenarios { CommandResult, run_command, write_file }
-import ./helpers {
-  at, canal_survey, even_section, ferry_survey, meghna_survey, place_text, section_with, survey_of,
+import ./helpers/basics { at }
+import ./helpers/surveys {
+  canal_survey, even_section, ferry_survey, meghna_survey, place_text, section_with, survey_of,
   with_allowance, with_entry, with_list, with_pay_out,
 }
 

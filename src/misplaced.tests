@@ -3,8 +3,8 @@
 import random
 import vectors { vec2 }
 import ./hazards { Kind }
-import ./helpers { ferry_survey }
-import ./obstacles { Obstacle, gap_between }
+import ./helpers/obstacles { Obstacle, gap_between }
+import ./helpers/surveys { ferry_survey }
 import ./river { Vector, heading }
 import ./survey { Survey }
 

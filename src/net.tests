@@ -1,5 +1,6 @@
 import vectors { vec2 }
-import ./helpers { canal, is_close, panel, rig_of }
+import ./helpers/basics { is_close, panel, rig_of }
+import ./helpers/rivers { canal }
 import ./rig { Panel }
 
 const full_ebb = Tide { height_m: 0.0, ebb: 1.0 }

@@ -3,9 +3,10 @@ import random
 import vectors { vec2 }
 import ./allowance { Allowance }
 import ./drift { Fishery, PayOutMinutes }
-import ./helpers {
-  at, canal_survey, distance_to_link, ferry_survey, is_close, meghna_survey, rewritten,
-  with_allowance, with_entry, with_list, with_pay_out,
+import ./helpers/basics { at, distance_to_link, is_close }
+import ./helpers/surveys {
+  canal_survey, ferry_survey, meghna_survey, rewritten, with_allowance, with_entry, with_list,
+  with_pay_out,
 }
 import ./net { Net }
 import ./river { Reading, River, Section, Vector, heading, vector_of }

@@ -1,7 +1,8 @@
 import vectors { vec2 }
 import ./calendar { LocalTime }
 import ./drift { Minutes, Place, Practice }
-import ./helpers { at, canal, fishery_on, is_close, panel, rig_of }
+import ./helpers/basics { at, is_close, panel, rig_of }
+import ./helpers/rivers { canal, fishery_on, midstream }
 import ./river { Bearing, Reading, Section, Speed, heading }
 import ./tide { Tide }
 

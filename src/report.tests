@@ -1,6 +1,6 @@
 import vectors { vec2 }
 import ./drift { Snapshot }
-import ./helpers { at }
+import ./helpers/basics { at }
 import ./posture { Posture }
 
 test "each measure of the net is in its own column" {

@@ -1,4 +1,4 @@
-import ./helpers { is_close, panel, rig_of }
+import ./helpers/basics { is_close, panel, rig_of }
 
 test "panels are cut into equal links of at most 10 m" {
   links = rig_of([panel(20.0), panel(3.0), panel(21.0)]).links

@@ -1,4 +1,4 @@
-import ./helpers { is_close }
+import ./helpers/basics { is_close }
 
 const full_ebb = Tide { height_m: 2.0, ebb: 1.0 }
 

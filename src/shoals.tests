@@ -2,7 +2,8 @@
 import random
 import vectors { vec2 }
 import ./drift { Limit, Place, Practice }
-import ./helpers { at, distance_to_link, fishery_on, panel, rig_of }
+import ./helpers/basics { at, distance_to_link, panel, rig_of }
+import ./helpers/rivers { fishery_on, midstream }
 import ./net { Aground, Net }
 import ./river { Bearing, Reading, River, Section, Vector, heading }
 import ./tide { Tide }

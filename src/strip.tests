@@ -1,5 +1,5 @@
 import vectors { vec2 }
-import ./helpers { is_close }
+import ./helpers/basics { is_close }
 
 const upright = Hang { sunk_m: 0.0, height_m: 6.0 }
 

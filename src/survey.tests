@@ -1,4 +1,5 @@
-import ./helpers { at, canal_survey, ferry_survey, with_entry, with_pay_out }
+import ./helpers/basics { at }
+import ./helpers/surveys { canal_survey, ferry_survey, with_entry, with_pay_out }
 import ./shapes { Point }
 
 fn mistake_with(right: Str, wrong: Str) -> Text {

@@ -1,4 +1,4 @@
-import ./helpers { at, is_close }
+import ./helpers/basics { at, is_close }
 
 fn table_of(turns: [(Str, Height)], lag: Lag = 0) -> TideTable {
   TideTable {

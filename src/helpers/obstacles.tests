@@ -1,8 +1,8 @@
 // Hazards in metres, for tests that write them into a survey and measure them without the grid.
 import math { pi }
-import ./hazards { Kind }
-import ./helpers { distance_to_link }
-import ./river { Vector }
+import ../hazards { Kind }
+import ../river { Vector }
+import ./basics { distance_to_link }
 
 // A snag is one corner with a radius, and an area is several with none.
 pub data Obstacle { kind: Kind, corners: List<Vector>, radius_m: F64 }

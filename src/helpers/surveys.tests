@@ -1,98 +1,15 @@
-// Values that the tests of several modules build.
-import time
-import ./allowance { Variant }
-import ./calendar { Closure, LocalTime }
-import ./drift { Fishery, Place, Practice }
-import ./hazards { Frame, Hazard, Track }
-import ./rig { Design, Grams, Metres, Panel, Rig }
-import ./river { Depth, Reading, River, Section, Speed, Vector }
-import ./shapes { Point }
-import ./tide { TideTable, Turn }
-
-pub fn at(text: Str) -> LocalTime { LocalTime.read(text) else panic("not a time") }
-
-pub fn closure(name: Str, first: Str, last: Str) -> Closure {
-  Closure {
-    name,
-    first: time.Date.parse(first) else panic("not a date"),
-    last: time.Date.parse(last) else panic("not a date"),
-  }
-}
-
-// A net of two links that lies from y = 0 to y = 200, and moves east from x = 0 by 100 a step.
-pub fn eastward(steps: Size) -> Track {
-  var frames = List<Frame>()
-  for step in 0..=steps {
-    frames.push([0, 100, 200].map(y => Point { x: step * 100, y }))
-  }
-
-  Track { frames }
-}
-
-pub fn snag(name: Str, x: Int, y: Int) -> Hazard {
-  Hazard { kind: :snag, name, shape: :disc(Point { x, y }, 1) }
-}
-
-pub fn is_close(value: F64, expected: F64, tolerance: F64 = 1e-6) -> Bool {
-  (value - expected).abs() <= tolerance
-}
-
-pub fn distance_to_link(point: Vector, from: Vector, to: Vector) -> F64 {
-  if from == to { return (from - point).length() }
-  span = to - from
-  share = ((point - from).dot(span) / span.length_squared()).clamp(0.0, 1.0)
-  (from + span * share - point).length()
-}
-
-// A panel that's 6 m deep. Its floats can hold up 5 kg, so it sinks if each weight is over 250 g.
-pub fn panel(length_m: Metres, weight_g: Grams = 100.0) -> Panel {
-  Panel { length_m, depth_m: 6.0, floats: 10, float_lift_g: 500.0, weights: 20, weight_g }
-}
-
-pub fn rig_of(panels: [Panel]) -> Rig { Rig.new(Design { mesh_mm: 100.0, twine_mm: 0.5, panels }) }
-
-// A river that runs 20 km north to the sea and is 1000 m wide. Its ebb and its flood have these
-// speeds at even spaces from bank to bank.
-pub fn canal(depth_m: Depth, speeds: [Speed]) -> River {
-  var readings = List<Reading>()
-  for i, speed in speeds {
-    from_left_m = 1000.0 * F64(i) / F64(speeds.size - 1)
-    readings.push(Reading { from_left_m, depth_m, ebb_mps: speed, flood_mps: speed })
-  }
-
-  River.new([
-    Section { left: [0.0, 0.0], right: [1000.0, 0.0], readings },
-    Section { left: [0.0, 20_000.0], right: [1000.0, 20_000.0], readings },
-  ])
-}
-
-// A net of 200 m, for drifts of up to two hours. The tide ebbs from 18:00 until midnight on
-// 2027-01-09, and then floods until 06:00, where the table ends.
-pub fn fishery_on(river: River) -> Fishery {
-  turns: List<Turn> = [
-    Turn { time: at("2027-01-09 18:00"), height_m: 2.0 },
-    Turn { time: at("2027-01-10 00:00"), height_m: 0.0 },
-    Turn { time: at("2027-01-10 06:00"), height_m: 2.0 },
-  ]
-
-  Fishery {
-    river,
-    tides: TideTable { measured_range_m: 2.0, turns },
-    rig: rig_of(List.filled(4, panel(50.0))),
-    practice: Practice { haul_minutes: 20, longest_drift_minutes: 120, least_spread_percent: 60 },
-  }
-}
-
-pub const midstream = Place { name: "midstream", from: [400.0, 5000.0], toward: 90.0 }
+// Surveys for tests, as the field worker would write them.
+import ../allowance { Variant }
+import ./basics { at }
 
 // A straight, deep river with an even current, on which the answers can be worked out by hand.
-pub const canal_survey: Str = embed "../test/canal.json"
+pub const canal_survey: Str = embed "../../test/canal.json"
 
 // A river that bends, and whose current varies across it.
-pub const meghna_survey: Str = embed "../examples/meghna.json"
+pub const meghna_survey: Str = embed "../../examples/meghna.json"
 
 // The same canal with one snag, one place and one time, and with no bearings.
-pub const ferry_survey: Str = embed "../test/ferry.json"
+pub const ferry_survey: Str = embed "../../test/ferry.json"
 
 // The survey with one more entry at the start of one of its lists.
 pub fn with_entry(survey: Str, list: Str, entry: Str) -> Text {
