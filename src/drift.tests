@@ -1,9 +1,12 @@
 import math { pi }
 import ./allowance { Allowance }
 import ./helpers/basics { at, is_close }
-import ./helpers/rivers { canal, fishery_on, midstream }
+import ./helpers/rivers {
+  banks_at, brief_fishery_on, canal, deep_drift_share, fishery_on, midstream, plain_water,
+  straight_sections,
+}
 import ./helpers/surveys { meghna_survey, rewritten }
-import ./river { Coordinate, Depth, Reading, Section }
+import ./river { Depth, Reading, Section }
 import ./survey { Survey }
 
 test "the net goes as far as the tide's integral says, through the drift and the haul" {
@@ -11,7 +14,7 @@ test "the net goes as far as the tide's integral says, through the drift and the
   expect drift.ending == :longest
   expect drift.snapshots.size == 141 and drift.track.frames.size == 140 * 12 + 1
   for minute, snapshot in drift.snapshots {
-    way = 0.99914 * 6.0 * 3600.0 / pi * (1.0 - (pi * F64(minute) / 360.0).cos())
+    way = deep_drift_share * 6.0 * 3600.0 / pi * (1.0 - (pi * F64(minute) / 360.0).cos())
     expect is_close(snapshot.posture.first_end.y, 5000.0 + way, 0.1)
     expect is_close(snapshot.swept.area_m2, 200.0 * way, 20.0)
     expect drift.track.frames[minute * 12][20] == nearest_point(snapshot.posture.last_end)
@@ -45,60 +48,46 @@ test "a net that can't be set has no drift" {
   expect fishery.follow(ashore, at("2027-01-09 18:00")) fails Limit.off_chart
 }
 
-// A section from `west` to 1000 m east, with these depths at these distances from its west end.
-// The current runs due north and south, whatever is in its way.
-fn section(north: Coordinate, depths: [(F64, Depth)], west: Coordinate = 0.0) -> Section {
-  readings = depths.map(((from_left_m, depth_m)) => Reading {
-    from_left_m,
-    depth_m,
-    ebb_mps: 1.0,
-    flood_mps: 1.0,
-    ebb_toward: 0.0,
-    flood_toward: 180.0,
-  })
-
-  Section { left: [west, north], right: [1000.0, north], readings }
-}
-
-const deep: List<(F64, Depth)> = [(0.0, 20.0), (1000.0, 20.0)]
+// This current runs due north and south, whatever is in its way.
+const due_north = Reading { ..plain_water, ebb_toward: 0.0, flood_toward: 180.0 }
 
 // The depths across a river that's deep, but for a dry peak that's 2 m wide at its foot.
 fn peaked(east: F64) -> List<(F64, Depth)> {
-  [deep[0], (east - 1.0, 20.0), (east, -5.0), (east + 1.0, 20.0), deep[1]]
+  [(0.0, 20.0), (east - 1.0, 20.0), (east, -5.0), (east + 1.0, 20.0), (1000.0, 20.0)]
 }
 
 // A river that's deep and 1000 m wide, except within half a metre of this section.
 fn river_with(odd: Section) -> River {
   north = odd.left[1]
   River.new([
-    section(0.0, deep),
-    section(north - 0.5, deep),
+    banks_at(0.0).even(due_north),
+    banks_at(north - 0.5).even(due_north),
     odd,
-    section(north + 0.5, deep),
-    section(20_000.0, deep),
+    banks_at(north + 0.5).even(due_north),
+    banks_at(20_000.0).even(due_north),
   ])
 }
 
-type Obstacle = groyne | bar | pinnacle
+type NarrowThing = groyne | bar | pinnacle
 type East = Int where 401 <= it <= 599
 type Way = Int where 10 <= it <= 150
 
 test "a track stops within a step of something too narrow for any joint to land on" (
-  obstacle: Obstacle,
+  thing: NarrowThing,
   east: East,
   way: Way,
   is_ebb: Bool,
 ) {
   (start, sign) = if is_ebb { (at("2027-01-09 21:00"), 1) } else { (at("2027-01-10 03:00"), -1) }
   north = 5000 + sign * way
-  odd = match obstacle {
-    :groyne => section(F64(north), [(0.0, 20.0), (400.0, 20.0)], F64(east))
-    :bar => section(F64(north), [(0.0, -5.0), (1000.0, -5.0)])
-    :pinnacle => section(F64(north), peaked(F64(east)))
+  odd = match thing {
+    :groyne => banks_at(F64(north), F64(east)).sounded([(0.0, 20.0), (400.0, 20.0)], due_north)
+    :bar => banks_at(F64(north)).even(Reading { ..due_north, depth_m: -5.0 })
+    :pinnacle => banks_at(F64(north)).sounded(peaked(F64(east)), due_north)
   }
 
   drift = fishery_on(river_with(odd)).follow(midstream, start)
-  expect drift.ending == if obstacle == :groyne { Limit.bank } else { Limit.aground }
+  expect drift.ending == if thing == :groyne { Limit.bank } else { Limit.aground }
   for point in drift.track.frames[drift.track.frames.size - 1] {
     expect 0 <= (north * 10 - point.y) * sign <= 50
   }
@@ -106,9 +95,11 @@ test "a track stops within a step of something too narrow for any joint to land 
 
 test "a net can't be set across a narrow ridge or a groyne, but can drift beside one" {
   start = at("2027-01-09 21:00")
-  ridged = fishery_on(River.new([0.0, 20_000.0].map(north => section(north, peaked(455.0)))))
+  ridged =
+    fishery_on(River.new(straight_sections(banks => banks.sounded(peaked(455.0), due_north))))
   expect ridged.follow(midstream, start) fails Limit.aground
-  groyned = fishery_on(river_with(section(5105.0, [(0.0, 20.0), (400.0, 20.0)], 455.0)))
+  groyne = banks_at(5105.0, 455.0).sounded([(0.0, 20.0), (400.0, 20.0)], due_north)
+  groyned = fishery_on(river_with(groyne))
   expect groyned.follow(Place { ..midstream, toward: 0.0 }, start) fails Limit.off_chart
 
   beside = Place { ..midstream, from: [456.0, 5000.0] }
@@ -117,22 +108,20 @@ test "a net can't be set across a narrow ridge or a groyne, but can drift beside
 }
 
 test "a slanting net leaves behind a pinnacle that's only inside the patch around all of it" {
-  fishery = fishery_on(river_with(section(5020.0, peaked(520.0))))
+  fishery = fishery_on(river_with(banks_at(5020.0).sounded(peaked(520.0), due_north)))
   expect fishery.follow(Place { ..midstream, toward: 45.0 }, at("2027-01-09 21:00")).ending
     == :longest
 }
 
 test "a link that's carried sideways stops before the tip of a groyne" {
-  var sections = [
-    section(0.0, deep),
-    section(5104.5, deep),
-    section(5105.0, [(0.0, 20.0), (600.0, 20.0)], 382.0),
-    section(5105.5, deep),
-    section(20_000.0, deep),
+  westward = Reading { ..due_north, ebb_toward: 270.0 }
+  sections = [
+    banks_at(0.0).even(westward),
+    banks_at(5104.5).even(westward),
+    banks_at(5105.0, 382.0).sounded([(0.0, 20.0), (600.0, 20.0)], westward),
+    banks_at(5105.5).even(westward),
+    banks_at(20_000.0).even(westward),
   ]
-  for edit one in sections {
-    for edit reading in one.readings { reading.ebb_toward = 270.0 }
-  }
 
   drift = fishery_on(River.new(sections))
     .follow(Place { ..midstream, toward: 0.0 }, at("2027-01-09 21:00"))
@@ -140,13 +129,8 @@ test "a link that's carried sideways stops before the tip of a groyne" {
 }
 
 test "a bend further on doesn't carry the net sideways in a straight reach" {
-  readings = [0.0, 1000.0].map(from_left_m => Reading {
-    from_left_m,
-    depth_m: 500.0,
-    ebb_mps: 1.0,
-    flood_mps: 1.0,
-  })
-
+  readings =
+    [0.0, 1000.0].map(from_left_m => Reading { ..plain_water, from_left_m, depth_m: 500.0 })
   river = River.new([
     Section { left: [0.0, 0.0], right: [1000.0, 0.0], readings },
     Section { left: [0.0, 10_100.0], right: [1000.0, 9900.0], readings },
@@ -160,7 +144,7 @@ test "a bend further on doesn't carry the net sideways in a straight reach" {
 
 test "a net can't be set between a dry sandbank and the shore" {
   sandbank: List<(F64, Depth)> = [(400.0, -4.0), (700.0, 10.0)]
-  fishery = fishery_on(River.new([0.0, 20_000.0].map(north => section(north, sandbank))))
+  fishery = fishery_on(River.new(straight_sections(banks => banks.sounded(sandbank, due_north))))
   inshore = Place { ..midstream, from: [5.0, 5000.0], toward: 40.0 }
   expect fishery.follow(inshore, at("2027-01-09 18:00")) fails Limit.aground
 }
@@ -175,21 +159,11 @@ test "with no bearings, a net passes a groyne or a creek as if it weren't there"
   (left, right) = each((1, 0), (0, 1), (1, 1), (-1, 0), (0, -1))
   outline = [(0, 0), (5200 - flank, 0), (5200, jut), (5200 + flank, 0), (20_000, 0)]
   sections = outline.map(((north, inset)) => {
-    (west, east) = (F64(left * inset), F64(1000 - right * inset))
-    readings = [0.0, east - west].map(from_left_m => Reading {
-      from_left_m,
-      depth_m: 20.0,
-      ebb_mps: 1.0,
-      flood_mps: 1.0,
-    })
-
-    Section { left: [west, F64(north)], right: [east, F64(north)], readings }
+    banks_at(F64(north), F64(left * inset), F64(1000 - right * inset)).even()
   })
 
   drifts = [River.new(sections), canal(20.0, [1.0, 1.0])].map(river => {
-    var fishery = fishery_on(river)
-    fishery.practice = Practice { ..fishery.practice, haul_minutes: 1, longest_drift_minutes: 5 }
-    fishery.follow(midstream, at("2027-01-09 21:00"))
+    brief_fishery_on(river, 5).follow(midstream, at("2027-01-09 21:00"))
   })
 
   expect drifts[0].ending == :longest
@@ -216,7 +190,11 @@ test "a variant may go beyond the ranges that a survey has to keep to" {
   start = at("2027-01-09 21:00")
   fishery = fishery_on(canal(500.0, [10.0, 10.0]))
   faster = fishery.varied(Variant { faster_percent: 50 }).follow(midstream, start)
-  expect is_close(faster.snapshots[1].posture.first_end.y, 5000.0 + 0.99914 * 15.0 * 60.0, 0.1)
+  expect is_close(
+    faster.snapshots[1].posture.first_end.y,
+    5000.0 + deep_drift_share * 15.0 * 60.0,
+    0.1,
+  )
 
   outermost = Place { ..midstream, from: [1e7, 5000.0] }
   expect fishery.varied(Variant { forward_m: 500 }).follow(outermost, start) fails Limit.off_chart

@@ -2,10 +2,10 @@
 // the jog, so they know nothing of how the current gets past it.
 import random
 import vectors { vec2 }
-import ./drift { Limit, Place, Practice }
+import ./drift { Limit, Place }
 import ./helpers/basics { at }
-import ./helpers/rivers { fishery_on, midstream }
-import ./river { Reading, River, Section, Vector, heading }
+import ./helpers/rivers { Banks, brief_fishery_on, fishery_on, midstream }
+import ./river { River, Vector, heading }
 
 // The line of a section, and where the banks are on it. The river runs north before it's turned.
 data Cut { north_at_west: F64, north_at_east: F64, left: F64 = 0.0, right: F64 = 1000.0 }
@@ -17,19 +17,14 @@ fn Chart.turned(self, east: F64, north: F64) -> Vector {
   heading(@toward) * north + heading(@toward + 90.0) * east
 }
 
-fn Chart.section(self, cut: Cut) -> Section {
+fn Chart.banks_on(self, cut: Cut) -> Banks {
   slope = (cut.north_at_east - cut.north_at_west) / (@east - @west)
-  banks =
+  ends =
     [cut.left, cut.right].map(east => @turned(east, cut.north_at_west + slope * (east - @west)))
-  readings = [0.0, (banks[1] - banks[0]).length()].map(from_left_m => Reading {
-    from_left_m,
-    depth_m: 20.0,
-    ebb_mps: 1.0,
-    flood_mps: 1.0,
-  })
-
-  Section { left: [banks[0].x, banks[0].y], right: [banks[1].x, banks[1].y], readings }
+  Banks { left: ends[0], right: ends[1] }
 }
+
+fn Chart.river(self) -> River { River.new(@cuts.map(cut => @banks_on(cut).even())) }
 
 // How far across the river the net's ends are, once it has passed all the cuts but the outer two.
 // It's set from 400 to 600 m across, this far before them.
@@ -38,17 +33,10 @@ fn Chart.ends_after(self, is_ebb: Bool, run_up_m: F64) -> Vector {
   first = min(top.north_at_west, top.north_at_east) - run_up_m
   last = max(foot.north_at_west, foot.north_at_east) + run_up_m
   (north, start) = if is_ebb { (first, "2027-01-09 20:30") } else { (last, "2027-01-10 02:30") }
-  var fishery = fishery_on(River.new(@cuts.map(cut => @section(cut))))
   minutes = ((last - first + 600.0) / 55.0).to_int_clamped(1, 120)
-  fishery.practice = Practice {
-    ..fishery.practice,
-    haul_minutes: 1,
-    longest_drift_minutes: minutes,
-  }
-
   from = @turned(400.0, north)
   place = Place { name: "midstream", from: [from.x, from.y], toward: @toward + 90.0 }
-  drift = fishery.follow(place, at(start))
+  drift = brief_fishery_on(@river(), minutes).follow(place, at(start))
   expect drift.ending == :longest
   posture = drift.snapshots[minutes].posture
   across = heading(place.toward)
@@ -135,7 +123,7 @@ test "a net that's set inshore meets a step, but follows a bank that closes in o
   ]
 
   chart = Chart { cuts, west: 0.0, east: 1000.0, toward: 0.0 }
-  fishery = fishery_on(River.new(cuts.map(cut => chart.section(cut))))
+  fishery = fishery_on(chart.river())
   inshore = Place { name: "inshore", from: [150.0, 5000.0], toward: 90.0 }
   expect fishery.follow(inshore, at("2027-01-09 21:00")).ending == ending
 }

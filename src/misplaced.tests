@@ -4,11 +4,10 @@ import random
 import vectors { vec2 }
 import ./hazards { Kind }
 import ./helpers/obstacles { Obstacle, gap_between }
+import ./helpers/rivers { Banks, banks_at }
 import ./helpers/surveys { ferry_survey }
 import ./river { Vector, heading }
 import ./survey { Survey }
-
-data Banks { left: Vector, right: Vector }
 
 // A number from `low` to `high`, of any order of magnitude.
 fn any_size(edit rng: random.Rng, low: F64, high: F64) -> F64 {
@@ -115,8 +114,7 @@ test "a hazard is a mistake just when it's over 100 m more than the clearance fr
 }
 
 test "a hazard on the chart is accepted, though its corners are far from every bank and section" {
-  sections =
-    [0.0, 20_000.0].map(north => Banks { left: vec2(0.0, north), right: vec2(5000.0, north) })
+  sections = [0.0, 20_000.0].map(north => banks_at(north, east: 5000.0))
   corners: List<(F64, F64)> = each(
     [(2000.0, 9000.0), (3000.0, 9000.0), (2500.0, 9500.0)],
     [(-1e7, 9000.0), (1e7, 9000.0), (1e7, 9001.0)],

@@ -1,9 +1,7 @@
 import vectors { vec2 }
 import ./helpers/basics { is_close, panel, rig_of }
-import ./helpers/rivers { canal }
+import ./helpers/rivers { canal, full_ebb }
 import ./rig { Panel }
-
-const full_ebb = Tide { height_m: 0.0, ebb: 1.0 }
 
 fn set_across(panels: [Panel], river: River) -> Net {
   Net.set(rig_of(panels), vec2(400.0, 1000.0), vec2(1.0, 0.0), river, full_ebb)

@@ -4,17 +4,18 @@ import vectors { vec2 }
 import ./allowance { Allowance }
 import ./drift { Fishery, PayOutMinutes }
 import ./helpers/basics { at, distance_to_link, is_close }
+import ./helpers/rivers { deep_drift_share, midstream, straight_sections }
 import ./helpers/surveys {
   canal_survey, ferry_survey, meghna_survey, rewritten, with_allowance, with_entry, with_list,
   with_pay_out,
 }
 import ./net { Net }
-import ./river { Reading, River, Section, Vector, heading, vector_of }
+import ./river { Reading, River, Vector, heading, vector_of }
 
 // How far north the canal's ebb has carried a net by this time, had it been set at 18:00.
 fn way_by(time: LocalTime) -> F64 {
   minutes = F64(time.minutes - at("2027-02-28 18:00").minutes)
-  0.99914 * 6.0 * 3600.0 / pi * (1.0 - (pi * minutes / 360.0).cos())
+  deep_drift_share * 6.0 * 3600.0 / pi * (1.0 - (pi * minutes / 360.0).cos())
 }
 
 type Offset = Int where 0 <= it <= 180
@@ -100,12 +101,7 @@ test "a net that drags in the shallows covers more ground, but isn't the best" {
     }
   )
 
-  survey.fishery.river = River.new([0.0, 20_000.0].map(north => Section {
-    left: [0.0, north],
-    right: [1000.0, north],
-    readings,
-  }))
-
+  survey.fishery.river = River.new(straight_sections(banks => banks.section(readings)))
   survey.starts.truncate(1)
   outcomes = try_all(survey)
   (some(shallow), some(deep)) = (outcomes[0].trip, outcomes[1].trip) else panic("both can drift")
@@ -177,7 +173,7 @@ test "a net goes where the survey's bearings say, on the ebb and on the flood" (
   ] {
     // The current is halfway between the two at slack water, and swings from there as a sine.
     way = ((running + other) / 2.0 * 3600.0 + (running - other) / 2.0 * (3.0 * 3600.0 / pi))
-      * 0.99914
+      * deep_drift_share
     moved = survey.fishery.follow(place, at(start)).snapshots[60].posture.first_end
       - vector_of(place.from)
     expect is_close((moved - way).length(), 0.0, 0.1)

@@ -1,18 +1,16 @@
 import vectors { vec2 }
 import ./calendar { LocalTime }
-import ./drift { Minutes, Place, Practice }
+import ./drift { Minutes, Place }
 import ./helpers/basics { at, is_close, panel, rig_of }
-import ./helpers/rivers { canal, fishery_on, midstream }
+import ./helpers/rivers { banks_at, brief_fishery_on, canal, full_ebb, midstream, plain_water }
 import ./river { Bearing, Reading, Section, Speed, heading }
-import ./tide { Tide }
 
 // Sets a net of four panels across the middle of the river, and lets it drift.
 fn posture_after(minutes: Size, speeds: [Speed]) -> Posture {
   river = canal(20.0, speeds)
-  tide = Tide { height_m: 0.0, ebb: 1.0 }
   rig = rig_of(List.filled(4, panel(50.0)))
-  var net = Net.set(rig, vec2(400.0, 1000.0), vec2(1.0, 0.0), river, tide)
-  for _ in 0..minutes * 12 { _ = net.advance(river, tide, 5.0) }
+  var net = Net.set(rig, vec2(400.0, 1000.0), vec2(1.0, 0.0), river, full_ebb)
+  for _ in 0..minutes * 12 { _ = net.advance(river, full_ebb, 5.0) }
   Posture.of(net, river)
 }
 
@@ -51,7 +49,7 @@ test "spread is measured across the channel where the net is, whichever way each
   is_past_bend: Bool,
 ) {
   // The river runs north, and then bends to run east.
-  readings = [Reading { from_left_m: 500.0, depth_m: 20.0, ebb_mps: 1.0, flood_mps: 1.0 }]
+  readings = [Reading { ..plain_water, from_left_m: 500.0 }]
   river = River.new([
     Section { left: [0.0, 0.0], right: [1000.0, 0.0], readings },
     Section { left: [0.0, 1000.0], right: [1000.0, 1000.0], readings },
@@ -62,7 +60,7 @@ test "spread is measured across the channel where the net is, whichever way each
 
   (from, channel) = if is_past_bend { (vec2(2500.0, 2500.0), 90) } else { (vec2(500.0, 500.0), 0) }
   rig = rig_of([panel(35.0), panel(120.0)])
-  net = Net.set(rig, from, heading(F64(toward)), river, Tide { height_m: 0.0, ebb: 1.0 })
+  net = Net.set(rig, from, heading(F64(toward)), river, full_ebb)
   posture = Posture.of(net, river)
   expect is_close(posture.spread_percent, 100.0 * F64(toward - channel).to_radians().sin().abs())
   expect is_close(posture.bow_m, 0.0) and not posture.is_folded
@@ -70,11 +68,7 @@ test "spread is measured across the channel where the net is, whichever way each
   // In the bend itself, it doesn't matter which end was set first.
   (middle, along) = (vec2(600.0, 2400.0), heading(F64(toward)))
   spreads = [along, -along].map(way => {
-    bent = Net.set(rig_of([panel(200.0)]), middle - way * 100.0, way, river, Tide {
-      height_m: 0.0,
-      ebb: 1.0,
-    })
-
+    bent = Net.set(rig_of([panel(200.0)]), middle - way * 100.0, way, river, full_ebb)
     Posture.of(bent, river).spread_percent
   })
 
@@ -83,12 +77,16 @@ test "spread is measured across the channel where the net is, whichever way each
 
 test "a net whose middle is swept past one end is found to be folded" {
   river = canal(20.0, [0.1, 0.1, 0.1, 0.1, 0.1, 2.0, 1.0, 1.0, 1.0, 1.0, 1.0])
-  tide = Tide { height_m: 0.0, ebb: 1.0 }
-  var net =
-    Net.set(rig_of(List.filled(20, panel(10.0))), vec2(400.0, 1000.0), vec2(1.0, 0.0), river, tide)
+  var net = Net.set(
+    rig_of(List.filled(20, panel(10.0))),
+    vec2(400.0, 1000.0),
+    vec2(1.0, 0.0),
+    river,
+    full_ebb,
+  )
   var has_folded = false
   for _ in 0..120 {
-    _ = net.advance(river, tide, 5.0)
+    _ = net.advance(river, full_ebb, 5.0)
     chord = net.joints[20].position - net.joints[0].position
     is_in_order = net.joints.map(joint => joint.position.dot(chord)).is_sorted()
     expect Posture.of(net, river).is_folded == not is_in_order
@@ -100,10 +98,9 @@ test "a net whose middle is swept past one end is found to be folded" {
 
 test "a net is as sunk as its deepest panel" {
   river = canal(15.0, [1.0, 1.0])
-  tide = Tide { height_m: 0.0, ebb: 1.0 }
   rig = rig_of([panel(70.0), panel(60.0, 600.0), panel(70.0)])
-  var net = Net.set(rig, vec2(400.0, 1000.0), vec2(1.0, 0.0), river, tide)
-  for _ in 0..60 { _ = net.advance(river, tide, 5.0) }
+  var net = Net.set(rig, vec2(400.0, 1000.0), vec2(1.0, 0.0), river, full_ebb)
+  for _ in 0..60 { _ = net.advance(river, full_ebb, 5.0) }
   expect Posture.of(net, river).sunk_m >= net.joints[10].hang.sunk_m > 8.0
 }
 
@@ -113,32 +110,21 @@ type Tenths = Int where 1 <= it <= 20
 
 // A wide river that runs north, with the same water everywhere.
 fn river_with(ebb: Stream, flood: Stream) -> River {
-  readings = [0.0, 10_000.0].map(from_left_m => Reading {
-    from_left_m,
-    depth_m: 20.0,
+  water = Reading {
+    ..plain_water,
     ebb_mps: F64(ebb.tenths_mps) / 10.0,
     flood_mps: F64(flood.tenths_mps) / 10.0,
     ebb_toward: ebb.toward.map(degrees => F64(degrees)),
     flood_toward: flood.toward.map(degrees => F64(degrees)),
-  })
+  }
 
-  River.new([0.0, 10_000.0].map(north => Section {
-    left: [0.0, north],
-    right: [10_000.0, north],
-    readings,
-  }))
+  River.new([0.0, 10_000.0].map(north => banks_at(north, east: 10_000.0).even(water)))
 }
 
 // The net at each minute. The ebb is hardest at 21:00, and the flood at 03:00.
 fn postures_in(river: River, toward: Bearing, start: LocalTime, minutes: Minutes) -> List<Posture> {
-  var fishery = fishery_on(river)
-  fishery.practice = Practice {
-    ..fishery.practice,
-    haul_minutes: 1,
-    longest_drift_minutes: minutes,
-  }
-
-  drift = fishery.follow(Place { name: "midstream", from: [5000.0, 5000.0], toward }, start)
+  place = Place { name: "midstream", from: [5000.0, 5000.0], toward }
+  drift = brief_fishery_on(river, minutes).follow(place, start)
   drift.snapshots[..minutes + 1].map(snapshot => snapshot.posture)
 }
 

@@ -1,20 +1,14 @@
 import ./helpers/basics { is_close }
-
-const full_ebb = Tide { height_m: 2.0, ebb: 1.0 }
+import ./helpers/rivers { Banks, banks_at, raised_ebb }
 
 fn reading(from_left_m: F64, depth_m: Depth, ebb_mps: Speed) -> Reading {
   Reading { from_left_m, depth_m, ebb_mps, flood_mps: ebb_mps / 2.0 }
 }
 
-// A section of a river that runs north to the sea, and is 1000 m wide.
-fn section(north: Coordinate, readings: [Reading]) -> Section {
-  Section { left: [0.0, north], right: [1000.0, north], readings }
-}
-
 fn deepening() -> River {
   River.new([
-    section(0.0, [reading(500.0, 10.0, 1.0)]),
-    section(1000.0, [reading(500.0, 20.0, 2.0)]),
+    banks_at(0.0).section([reading(500.0, 10.0, 1.0)]),
+    banks_at(1000.0).section([reading(500.0, 20.0, 2.0)]),
   ])
 }
 
@@ -25,10 +19,10 @@ fn River.has(self, east: F64, north: F64, tide: Tide, depth_m: F64, current: Vec
 }
 
 test "the water is as measured at a reading, blends between them, and fades at the banks" {
-  expect deepening().has(500.0, 0.0, full_ebb, 12.0, vec2(0.0, 1.0))
-  expect deepening().has(500.0, 250.0, full_ebb, 14.5, vec2(0.0, 1.25))
-  expect deepening().has(750.0, 1000.0, full_ebb, 12.0, vec2(0.0, 1.0))
-  expect deepening().has(each(0.0, 1000.0), 500.0, full_ebb, 2.0, vec2(0.0, 0.0))
+  expect deepening().has(500.0, 0.0, raised_ebb, 12.0, vec2(0.0, 1.0))
+  expect deepening().has(500.0, 250.0, raised_ebb, 14.5, vec2(0.0, 1.25))
+  expect deepening().has(750.0, 1000.0, raised_ebb, 12.0, vec2(0.0, 1.0))
+  expect deepening().has(each(0.0, 1000.0), 500.0, raised_ebb, 2.0, vec2(0.0, 0.0))
 }
 
 test "the flood runs upstream, and the river's own flow is left when the tide stands" {
@@ -38,8 +32,8 @@ test "the flood runs upstream, and the river's own flow is left when the tide st
 
 test "a measured bearing overrides the channel's" {
   eastward = Reading { ..reading(500.0, 10.0, 1.0), ebb_toward: 90.0 }
-  river = River.new([section(0.0, [eastward]), section(1000.0, [eastward])])
-  expect river.has(500.0, 500.0, full_ebb, 12.0, vec2(1.0, 0.0))
+  river = River.new([banks_at(0.0).section([eastward]), banks_at(1000.0).section([eastward])])
+  expect river.has(500.0, 500.0, raised_ebb, 12.0, vec2(1.0, 0.0))
 }
 
 test "a point leaves by a bank or by an end of the chart" {
@@ -60,7 +54,7 @@ test "a spot in a widening bend is found again from its position" (
 ) {
   readings = [reading(100.0, 10.0, 1.0)]
   sections = [
-    section(0.0, readings),
+    banks_at(0.0).section(readings),
     Section { left: [-100.0, 900.0], right: [1100.0, 1500.0], readings },
     Section { left: [-600.0, 1300.0], right: [-300.0, 2900.0], readings },
   ]
@@ -76,12 +70,15 @@ test "a spot in a widening bend is found again from its position" (
 }
 
 test "sections that are too few, out of order or badly measured are refused" {
-  good = section(0.0, [reading(500.0, 10.0, 1.0)])
+  good = banks_at(0.0).section([reading(500.0, 10.0, 1.0)])
   expect River.new([good]) fails Mistake { .. }
-  expect River.new([good, section(each(0.0, -5.0), good.readings)]) fails Mistake { .. }
-  expect River.new([good, section(9.0, [])]) fails Mistake { message: "section 2 has no readings" }
+  expect River.new([good, banks_at(each(0.0, -5.0)).section(good.readings)]) fails Mistake { .. }
+  expect River.new([good, banks_at(9.0).section([])]) fails Mistake {
+    message: "section 2 has no readings",
+  }
+
   readings = [reading(500.0, 10.0, 1.0), reading(each(500.0, 400.0, 1001.0), 10.0, 1.0)]
-  expect River.new([good, section(9.0, readings)]) fails Mistake { .. }
+  expect River.new([good, banks_at(9.0).section(readings)]) fails Mistake { .. }
 }
 
 test "no spot in a patch is shallower than its least depth" (
@@ -91,24 +88,24 @@ test "no spot in a patch is shallower than its least depth" (
   var sections = List<Section>()
   for i, row in depths {
     readings = [0, 1, 2].map(j => reading(F64(100 + 300 * j + 40 * i), F64(row[j]) - 20.0, 1.0))
-    sections.push(section(256.0 / 3.0 * F64(i), readings))
+    sections.push(banks_at(256.0 / 3.0 * F64(i)).section(readings))
   }
 
   river = River.new(sections)
   points = corners.map(((east, north)) => vec2(F64(east) * 3.9, F64(north)))
   var patch = Patch.at(river.follow(0, points[0]))
   expect is_close(
-    river.least_depth_m(patch, full_ebb),
-    river.water_at(river.follow(0, points[0]), full_ebb).depth_m,
+    river.least_depth_m(patch, raised_ebb),
+    river.water_at(river.follow(0, points[0]), raised_ebb).depth_m,
   )
 
   patch.include(Patch.at(river.follow(0, points[1])))
-  least = river.least_depth_m(patch, full_ebb)
+  least = river.least_depth_m(patch, raised_ebb)
   for across in 0..=10 {
     for along in 0..=10 {
       east = points[0].mix(points[1], F64(across) / 10.0).x
       north = points[0].mix(points[1], F64(along) / 10.0).y
-      expect least <= river.water_at(river.follow(0, vec2(east, north)), full_ebb).depth_m + 1e-6
+      expect least <= river.water_at(river.follow(0, vec2(east, north)), raised_ebb).depth_m + 1e-6
     }
   }
 }
@@ -130,11 +127,7 @@ test "however a river winds, a current with no bearing keeps its speed and its s
     north += 400.0 + 20.0 * F64(length)
     left = vec2(3.0 * F64(west), north)
     right = vec2(1000.0 + 3.0 * F64(east), north + F64(slant) / 2.0)
-    sections.push(Section {
-      left: [left.x, left.y],
-      right: [right.x, right.y],
-      readings: [reading(0.0, 10.0, 1.0), reading((right - left).length(), 10.0, 1.0)],
-    })
+    sections.push(Banks { left, right }.even(reading(0.0, 10.0, 1.0)))
   }
 
   river = River.new(sections)
@@ -160,8 +153,8 @@ test "the water is nowhere deeper or faster than at the readings around it" (
   across: Percent,
 ) {
   readings = [reading(300.0, depths[0], speeds[0]), reading(600.0, depths[1], speeds[1])]
-  river = River.new([section(0.0, readings), section(1000.0, readings)])
-  water = river.water_at(river.follow(0, vec2(10.0 * F64(across), 500.0)), full_ebb)
+  river = River.new([banks_at(0.0).section(readings), banks_at(1000.0).section(readings)])
+  water = river.water_at(river.follow(0, vec2(10.0 * F64(across), 500.0)), raised_ebb)
   around = if across < 30 {
     readings[..1]
   } else if across > 60 {
@@ -170,7 +163,7 @@ test "the water is nowhere deeper or faster than at the readings around it" (
     readings[..]
   }
 
-  expect around.any(near => water.depth_m <= near.depth_m + full_ebb.height_m + 1e-6)
+  expect around.any(near => water.depth_m <= near.depth_m + raised_ebb.height_m + 1e-6)
   expect around.any(near => water.current.length() <= near.ebb_mps + 1e-6)
 }
 
@@ -188,7 +181,7 @@ test "the ebb and the flood each run on their own bearing, or else along the cha
     Reading { ..reading(500.0, 10.0, speeds[0]), flood_mps: speeds[1], ebb_toward, flood_toward },
   ]
 
-  river = River.new([section(0.0, readings), section(1000.0, readings)])
+  river = River.new([banks_at(0.0).section(readings), banks_at(1000.0).section(readings)])
   angles = [ebb_toward else 0.0, flood_toward else 180.0].map(degrees => degrees.to_radians())
   ebb = vec2(angles[0].sin(), angles[0].cos()) * speeds[0]
   flood = vec2(angles[1].sin(), angles[1].cos()) * speeds[1]

@@ -1,36 +1,15 @@
 // Tests that a net is stopped by the shoals that it reaches, and by no others.
 import random
 import vectors { vec2 }
-import ./drift { Limit, Place, Practice }
+import ./drift { Limit }
 import ./helpers/basics { at, distance_to_link, panel, rig_of }
-import ./helpers/rivers { fishery_on, midstream }
+import ./helpers/rivers { Banks, banks_at, brief_fishery_on, full_ebb, midstream, plain_water }
 import ./net { Aground, Net }
-import ./river { Bearing, Reading, River, Section, Vector, heading }
-import ./tide { Tide }
-
-const full_ebb = Tide { height_m: 0.0, ebb: 1.0 }
-
-// The depths are at these fractions of the way from left to right.
-fn section(
-  left: Vector,
-  right: Vector,
-  depths: [(F64, F64)],
-  ebb_toward: Bearing? = none,
-) -> Section {
-  readings = depths.map(((fraction, depth_m)) => Reading {
-    from_left_m: fraction * (right - left).length(),
-    depth_m,
-    ebb_mps: 1.0,
-    flood_mps: 1.0,
-    ebb_toward,
-  })
-
-  Section { left: [left.x, left.y], right: [right.x, right.y], readings }
-}
+import ./river { Bearing, Depth, Reading, River, Section, Vector, heading }
 
 type Jut = Int where -300 <= it <= 300 and it.abs() >= 30
 type Flank = Int where 1 <= it <= 20
-type Depth = Int where 1 <= it <= 20
+type WholeDepth = Int where 1 <= it <= 20
 type Overlap = Int where 1 <= it <= 40
 type Minute = Int where 0 <= it <= 9
 
@@ -38,7 +17,7 @@ type Minute = Int where 0 <= it <= 9
 test "at a groyne or a creek, a bar stops a net that's over it and none that's beside it" (
   jut: Jut,
   flank: Flank,
-  depth: Depth,
+  depth: WholeDepth,
   overlap: Overlap,
   minute: Minute,
 ) {
@@ -59,20 +38,12 @@ test "at a groyne or a creek, a bar stops a net that's over it and none that's b
   river = River.new(outline.map(((north, west)) => {
     crest_m = if is_over and north <= 5100 { F64(depth) } else { -5.0 }
     across = [F64(west), crest - 30.0, crest, crest + 30.0, 1000.0]
-    depths = across.map(
-      east => (
-        (east - F64(west)) / F64(1000 - west),
-        if east == crest { crest_m } else { F64(depth) },
-      )
-    )
-
-    section(vec2(F64(west), F64(north)), vec2(1000.0, F64(north)), depths, 0.0)
+    depths: List<(F64, Depth)> =
+      across.map(east => (east - F64(west), if east == crest { crest_m } else { F64(depth) }))
+    banks_at(F64(north), F64(west)).sounded(depths, Reading { ..plain_water, ebb_toward: 0.0 })
   }))
 
-  var fishery = fishery_on(river)
-  fishery.practice = Practice { ..fishery.practice, haul_minutes: 1, longest_drift_minutes: 6 }
-  place = Place { name: "midstream", from: [400.0, 5000.0], toward: 90.0 }
-  drift = fishery.follow(place, at("2027-01-09 21:00").plus(minute))
+  drift = brief_fishery_on(river, 6).follow(midstream, at("2027-01-09 21:00").plus(minute))
   expect drift.ending == if is_over { Limit.aground } else { Limit.longest }
 }
 
@@ -85,9 +56,17 @@ fn draw_sections(edit rng: random.Rng) -> List<Section> {
     norths += vec2(length, [length, 2.0 * F64(200).pow(rng.float())][rng.below(2)])
     (left, right) = (vec2(0.0, norths.x), vec2(1000.0, norths.y))
     (peak, foot) = (0.3 + 0.4 * rng.float(), 0.01 + 0.2 * rng.float().powi(3))
-    depths = [(0.0, 10.0), (peak - foot, 10.0), (peak, -5.0), (peak + foot, 10.0), (1.0, 10.0)]
+    depths: List<(F64, Depth)> = [
+      (0.0, 10.0),
+      (peak - foot, 10.0),
+      (peak, -5.0),
+      (peak + foot, 10.0),
+      (1.0, 10.0),
+    ]
     inset = [0.0, 0.6 * rng.float()][rng.below(2)]
-    sections.push(section(left.mix(right, inset), right, depths, bearing))
+    banks = Banks { left: left.mix(right, inset), right }
+    in_metres = depths.map(((fraction, depth_m)) => (fraction * banks.width_m(), depth_m))
+    sections.push(banks.sounded(in_metres, Reading { ..plain_water, ebb_toward: bearing }))
   }
 
   sections
