@@ -1,13 +1,32 @@
 // These tests run the real main on a simulated machine.
-import server/scenarios { CommandResult, run_command, write_file }
+import server/scenarios { CommandResult, run_command }
 import ./helpers/basics { at }
 import ./helpers/surveys {
   canal_survey, even_section, ferry_survey, meghna_survey, place_text, section_with, survey_of,
   with_allowance, with_entry, with_list, with_pay_out,
 }
 
-fn with_survey(survey: Str, scene: fn()) {
-  scenarios.run(main, autostart: false, files: [("survey.json", survey)], scene)
+// Runs a command on a machine where this survey is the file survey.json.
+fn run_on(survey: Str, arguments: Str) -> CommandResult {
+  var result = CommandResult {}
+  scenarios.run(main, autostart: false, files: [("survey.json", survey)], () => {
+    result = run_command(arguments)
+  })
+
+  result
+}
+
+pub fn run_plan(survey: Str) -> CommandResult { run_on(survey, "plan survey.json") }
+
+pub fn run_follow(survey: Str, place: Str, time: Str) -> CommandResult {
+  run_on(survey, "follow survey.json '{place}' '{time}'")
+}
+
+// Expects both commands to give this message, and no advice.
+pub fn expect_mistake(survey: Str, place: Str, time: Str, message: Str) {
+  for result in [run_plan(survey), run_follow(survey, place, time)] {
+    expect result == CommandResult { exit_code: 2, stderr: "driftnet: {message}\n" }
+  }
 }
 
 test "plan reports every place and time, and the best" with scenarios {
@@ -37,33 +56,26 @@ test "plan reports every place and time, and the best" with scenarios {
     That sweeps 38.4 hectares, or 2,306,226 cubic metres.
 
     """
-  with_survey(canal_survey, () => {
-    expect run_command("plan survey.json") == CommandResult { stdout }
-  })
+  expect run_plan(canal_survey) == CommandResult { stdout }
 }
 
 test "plan exits with 1 if nothing can be recommended" with scenarios {
-  with_survey(canal_survey.replace(`"first": "2027-03-01",`, `"first": "2027-02-28",`), () => {
-    result = run_command("plan survey.json")
-    expect result.exit_code == 1 and not result.stdout.contains("Best")
-    expect result.stdout.ends_with("\nNone of these drifts can be recommended.\n")
-  })
+  result = run_plan(canal_survey.replace(`"first": "2027-03-01",`, `"first": "2027-02-28",`))
+  expect result.exit_code == 1 and not result.stdout.contains("Best")
+  expect result.stdout.ends_with("\nNone of these drifts can be recommended.\n")
 }
 
 test "a missing or mistaken survey exits with 2, and recommends nothing" with scenarios {
-  with_survey(canal_survey.replace("Middle", "Ghat"), () => {
-    expect run_command("plan survey.json")
-      == CommandResult { exit_code: 2, stderr: "driftnet: two places are named Ghat\n" }
-    expect run_command("plan x")
-      == CommandResult { exit_code: 2, stderr: "driftnet: \"x\": no such file or folder\n" }
-  })
+  survey = canal_survey.replace("Middle", "Ghat")
+  expect run_plan(survey)
+    == CommandResult { exit_code: 2, stderr: "driftnet: two places are named Ghat\n" }
+  expect run_on(survey, "plan x")
+    == CommandResult { exit_code: 2, stderr: "driftnet: \"x\": no such file or folder\n" }
 }
 
 test "a name may be in Bangla, but can't send codes to the terminal" with scenarios {
-  with_survey(canal_survey.replace("Middle", `মাঝনদী\u001b[2J`), () => {
-    stdout = run_command("plan survey.json").stdout
-    expect stdout.contains("Best: Set at মাঝনদী") and not stdout.has(0x1b)
-  })
+  stdout = run_plan(canal_survey.replace("Middle", `মাঝনদী\u001b[2J`)).stdout
+  expect stdout.contains("Best: Set at মাঝনদী") and not stdout.has(0x1b)
 }
 
 test "follow shows one drift until the net is out" with scenarios {
@@ -81,25 +93,21 @@ test "follow shows one drift until the net is out" with scenarios {
     That sweeps 17.2 hectares, or 1,030,821 cubic metres.
 
     """
-  with_survey(canal_survey, () => {
-    expect run_command("follow survey.json Ghat '2027-02-28 20:30'") == CommandResult { stdout }
-  })
+  expect run_follow(canal_survey, "Ghat", "2027-02-28 20:30") == CommandResult { stdout }
 }
 
 test "follow refuses what plan would, and an unknown place" with scenarios {
-  with_survey(canal_survey, () => {
-    in_lane = run_command("follow survey.json 'Far side' '2027-02-28 20:31'")
-    expect in_lane.exit_code == 1 and not in_lane.stdout.contains("begin hauling")
-    expect in_lane.stdout.ends_with(
-      "Don't set at Far side at 2027-02-28 20:31 (shipping lane: Main).\n"
-    )
+  in_lane = run_follow(canal_survey, "Far side", "2027-02-28 20:31")
+  expect in_lane.exit_code == 1 and not in_lane.stdout.contains("begin hauling")
+  expect in_lane.stdout.ends_with(
+    "Don't set at Far side at 2027-02-28 20:31 (shipping lane: Main).\n"
+  )
 
-    stdout = "Don't set at Ghat at 2027-02-27 20:30 (outside the tide table).\n"
-    expect run_command("follow survey.json Ghat '2027-02-27 20:30'")
-      == CommandResult { exit_code: 1, stdout }
-    expect run_command("follow survey.json Char '2027-02-28 20:30'")
-      == CommandResult { exit_code: 2, stderr: "driftnet: the survey has no place named Char\n" }
-  })
+  stdout = "Don't set at Ghat at 2027-02-27 20:30 (outside the tide table).\n"
+  expect run_follow(canal_survey, "Ghat", "2027-02-27 20:30")
+    == CommandResult { exit_code: 1, stdout }
+  expect run_follow(canal_survey, "Char", "2027-02-28 20:30")
+    == CommandResult { exit_code: 2, stderr: "driftnet: the survey has no place named Char\n" }
 }
 
 test "the printed times keep off a closed date, on both sides of it" with scenarios {
@@ -117,11 +125,9 @@ test "the printed times keep off a closed date, on both sides of it" with scenar
     .replace(`"2027-03-01", "last": "2027-04-30"`, "\"{closed}\", \"last\": \"{closed}\"")
     .replace("2027-02-28 ", "{eve} ")
     .replace("2027-03-01 ", "{day} ")
-  with_survey(survey, () => {
-    result = run_command("follow survey.json Middle '{time}'")
-    expect result.stdout.contains("at Middle at {time}{advice}\n")
-    expect result.exit_code == if advice.contains("hauling") { 0 } else { 1 }
-  })
+  result = run_follow(survey, "Middle", time)
+  expect result.stdout.contains("at Middle at {time}{advice}\n")
+  expect result.exit_code == if advice.contains("hauling") { 0 } else { 1 }
 }
 
 // Bangla keyboards differ in whether a letter with a dot below it is one character or two.
@@ -129,23 +135,11 @@ test "a place's name is the same however its letters were typed" with scenarios 
   (joined, dotted) = ("পা\u{9dc}া", "পা\u{9a1}\u{9bc}া")
   (written, typed) = each((joined, dotted), (dotted, joined))
   survey = canal_survey.replace("Middle", written)
-  with_survey(survey, () => {
-    stdout = run_command("follow survey.json {typed} '2027-02-28 20:30'").stdout
-    expect stdout.contains("Set at {written} at 2027-02-28 20:30, and begin hauling by 21:35")
+  stdout = run_follow(survey, typed, "2027-02-28 20:30").stdout
+  expect stdout.contains("Set at {written} at 2027-02-28 20:30, and begin hauling by 21:35")
 
-    write_file("survey.json", survey.replace("Far side", typed))
-    expect run_command("plan survey.json")
-      == CommandResult { exit_code: 2, stderr: "driftnet: two places are named {typed}\n" }
-  })
-}
-
-// Expects both commands to give this message, and no advice.
-fn expect_mistake(survey: Str, place: Str, time: Str, message: Str) {
-  with_survey(survey, () => {
-    for command in ["plan survey.json", "follow survey.json '{place}' '{time}'"] {
-      expect run_command(command) == CommandResult { exit_code: 2, stderr: "driftnet: {message}\n" }
-    }
-  })
+  expect run_plan(survey.replace("Far side", typed))
+    == CommandResult { exit_code: 2, stderr: "driftnet: two places are named {typed}\n" }
 }
 
 const ferry_plan: Str = """
@@ -157,6 +151,13 @@ const ferry_plan: Str = """
   That sweeps 17.7 hectares, or 1,063,736 cubic metres.
 
   """
+
+// Expects both commands to print just what they do for the ferry survey.
+pub fn expect_ferry_answers(survey: Str) {
+  expect run_plan(survey) == CommandResult { stdout: ferry_plan }
+  expect run_follow(survey, "Ghat", "2027-02-28 20:00")
+    == run_follow(ferry_survey, "Ghat", "2027-02-28 20:00")
+}
 
 test "a snag whose east and north were swapped is a mistake" with scenarios {
   (survey, place, time, name) = each(
@@ -181,9 +182,7 @@ test "a hazard that's just too far from the chart is named, with its kind" with 
 
 test "a snag that's just near enough to the chart is accepted" with scenarios {
   jetty = `{"name": "Jetty", "at": [-138, 6000], "radius_m": 15}`
-  with_survey(with_entry(ferry_survey, "snags", jetty), () => {
-    expect run_command("plan survey.json") == CommandResult { stdout: ferry_plan }
-  })
+  expect run_plan(with_entry(ferry_survey, "snags", jetty)) == CommandResult { stdout: ferry_plan }
 }
 
 test "a sanctuary that surrounds the whole chart is accepted, and kept to" with scenarios {
@@ -197,9 +196,8 @@ test "a sanctuary that surrounds the whole chart is accepted, and kept to" with 
     None of these drifts can be recommended.
 
     """
-  with_survey(with_entry(ferry_survey, "sanctuaries", sanctuary), () => {
-    expect run_command("plan survey.json") == CommandResult { exit_code: 1, stdout }
-  })
+  expect run_plan(with_entry(ferry_survey, "sanctuaries", sanctuary))
+    == CommandResult { exit_code: 1, stdout }
 }
 
 test "closed dates that were left in last year are a mistake" with scenarios {
@@ -218,9 +216,8 @@ test "closed dates that were left in last year are a mistake" with scenarios {
 
 test "closed dates that ended earlier in the same year are accepted" with scenarios {
   winter = `{"name": "Winter ban", "first": "2026-11-01", "last": "2027-01-01"}`
-  with_survey(with_entry(ferry_survey, "closed", winter), () => {
-    expect run_command("plan survey.json") == CommandResult { stdout: ferry_plan }
-  })
+  expect run_plan(with_entry(ferry_survey, "closed", winter))
+    == CommandResult { stdout: ferry_plan }
 }
 
 // Along the channel, the net would pass over 400 m from this snag.
@@ -239,20 +236,12 @@ test "a flood that runs off the channel carries the net toward a snag" with scen
     .replace("[200, 8000]", "[720, 12020]")
     .replace("[150, 5000]", "[150, 15000]")
     .replace("2027-02-28 20:00", "2027-03-01 02:00")
-  with_survey(survey, () => {
-    expect run_command("plan survey.json") == CommandResult { stdout }
-  })
+  expect run_plan(survey) == CommandResult { stdout }
 }
 
 // The survey with only these starting times on 2027-02-28.
 fn starting_at(survey: Str, clocks: [Str]) -> Text {
   with_list(survey, "times", clocks.map(clock => "\{\"first\": \"2027-02-28 {clock}\"}"))
-}
-
-fn expect_plan(survey: Str, allowance: Str, stdout: Str) {
-  with_survey(with_allowance(survey, allowance), () => {
-    expect run_command("plan survey.json") == CommandResult { stdout }
-  })
 }
 
 test "a faster current brings the haul forward, but not a closed date" with scenarios {
@@ -269,7 +258,7 @@ test "a faster current brings the haul forward, but not a closed date" with scen
     """
   ban = `{"name": "Jatka ban", "first": "2027-03-01", "last": "2027-04-30"}`
   survey = starting_at(with_entry(ferry_survey, "closed", ban), ["20:00", "23:20"])
-  expect_plan(survey, `"current_percent": 10`, stdout)
+  expect run_plan(with_allowance(survey, `"current_percent": 10`)) == CommandResult { stdout }
 }
 
 test "an early or a late tide may be the limit, and moves the end of the table" with scenarios {
@@ -285,7 +274,9 @@ test "an early or a late tide may be the limit, and moves the end of the table" 
     Allowance: current 0%, tide 15 min, place 0 m.
 
     """
-  expect_plan(starting_at(ferry_survey, ["18:10", "19:00", "21:00"]), `"tide_minutes": 15`, stdout)
+  expect run_plan(
+    with_allowance(starting_at(ferry_survey, ["18:10", "19:00", "21:00"]), `"tide_minutes": 15`)
+  ) == CommandResult { stdout }
 }
 
 test "the net is set forward and back along its own bearing" with scenarios {
@@ -318,7 +309,8 @@ test "the net is set forward and back along its own bearing" with scenarios {
     `{"name": "Lower", "from": [360, 4000], "toward": 270}`,
   ]
 
-  expect_plan(with_list(ferry_survey, "places", places), `"place_m": 40`, stdout)
+  expect run_plan(with_allowance(with_list(ferry_survey, "places", places), `"place_m": 40`))
+    == CommandResult { stdout }
 }
 
 test "the example's river is planned with all three allowances" with scenarios {
@@ -339,18 +331,14 @@ test "the example's river is planned with all three allowances" with scenarios {
   ghat = `{"name": "North ghat", "from": [850, 8500], "toward": 270}`
   survey =
     starting_at(with_list(meghna_survey, "places", [ghat]), ["09:00", "13:00", "21:00", "23:00"])
-  expect_plan(survey, `"current_percent": 10, "tide_minutes": 15, "place_m": 20`, stdout)
+  expect run_plan(
+    with_allowance(survey, `"current_percent": 10, "tide_minutes": 15, "place_m": 20`)
+  ) == CommandResult { stdout }
 }
 
 test "an allowance of nothing changes nothing" with scenarios {
   allowance = each("", `"current_percent": 0, "tide_minutes": 0, "place_m": 0`)
-  with_survey(ferry_survey, () => {
-    follow = "follow survey.json Ghat '2027-02-28 20:00'"
-    without = run_command(follow)
-    write_file("survey.json", with_allowance(ferry_survey, allowance))
-    expect run_command(follow) == without
-    expect run_command("plan survey.json") == CommandResult { stdout: ferry_plan }
-  })
+  expect_ferry_answers(with_allowance(ferry_survey, allowance))
 }
 
 test "plan exits with 1 if the allowance leaves nothing to recommend" with scenarios {
@@ -364,26 +352,16 @@ test "plan exits with 1 if the allowance leaves nothing to recommend" with scena
 
     """
   allowance = `"current_percent": 50, "tide_minutes": 120, "place_m": 500`
-  with_survey(with_allowance(ferry_survey, allowance), () => {
-    expect run_command("plan survey.json") == CommandResult { exit_code: 1, stdout }
-  })
+  expect run_plan(with_allowance(ferry_survey, allowance)) == CommandResult { exit_code: 1, stdout }
 }
 
 test "an allowance that's out of range, a fraction or misspelled is a mistake" with scenarios {
   (field, most) = each(("current_percent", 50), ("tide_minutes", 120), ("place_m", 500))
   entry = each("\"{field}\": {most + 1}", "\"{field}\": -1", "\"{field}\": 2.5", "\"{field}s\": 1")
-  with_survey(with_allowance(ferry_survey, entry), () => {
-    for command in ["plan survey.json", "follow survey.json Ghat '2027-02-28 20:00'"] {
-      result = run_command(command)
-      expect result.exit_code == 2 and result.stdout == "" and result.stderr.contains(field)
-    }
-  })
-}
-
-fn expect_follow(survey: Str, allowance: Str, time: Str, expected: CommandResult) {
-  with_survey(with_allowance(survey, allowance), () => {
-    expect run_command("follow survey.json Ghat '2027-02-28 {time}'") == expected
-  })
+  survey = with_allowance(ferry_survey, entry)
+  for result in [run_plan(survey), run_follow(survey, "Ghat", "2027-02-28 20:00")] {
+    expect result.exit_code == 2 and result.stdout == "" and result.stderr.contains(field)
+  }
 }
 
 test "follow marks the new haul on the net as surveyed, and lists the variants" with scenarios {
@@ -414,7 +392,8 @@ test "follow marks the new haul on the net as surveyed, and lists the variants" 
 
     """
   allowance = `"current_percent": 10, "tide_minutes": 15`
-  expect_follow(ferry_survey, allowance, "20:00", CommandResult { stdout })
+  survey = with_allowance(ferry_survey, allowance)
+  expect run_follow(survey, "Ghat", "2027-02-28 20:00") == CommandResult { stdout }
 }
 
 test "follow refuses a drift that one variant can't set" with scenarios {
@@ -433,7 +412,8 @@ test "follow refuses a drift that one variant can't set" with scenarios {
     Allowance: current 0%, tide 15 min, place 0 m.
 
     """
-  expect_follow(ferry_survey, `"tide_minutes": 15`, "18:10", CommandResult { exit_code: 1, stdout })
+  survey = with_allowance(ferry_survey, `"tide_minutes": 15`)
+  expect run_follow(survey, "Ghat", "2027-02-28 18:10") == CommandResult { exit_code: 1, stdout }
 }
 
 test "follow lists the variants of a net that can't be set as surveyed" with scenarios {
@@ -447,56 +427,59 @@ test "follow lists the variants of a net that can't be set as surveyed" with sce
     Allowance: current 0%, tide 30 min, place 0 m.
 
     """
-  expect_follow(ferry_survey, `"tide_minutes": 30`, "17:55", CommandResult { exit_code: 1, stdout })
+  survey = with_allowance(ferry_survey, `"tide_minutes": 30`)
+  expect run_follow(survey, "Ghat", "2027-02-28 17:55") == CommandResult { exit_code: 1, stdout }
 }
 
 test "a variant's haul has its date after midnight, and its limit sends no codes" with scenarios {
   survey = ferry_survey.replace("Old ferry", `Old\u001bferry`).replace("[200, 8000]", "[280, 5000]")
-  with_survey(with_allowance(survey, `"place_m": 20`).replace("[150,", "[130,"), () => {
-    stdout = run_command("follow survey.json Ghat '2027-02-28 23:00'").stdout
-    expect stdout.ends_with("""
+  stdout = run_follow(
+    with_allowance(survey, `"place_m": 20`).replace("[150,", "[130,"),
+    "Ghat",
+    "2027-02-28 23:00",
+  ).stdout
+  expect stdout.ends_with("""
 
-      Variant      Haul by           Limit
-      as surveyed  2027-03-01 01:00  longest drift
-      net forward  DON'T SET         snag: Old\u{fffd}ferry
-      net back     2027-03-01 01:00  longest drift
+    Variant      Haul by           Limit
+    as surveyed  2027-03-01 01:00  longest drift
+    net forward  DON'T SET         snag: Old\u{fffd}ferry
+    net back     2027-03-01 01:00  longest drift
 
-      Don't set at Ghat at 2027-02-28 23:00 (snag: Old\u{fffd}ferry [net forward]).
-      Allowance: current 0%, tide 0 min, place 20 m.
+    Don't set at Ghat at 2027-02-28 23:00 (snag: Old\u{fffd}ferry [net forward]).
+    Allowance: current 0%, tide 0 min, place 20 m.
 
-      """)
-  })
+    """)
 }
 
 test "minutes of paying out that are out of range or a fraction are a mistake" with scenarios {
-  with_survey(with_pay_out(ferry_survey, each("121", "-1", "2.5", "null")), () => {
-    for command in ["plan survey.json", "follow survey.json Ghat '2027-02-28 20:00'"] {
-      result = run_command(command)
-      expect result.exit_code == 2 and result.stdout == ""
-      expect result.stderr.contains("pay_out_minutes")
-    }
-  })
+  survey = with_pay_out(ferry_survey, each("121", "-1", "2.5", "null"))
+  for result in [run_plan(survey), run_follow(survey, "Ghat", "2027-02-28 20:00")] {
+    expect result.exit_code == 2 and result.stdout == ""
+    expect result.stderr.contains("pay_out_minutes")
+  }
 }
 
 const rest_day: Str = `{"name": "Rest day", "first": "2027-02-28", "last": "2027-02-28"}`
 
 test "follow refuses in every variant a drift that's paid out on a closed date" with scenarios {
   survey = with_pay_out(with_entry(ferry_survey, "closed", rest_day), "15")
-  with_survey(with_allowance(survey, `"tide_minutes": 30`), () => {
-    result = run_command("follow survey.json Ghat '2027-03-01 00:14'")
-    expect result.exit_code == 1 and result.stdout.ends_with("""
+  result = run_follow(with_allowance(survey, `"tide_minutes": 30`), "Ghat", "2027-03-01 00:14")
+  expect result.exit_code == 1 and result.stdout.ends_with("""
 
-      Variant      Haul by    Limit
-      as surveyed  DON'T SET  closed date: Rest day
-      early tide   DON'T SET  closed date: Rest day
-      late tide    DON'T SET  closed date: Rest day
+    Variant      Haul by    Limit
+    as surveyed  DON'T SET  closed date: Rest day
+    early tide   DON'T SET  closed date: Rest day
+    late tide    DON'T SET  closed date: Rest day
 
-      Don't set at Ghat at 2027-03-01 00:14 (closed date: Rest day).
-      Allowance: current 0%, tide 30 min, place 0 m.
+    Don't set at Ghat at 2027-03-01 00:14 (closed date: Rest day).
+    Allowance: current 0%, tide 30 min, place 0 m.
 
-      """)
-    expect run_command("follow survey.json Ghat '2027-03-01 00:15'").exit_code == 0
-  })
+    """)
+  expect run_follow(
+    with_allowance(survey, `"tide_minutes": 30`),
+    "Ghat",
+    "2027-03-01 00:15",
+  ).exit_code == 0
 }
 
 // The ferry survey with a ban from 2027-03-01, and these minutes of paying out.
@@ -518,9 +501,8 @@ test "plan says when to begin paying out each drift that's recommended" with sce
     Begin paying out at 19:48.
 
     """
-  with_survey(starting_at(before_the_ban("12"), ["20:00", "23:20", "23:45"]), () => {
-    expect run_command("plan survey.json") == CommandResult { stdout }
-  })
+  expect run_plan(starting_at(before_the_ban("12"), ["20:00", "23:20", "23:45"]))
+    == CommandResult { stdout }
 }
 
 test "follow says when to begin paying out, and shows the net from the start" with scenarios {
@@ -540,9 +522,7 @@ test "follow says when to begin paying out, and shows the net from the start" wi
     Begin paying out at 19:48.
 
     """
-  with_survey(before_the_ban("12"), () => {
-    expect run_command("follow survey.json Ghat '2027-02-28 20:00'") == CommandResult { stdout }
-  })
+  expect run_follow(before_the_ban("12"), "Ghat", "2027-02-28 20:00") == CommandResult { stdout }
 }
 
 test "paying out may begin before the tide table does" with scenarios {
@@ -559,7 +539,7 @@ test "paying out may begin before the tide table does" with scenarios {
 
     """
   survey = starting_at(before_the_ban("120"), ["20:00", "18:30"])
-  expect_plan(survey, `"current_percent": 10`, stdout)
+  expect run_plan(with_allowance(survey, `"current_percent": 10`)) == CommandResult { stdout }
 }
 
 test "follow gives the time to pay out before the allowance, which doesn't vary it" with scenarios {
@@ -584,7 +564,8 @@ test "follow gives the time to pay out before the allowance, which doesn't vary 
     Allowance: current 10%, tide 0 min, place 0 m.
 
     """
-  expect_follow(before_the_ban("1"), `"current_percent": 10`, "20:00", CommandResult { stdout })
+  survey = with_allowance(before_the_ban("1"), `"current_percent": 10`)
+  expect run_follow(survey, "Ghat", "2027-02-28 20:00") == CommandResult { stdout }
 }
 
 const after_midnight: List<Text> = [
@@ -604,11 +585,10 @@ test "the time to pay out has its date if that's the day before" with scenarios 
     Begin paying out at 00:00.
 
     """
-  with_survey(with_list(with_pay_out(ferry_survey, "15"), "times", after_midnight), () => {
-    expect run_command("plan survey.json") == CommandResult { stdout }
-    expect run_command("follow survey.json Ghat '2027-03-01 00:10'").stdout
-      .ends_with(" cubic metres.\nBegin paying out at 2027-02-28 23:55.\n")
-  })
+  survey = with_list(with_pay_out(ferry_survey, "15"), "times", after_midnight)
+  expect run_plan(survey) == CommandResult { stdout }
+  expect run_follow(survey, "Ghat", "2027-03-01 00:10").stdout
+    .ends_with(" cubic metres.\nBegin paying out at 2027-02-28 23:55.\n")
 }
 
 test "plan never has the crew pay out on a closed date" with scenarios {
@@ -624,9 +604,7 @@ test "plan never has the crew pay out on a closed date" with scenarios {
 
     """
   survey = with_pay_out(with_entry(ferry_survey, "closed", rest_day), "15")
-  with_survey(with_list(survey, "times", after_midnight), () => {
-    expect run_command("plan survey.json") == CommandResult { stdout }
-  })
+  expect run_plan(with_list(survey, "times", after_midnight)) == CommandResult { stdout }
 }
 
 test "a drift that isn't recommended has no time to pay out, but keeps the column" with scenarios {
@@ -647,25 +625,13 @@ test "a drift that isn't recommended has no time to pay out, but keeps the colum
     None of these drifts can be recommended.
 
     """
-  with_survey(starting_at(before_the_ban("12"), ["23:45"]), () => {
-    expect run_command("follow survey.json Ghat '2027-02-28 23:45'")
-      == CommandResult { exit_code: 1, stdout }
-    expect run_command("plan survey.json") == CommandResult { exit_code: 1, stdout: table }
-  })
+  survey = starting_at(before_the_ban("12"), ["23:45"])
+  expect run_follow(survey, "Ghat", "2027-02-28 23:45") == CommandResult { exit_code: 1, stdout }
+  expect run_plan(survey) == CommandResult { exit_code: 1, stdout: table }
 }
 
 test "no minutes of paying out change nothing" with scenarios {
-  with_survey(ferry_survey, () => {
-    follow = "follow survey.json Ghat '2027-02-28 20:00'"
-    without = run_command(follow)
-    write_file("survey.json", before_the_ban("0"))
-    expect run_command(follow) == without
-    expect run_command("plan survey.json") == CommandResult { stdout: ferry_plan }
-  })
-}
-
-fn expect_plan_of(survey: Str, expected: CommandResult) {
-  with_survey(survey, () => { expect run_command("plan survey.json") == expected })
+  expect_ferry_answers(before_the_ban("0"))
 }
 
 fn with_wreck(survey: Str, east: Int, north: Int, radius_m: Int) -> Text {
@@ -697,7 +663,7 @@ test "a wreck is met below a bank that steps out at a slanting section" with sce
   ]
 
   survey = survey_of(sections, [place_text("Ghat", 450, 4000)], 25, 30)
-  expect_plan_of(with_wreck(survey, 500, 6040, 15), CommandResult { stdout })
+  expect run_plan(with_wreck(survey, 500, 6040, 15)) == CommandResult { stdout }
 }
 
 test "a jog opposite a groyne hides neither a wreck nor the groyne" with scenarios {
@@ -725,7 +691,7 @@ test "a jog opposite a groyne hides neither a wreck nor the groyne" with scenari
 
   places = [place_text("Ghat", 450, 5300), place_text("Inshore", 150, 5300)]
   survey = with_ten_starts(survey_of(sections, places, 25, 30))
-  expect_plan_of(with_wreck(survey, 500, 6300, 15), CommandResult { exit_code: 1, stdout })
+  expect run_plan(with_wreck(survey, 500, 6300, 15)) == CommandResult { exit_code: 1, stdout }
 }
 
 test "a wreck is met below a bend whose sections nearly meet on the inner bank" with scenarios {
@@ -746,7 +712,7 @@ test "a wreck is met below a bend whose sections nearly meet on the inner bank" 
   ]
 
   survey = survey_of(sections, [place_text("Ghat", 750, 4800)], 25, 30)
-  expect_plan_of(with_wreck(survey, 410, 5880, 40), CommandResult { exit_code: 1, stdout })
+  expect run_plan(with_wreck(survey, 410, 5880, 40)) == CommandResult { exit_code: 1, stdout }
 }
 
 fn straight_river() -> List<Text> {
@@ -778,7 +744,7 @@ test "last year's ban is kept to if paying out would begin on its last day" with
     Begin paying out at 00:00.
 
     """
-  expect_plan_of(at_new_year(["00:14", "00:15"]), CommandResult { stdout })
+  expect run_plan(at_new_year(["00:14", "00:15"])) == CommandResult { stdout }
 }
 
 test "last year's ban is a mistake if all paying out is in the new year" with scenarios {
@@ -803,13 +769,11 @@ test "a net is spread across a measured current, and not along it" with scenario
   places = [place_text("Along", 100, 4800, 40), place_text("Across", 100, 4800, 150)]
   survey = survey_of(straight_river(), places, 10, 10)
     .replace(`"flood_mps": 1`, `"flood_mps": 1, "ebb_toward": 40, "flood_toward": 220`)
-  with_survey(survey, () => {
-    expect run_command("plan survey.json") == CommandResult { stdout }
-    along = run_command("follow survey.json Along '2027-02-28 21:00'")
-    expect along.exit_code == 1 and along.stdout.contains("164, 4877      0%")
-    across = run_command("follow survey.json Across '2027-02-28 21:00'")
-    expect across.exit_code == 0 and across.stdout.contains("150, 4713     94%")
-  })
+  expect run_plan(survey) == CommandResult { stdout }
+  along = run_follow(survey, "Along", "2027-02-28 21:00")
+  expect along.exit_code == 1 and along.stdout.contains("164, 4877      0%")
+  across = run_follow(survey, "Across", "2027-02-28 21:00")
+  expect across.exit_code == 0 and across.stdout.contains("150, 4713     94%")
 }
 
 test "a net that passes a groyne in deep water doesn't run aground on a far flat" with scenarios {
@@ -842,7 +806,7 @@ test "a net that passes a groyne in deep water doesn't run aground on a far flat
   ]
 
   survey = survey_of(sections, [place_text("Ghat", 400, 4800)], 15, 10)
-  expect_plan_of(with_ten_starts(survey), CommandResult { stdout })
+  expect run_plan(with_ten_starts(survey)) == CommandResult { stdout }
 }
 
 test "of two drifts that print the same cubic metres, the first is the best" with scenarios {
@@ -860,5 +824,5 @@ test "of two drifts that print the same cubic metres, the first is the best" wit
 
     """
   places = [place_text("Upper", 450, 4800), place_text("Lower", 450, 7000)]
-  expect_plan_of(survey_of(straight_river(), places, 10, 30), CommandResult { stdout })
+  expect run_plan(survey_of(straight_river(), places, 10, 30)) == CommandResult { stdout }
 }
