@@ -27,25 +27,20 @@ table Phase      | start: Str {
 
 // The example survey with only this hazard, and its first place moved to `from`.
 fn survey_with(obstacle: Obstacle, from: Vector, clearance_m: F64) -> Survey {
-  (river, _) = meghna_survey.cut_text(`"snags"`)
-  (_, some(rest)) = meghna_survey.cut_text(`"closed"`) else panic("the example has closed dates")
-  text = "{river} \"snags\": {obstacle.json_list(:snag)}, \"lanes\": {obstacle.json_list(:lane)}, "
-    + "\"sanctuaries\": {obstacle.json_list(:sanctuary)}, \"closed\"{rest}"
-  Survey.read(
-    text
-      .replace("[850, 8500]", "[{from.x}, {from.y}]")
-      .replace(`"haul_minutes": 25`, "\"haul_minutes\": {haul_minutes}")
-      .replace(`"longest_drift_minutes": 150`, "\"longest_drift_minutes\": {fishing_minutes}")
-      .replace(`"least_spread_percent": 60`, `"least_spread_percent": 0`)
-      .replace(`"clearance_m": 25`, "\"clearance_m\": {clearance_m}")
-  )
+  meghna_survey.with_only(obstacle)
+    .replacing("[850, 8500]", "[{from.x}, {from.y}]")
+    .with_crew("haul_minutes", "{haul_minutes}")
+    .with_crew("longest_drift_minutes", "{fishing_minutes}")
+    .with_crew("least_spread_percent", "0")
+    .with_crew("clearance_m", "{clearance_m}")
+    .read()
 }
 
 // Where a net is set, and where its joints are at each step of the longest drift and its haul.
 data Course { from: Vector, start: LocalTime, steps: List<List<Vector>> }
 
 fn Course.new(from: Vector, start: LocalTime) -> Course {
-  survey = Survey.read(meghna_survey)
+  survey = meghna_survey.read()
   Fishery { river, tides, rig, .. } = survey.fishery
   first_tide = tides.at(start, 0.0) else panic("the table covers the start")
   var net = Net.set(rig, from, heading(survey.places[0].toward), river, first_tide)

@@ -5,9 +5,8 @@ import ./helpers/rivers {
   banks_at, brief_fishery_on, canal, deep_drift_share, fishery_on, midstream, plain_water,
   straight_sections,
 }
-import ./helpers/surveys { meghna_survey, rewritten }
+import ./helpers/surveys { meghna_survey }
 import ./river { Depth, Reading, Section }
-import ./survey { Survey }
 
 test "the net goes as far as the tide's integral says, through the drift and the haul" {
   drift = fishery_on(canal(500.0, [1.0, 1.0])).follow(midstream, at("2027-01-09 18:00"))
@@ -177,8 +176,8 @@ test "with no bearings, a net passes a groyne or a creek as if it weren't there"
 // The second place is set on a slant, and the ebb has a measured bearing just above it.
 test "in each variant, the net goes where it would if the survey had said so" {
   variant = each(Allowance { current_percent: 50, tide_minutes: 45, place_m: 130 }.variants())
-  text = meghna_survey.replace(`"longest_drift_minutes": 150`, `"longest_drift_minutes": 1`)
-  (survey, model) = (Survey.read(text), Survey.read(rewritten(text, variant)))
+  written = meghna_survey.with_crew("longest_drift_minutes", "1")
+  (survey, model) = (written.read(), written.rewritten(variant).read())
   for start in [at("2027-02-28 12:30"), at("2027-02-28 18:30")] {
     varied = survey.fishery.varied(variant).follow(survey.places[1], start)
     expected = model.fishery.follow(model.places[1], start)

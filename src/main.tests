@@ -1,29 +1,31 @@
 // These tests run the real main on a simulated machine.
+import vectors { vec2 }
 import server/scenarios { CommandResult, run_command }
 import ./helpers/basics { at }
+import ./helpers/rivers { Banks, banks_at, plain_water, straight_sections }
 import ./helpers/surveys {
-  canal_survey, even_section, ferry_survey, meghna_survey, place_text, section_with, survey_of,
-  with_allowance, with_entry, with_list, with_pay_out,
+  SurveyText, canal_survey, ferry_survey, meghna_survey, open_survey, place_at,
 }
+import ./river { Depth, Reading }
 
 // Runs a command on a machine where this survey is the file survey.json.
-fn run_on(survey: Str, arguments: Str) -> CommandResult {
+fn run_on(survey: SurveyText, arguments: Str) -> CommandResult {
   var result = CommandResult {}
-  scenarios.run(main, autostart: false, files: [("survey.json", survey)], () => {
+  scenarios.run(main, autostart: false, files: [("survey.json", survey.text)], () => {
     result = run_command(arguments)
   })
 
   result
 }
 
-pub fn run_plan(survey: Str) -> CommandResult { run_on(survey, "plan survey.json") }
+pub fn run_plan(survey: SurveyText) -> CommandResult { run_on(survey, "plan survey.json") }
 
-pub fn run_follow(survey: Str, place: Str, time: Str) -> CommandResult {
+pub fn run_follow(survey: SurveyText, place: Str, time: Str) -> CommandResult {
   run_on(survey, "follow survey.json '{place}' '{time}'")
 }
 
 // Expects both commands to give this message, and no advice.
-pub fn expect_mistake(survey: Str, place: Str, time: Str, message: Str) {
+pub fn expect_mistake(survey: SurveyText, place: Str, time: Str, message: Str) {
   for result in [run_plan(survey), run_follow(survey, place, time)] {
     expect result == CommandResult { exit_code: 2, stderr: "driftnet: {message}\n" }
   }
@@ -60,13 +62,13 @@ test "plan reports every place and time, and the best" with scenarios {
 }
 
 test "plan exits with 1 if nothing can be recommended" with scenarios {
-  result = run_plan(canal_survey.replace(`"first": "2027-03-01",`, `"first": "2027-02-28",`))
+  result = run_plan(canal_survey.replacing(`"first": "2027-03-01",`, `"first": "2027-02-28",`))
   expect result.exit_code == 1 and not result.stdout.contains("Best")
   expect result.stdout.ends_with("\nNone of these drifts can be recommended.\n")
 }
 
 test "a missing or mistaken survey exits with 2, and recommends nothing" with scenarios {
-  survey = canal_survey.replace("Middle", "Ghat")
+  survey = canal_survey.replacing("Middle", "Ghat")
   expect run_plan(survey)
     == CommandResult { exit_code: 2, stderr: "driftnet: two places are named Ghat\n" }
   expect run_on(survey, "plan x")
@@ -74,7 +76,7 @@ test "a missing or mistaken survey exits with 2, and recommends nothing" with sc
 }
 
 test "a name may be in Bangla, but can't send codes to the terminal" with scenarios {
-  stdout = run_plan(canal_survey.replace("Middle", `মাঝনদী\u001b[2J`)).stdout
+  stdout = run_plan(canal_survey.replacing("Middle", `মাঝনদী\u001b[2J`)).stdout
   expect stdout.contains("Best: Set at মাঝনদী") and not stdout.has(0x1b)
 }
 
@@ -122,9 +124,9 @@ test "the printed times keep off a closed date, on both sides of it" with scenar
   )
 
   survey = canal_survey
-    .replace(`"2027-03-01", "last": "2027-04-30"`, "\"{closed}\", \"last\": \"{closed}\"")
-    .replace("2027-02-28 ", "{eve} ")
-    .replace("2027-03-01 ", "{day} ")
+    .replacing(`"2027-03-01", "last": "2027-04-30"`, "\"{closed}\", \"last\": \"{closed}\"")
+    .replacing("2027-02-28 ", "{eve} ")
+    .replacing("2027-03-01 ", "{day} ")
   result = run_follow(survey, "Middle", time)
   expect result.stdout.contains("at Middle at {time}{advice}\n")
   expect result.exit_code == if advice.contains("hauling") { 0 } else { 1 }
@@ -134,11 +136,11 @@ test "the printed times keep off a closed date, on both sides of it" with scenar
 test "a place's name is the same however its letters were typed" with scenarios {
   (joined, dotted) = ("পা\u{9dc}া", "পা\u{9a1}\u{9bc}া")
   (written, typed) = each((joined, dotted), (dotted, joined))
-  survey = canal_survey.replace("Middle", written)
+  survey = canal_survey.replacing("Middle", written)
   stdout = run_follow(survey, typed, "2027-02-28 20:30").stdout
   expect stdout.contains("Set at {written} at 2027-02-28 20:30, and begin hauling by 21:35")
 
-  expect run_plan(survey.replace("Far side", typed))
+  expect run_plan(survey.replacing("Far side", typed))
     == CommandResult { exit_code: 2, stderr: "driftnet: two places are named {typed}\n" }
 }
 
@@ -153,16 +155,17 @@ const ferry_plan: Str = """
   """
 
 // Expects both commands to print just what they do for the ferry survey.
-pub fn expect_ferry_answers(survey: Str) {
+pub fn expect_ferry_answers(survey: SurveyText) {
   expect run_plan(survey) == CommandResult { stdout: ferry_plan }
   expect run_follow(survey, "Ghat", "2027-02-28 20:00")
     == run_follow(ferry_survey, "Ghat", "2027-02-28 20:00")
 }
 
 test "a snag whose east and north were swapped is a mistake" with scenarios {
+  swapped = meghna_survey.replacing("[1330, 4500]", "[4500, 1330]")
   (survey, place, time, name) = each(
-    (meghna_survey.replace("[1330, 4500]", "[4500, 1330]"), "North ghat", "13:00", "Sunken launch"),
-    (ferry_survey.replace("[200, 8000]", "[8000, 200]"), "Ghat", "20:00", "Old ferry"),
+    (swapped, "North ghat", "13:00", "Sunken launch"),
+    (ferry_survey.replacing("[200, 8000]", "[8000, 200]"), "Ghat", "20:00", "Old ferry"),
   )
 
   expect_mistake(survey, place, "2027-02-28 {time}", "the snag {name} is too far from the chart")
@@ -176,13 +179,13 @@ test "a hazard that's just too far from the chart is named, with its kind" with 
     ("sanctuaries", outer, "sanctuary Outer"),
   )
 
-  survey = with_entry(ferry_survey, list, entry)
+  survey = ferry_survey.with_entry(list, entry)
   expect_mistake(survey, "Ghat", "2027-02-28 20:00", "the {named} is too far from the chart")
 }
 
 test "a snag that's just near enough to the chart is accepted" with scenarios {
-  jetty = `{"name": "Jetty", "at": [-138, 6000], "radius_m": 15}`
-  expect run_plan(with_entry(ferry_survey, "snags", jetty)) == CommandResult { stdout: ferry_plan }
+  survey = ferry_survey.with_snag("Jetty", -138, 6000, 15)
+  expect run_plan(survey) == CommandResult { stdout: ferry_plan }
 }
 
 test "a sanctuary that surrounds the whole chart is accepted, and kept to" with scenarios {
@@ -196,28 +199,20 @@ test "a sanctuary that surrounds the whole chart is accepted, and kept to" with 
     None of these drifts can be recommended.
 
     """
-  expect run_plan(with_entry(ferry_survey, "sanctuaries", sanctuary))
-    == CommandResult { exit_code: 1, stdout }
+  survey = ferry_survey.with_entry("sanctuaries", sanctuary)
+  expect run_plan(survey) == CommandResult { exit_code: 1, stdout }
 }
 
 test "closed dates that were left in last year are a mistake" with scenarios {
-  stale = `"first": "2026-03-01", "last": "2026-04-30"`
-  (survey, place, time) = each(
-    (
-      meghna_survey.replace(`"first": "2027-03-01", "last": "2027-04-30"`, stale),
-      "North ghat",
-      "23:45",
-    ),
-    (with_entry(ferry_survey, "closed", `{"name": "Jatka ban", ` + stale + "}"), "Ghat", "20:00"),
-  )
-
+  (current, place, time) =
+    each((meghna_survey, "North ghat", "23:45"), (ferry_survey, "Ghat", "20:00"))
+  survey = current.with_value("closed", "[]").with_ban("Jatka ban", "2026-03-01", "2026-04-30")
   expect_mistake(survey, place, "2027-02-28 {time}", "the closed dates of Jatka ban ended in 2026")
 }
 
 test "closed dates that ended earlier in the same year are accepted" with scenarios {
-  winter = `{"name": "Winter ban", "first": "2026-11-01", "last": "2027-01-01"}`
-  expect run_plan(with_entry(ferry_survey, "closed", winter))
-    == CommandResult { stdout: ferry_plan }
+  survey = ferry_survey.with_ban("Winter ban", "2026-11-01", "2027-01-01")
+  expect run_plan(survey) == CommandResult { stdout: ferry_plan }
 }
 
 // Along the channel, the net would pass over 400 m from this snag.
@@ -232,16 +227,11 @@ test "a flood that runs off the channel carries the net toward a snag" with scen
 
     """
   survey = ferry_survey
-    .replace(`"flood_mps": 1`, `"flood_mps": 1, "flood_toward": 170`)
-    .replace("[200, 8000]", "[720, 12020]")
-    .replace("[150, 5000]", "[150, 15000]")
-    .replace("2027-02-28 20:00", "2027-03-01 02:00")
+    .replacing(`"flood_mps": 1`, `"flood_mps": 1, "flood_toward": 170`)
+    .replacing("[200, 8000]", "[720, 12020]")
+    .replacing("[150, 5000]", "[150, 15000]")
+    .starting_at(["2027-03-01 02:00"])
   expect run_plan(survey) == CommandResult { stdout }
-}
-
-// The survey with only these starting times on 2027-02-28.
-fn starting_at(survey: Str, clocks: [Str]) -> Text {
-  with_list(survey, "times", clocks.map(clock => "\{\"first\": \"2027-02-28 {clock}\"}"))
 }
 
 test "a faster current brings the haul forward, but not a closed date" with scenarios {
@@ -256,9 +246,10 @@ test "a faster current brings the haul forward, but not a closed date" with scen
     Allowance: current 10%, tide 0 min, place 0 m.
 
     """
-  ban = `{"name": "Jatka ban", "first": "2027-03-01", "last": "2027-04-30"}`
-  survey = starting_at(with_entry(ferry_survey, "closed", ban), ["20:00", "23:20"])
-  expect run_plan(with_allowance(survey, `"current_percent": 10`)) == CommandResult { stdout }
+  survey = ferry_survey.with_ban("Jatka ban", "2027-03-01", "2027-04-30")
+    .starting_at(["2027-02-28 20:00", "2027-02-28 23:20"])
+    .with_allowance(`"current_percent": 10`)
+  expect run_plan(survey) == CommandResult { stdout }
 }
 
 test "an early or a late tide may be the limit, and moves the end of the table" with scenarios {
@@ -274,9 +265,9 @@ test "an early or a late tide may be the limit, and moves the end of the table" 
     Allowance: current 0%, tide 15 min, place 0 m.
 
     """
-  expect run_plan(
-    with_allowance(starting_at(ferry_survey, ["18:10", "19:00", "21:00"]), `"tide_minutes": 15`)
-  ) == CommandResult { stdout }
+  survey = ferry_survey.starting_at(["2027-02-28 18:10", "2027-02-28 19:00", "2027-02-28 21:00"])
+    .with_allowance(`"tide_minutes": 15`)
+  expect run_plan(survey) == CommandResult { stdout }
 }
 
 test "the net is set forward and back along its own bearing" with scenarios {
@@ -302,15 +293,15 @@ test "the net is set forward and back along its own bearing" with scenarios {
     Allowance: current 0%, tide 0 min, place 40 m.
 
     """
-  places: List<Text> = [
-    `{"name": "Ghat", "from": [40, 5000], "toward": 90}`,
-    `{"name": "Middle", "from": [260, 5000], "toward": 90}`,
-    `{"name": "Far side", "from": [880, 5000], "toward": 90}`,
-    `{"name": "Lower", "from": [360, 4000], "toward": 270}`,
+  places = [
+    place_at("Ghat", 40, 5000),
+    place_at("Middle", 260, 5000),
+    place_at("Far side", 880, 5000),
+    place_at("Lower", 360, 4000, 270),
   ]
 
-  expect run_plan(with_allowance(with_list(ferry_survey, "places", places), `"place_m": 40`))
-    == CommandResult { stdout }
+  survey = ferry_survey.with_places(places).with_allowance(`"place_m": 40`)
+  expect run_plan(survey) == CommandResult { stdout }
 }
 
 test "the example's river is planned with all three allowances" with scenarios {
@@ -328,17 +319,15 @@ test "the example's river is planned with all three allowances" with scenarios {
     Allowance: current 10%, tide 15 min, place 20 m.
 
     """
-  ghat = `{"name": "North ghat", "from": [850, 8500], "toward": 270}`
-  survey =
-    starting_at(with_list(meghna_survey, "places", [ghat]), ["09:00", "13:00", "21:00", "23:00"])
-  expect run_plan(
-    with_allowance(survey, `"current_percent": 10, "tide_minutes": 15, "place_m": 20`)
-  ) == CommandResult { stdout }
+  survey = meghna_survey.with_places([place_at("North ghat", 850, 8500, 270)])
+    .starting_at(["2027-02-28 09:00", "2027-02-28 13:00", "2027-02-28 21:00", "2027-02-28 23:00"])
+    .with_allowance(`"current_percent": 10, "tide_minutes": 15, "place_m": 20`)
+  expect run_plan(survey) == CommandResult { stdout }
 }
 
 test "an allowance of nothing changes nothing" with scenarios {
   allowance = each("", `"current_percent": 0, "tide_minutes": 0, "place_m": 0`)
-  expect_ferry_answers(with_allowance(ferry_survey, allowance))
+  expect_ferry_answers(ferry_survey.with_allowance(allowance))
 }
 
 test "plan exits with 1 if the allowance leaves nothing to recommend" with scenarios {
@@ -352,13 +341,14 @@ test "plan exits with 1 if the allowance leaves nothing to recommend" with scena
 
     """
   allowance = `"current_percent": 50, "tide_minutes": 120, "place_m": 500`
-  expect run_plan(with_allowance(ferry_survey, allowance)) == CommandResult { exit_code: 1, stdout }
+  survey = ferry_survey.with_allowance(allowance)
+  expect run_plan(survey) == CommandResult { exit_code: 1, stdout }
 }
 
 test "an allowance that's out of range, a fraction or misspelled is a mistake" with scenarios {
   (field, most) = each(("current_percent", 50), ("tide_minutes", 120), ("place_m", 500))
   entry = each("\"{field}\": {most + 1}", "\"{field}\": -1", "\"{field}\": 2.5", "\"{field}s\": 1")
-  survey = with_allowance(ferry_survey, entry)
+  survey = ferry_survey.with_allowance(entry)
   for result in [run_plan(survey), run_follow(survey, "Ghat", "2027-02-28 20:00")] {
     expect result.exit_code == 2 and result.stdout == "" and result.stderr.contains(field)
   }
@@ -392,7 +382,7 @@ test "follow marks the new haul on the net as surveyed, and lists the variants" 
 
     """
   allowance = `"current_percent": 10, "tide_minutes": 15`
-  survey = with_allowance(ferry_survey, allowance)
+  survey = ferry_survey.with_allowance(allowance)
   expect run_follow(survey, "Ghat", "2027-02-28 20:00") == CommandResult { stdout }
 }
 
@@ -412,7 +402,7 @@ test "follow refuses a drift that one variant can't set" with scenarios {
     Allowance: current 0%, tide 15 min, place 0 m.
 
     """
-  survey = with_allowance(ferry_survey, `"tide_minutes": 15`)
+  survey = ferry_survey.with_allowance(`"tide_minutes": 15`)
   expect run_follow(survey, "Ghat", "2027-02-28 18:10") == CommandResult { exit_code: 1, stdout }
 }
 
@@ -427,17 +417,17 @@ test "follow lists the variants of a net that can't be set as surveyed" with sce
     Allowance: current 0%, tide 30 min, place 0 m.
 
     """
-  survey = with_allowance(ferry_survey, `"tide_minutes": 30`)
+  survey = ferry_survey.with_allowance(`"tide_minutes": 30`)
   expect run_follow(survey, "Ghat", "2027-02-28 17:55") == CommandResult { exit_code: 1, stdout }
 }
 
 test "a variant's haul has its date after midnight, and its limit sends no codes" with scenarios {
-  survey = ferry_survey.replace("Old ferry", `Old\u001bferry`).replace("[200, 8000]", "[280, 5000]")
-  stdout = run_follow(
-    with_allowance(survey, `"place_m": 20`).replace("[150,", "[130,"),
-    "Ghat",
-    "2027-02-28 23:00",
-  ).stdout
+  survey = ferry_survey
+    .replacing("Old ferry", `Old\u001bferry`)
+    .replacing("[200, 8000]", "[280, 5000]")
+    .with_allowance(`"place_m": 20`)
+    .replacing("[150,", "[130,")
+  stdout = run_follow(survey, "Ghat", "2027-02-28 23:00").stdout
   expect stdout.ends_with("""
 
     Variant      Haul by           Limit
@@ -452,18 +442,18 @@ test "a variant's haul has its date after midnight, and its limit sends no codes
 }
 
 test "minutes of paying out that are out of range or a fraction are a mistake" with scenarios {
-  survey = with_pay_out(ferry_survey, each("121", "-1", "2.5", "null"))
+  survey = ferry_survey.with_crew("pay_out_minutes", each("121", "-1", "2.5", "null"))
   for result in [run_plan(survey), run_follow(survey, "Ghat", "2027-02-28 20:00")] {
     expect result.exit_code == 2 and result.stdout == ""
     expect result.stderr.contains("pay_out_minutes")
   }
 }
 
-const rest_day: Str = `{"name": "Rest day", "first": "2027-02-28", "last": "2027-02-28"}`
-
 test "follow refuses in every variant a drift that's paid out on a closed date" with scenarios {
-  survey = with_pay_out(with_entry(ferry_survey, "closed", rest_day), "15")
-  result = run_follow(with_allowance(survey, `"tide_minutes": 30`), "Ghat", "2027-03-01 00:14")
+  survey = ferry_survey.with_ban("Rest day", "2027-02-28", "2027-02-28")
+    .with_crew("pay_out_minutes", "15")
+    .with_allowance(`"tide_minutes": 30`)
+  result = run_follow(survey, "Ghat", "2027-03-01 00:14")
   expect result.exit_code == 1 and result.stdout.ends_with("""
 
     Variant      Haul by    Limit
@@ -475,17 +465,13 @@ test "follow refuses in every variant a drift that's paid out on a closed date" 
     Allowance: current 0%, tide 30 min, place 0 m.
 
     """)
-  expect run_follow(
-    with_allowance(survey, `"tide_minutes": 30`),
-    "Ghat",
-    "2027-03-01 00:15",
-  ).exit_code == 0
+  expect run_follow(survey, "Ghat", "2027-03-01 00:15").exit_code == 0
 }
 
 // The ferry survey with a ban from 2027-03-01, and these minutes of paying out.
-fn before_the_ban(pay_out: Str) -> Text {
-  ban = `{"name": "Jatka ban", "first": "2027-03-01", "last": "2027-04-30"}`
-  with_pay_out(with_entry(ferry_survey, "closed", ban), pay_out)
+fn before_the_ban(pay_out: Str) -> SurveyText {
+  ferry_survey.with_ban("Jatka ban", "2027-03-01", "2027-04-30")
+    .with_crew("pay_out_minutes", pay_out)
 }
 
 test "plan says when to begin paying out each drift that's recommended" with scenarios {
@@ -501,8 +487,9 @@ test "plan says when to begin paying out each drift that's recommended" with sce
     Begin paying out at 19:48.
 
     """
-  expect run_plan(starting_at(before_the_ban("12"), ["20:00", "23:20", "23:45"]))
-    == CommandResult { stdout }
+  survey =
+    before_the_ban("12").starting_at(["2027-02-28 20:00", "2027-02-28 23:20", "2027-02-28 23:45"])
+  expect run_plan(survey) == CommandResult { stdout }
 }
 
 test "follow says when to begin paying out, and shows the net from the start" with scenarios {
@@ -538,8 +525,10 @@ test "paying out may begin before the tide table does" with scenarios {
     Allowance: current 10%, tide 0 min, place 0 m.
 
     """
-  survey = starting_at(before_the_ban("120"), ["20:00", "18:30"])
-  expect run_plan(with_allowance(survey, `"current_percent": 10`)) == CommandResult { stdout }
+  survey = before_the_ban("120")
+    .starting_at(["2027-02-28 20:00", "2027-02-28 18:30"])
+    .with_allowance(`"current_percent": 10`)
+  expect run_plan(survey) == CommandResult { stdout }
 }
 
 test "follow gives the time to pay out before the allowance, which doesn't vary it" with scenarios {
@@ -564,14 +553,9 @@ test "follow gives the time to pay out before the allowance, which doesn't vary 
     Allowance: current 10%, tide 0 min, place 0 m.
 
     """
-  survey = with_allowance(before_the_ban("1"), `"current_percent": 10`)
+  survey = before_the_ban("1").with_allowance(`"current_percent": 10`)
   expect run_follow(survey, "Ghat", "2027-02-28 20:00") == CommandResult { stdout }
 }
-
-const after_midnight: List<Text> = [
-  `{"first": "2027-03-01 00:10"}`,
-  `{"first": "2027-03-01 00:15"}`,
-]
 
 test "the time to pay out has its date if that's the day before" with scenarios {
   stdout = """
@@ -585,7 +569,8 @@ test "the time to pay out has its date if that's the day before" with scenarios 
     Begin paying out at 00:00.
 
     """
-  survey = with_list(with_pay_out(ferry_survey, "15"), "times", after_midnight)
+  survey = ferry_survey.with_crew("pay_out_minutes", "15")
+    .starting_at(["2027-03-01 00:10", "2027-03-01 00:15"])
   expect run_plan(survey) == CommandResult { stdout }
   expect run_follow(survey, "Ghat", "2027-03-01 00:10").stdout
     .ends_with(" cubic metres.\nBegin paying out at 2027-02-28 23:55.\n")
@@ -603,8 +588,10 @@ test "plan never has the crew pay out on a closed date" with scenarios {
     Begin paying out at 00:00.
 
     """
-  survey = with_pay_out(with_entry(ferry_survey, "closed", rest_day), "15")
-  expect run_plan(with_list(survey, "times", after_midnight)) == CommandResult { stdout }
+  survey = ferry_survey.with_ban("Rest day", "2027-02-28", "2027-02-28")
+    .with_crew("pay_out_minutes", "15")
+    .starting_at(["2027-03-01 00:10", "2027-03-01 00:15"])
+  expect run_plan(survey) == CommandResult { stdout }
 }
 
 test "a drift that isn't recommended has no time to pay out, but keeps the column" with scenarios {
@@ -625,23 +612,13 @@ test "a drift that isn't recommended has no time to pay out, but keeps the colum
     None of these drifts can be recommended.
 
     """
-  survey = starting_at(before_the_ban("12"), ["23:45"])
+  survey = before_the_ban("12").starting_at(["2027-02-28 23:45"])
   expect run_follow(survey, "Ghat", "2027-02-28 23:45") == CommandResult { exit_code: 1, stdout }
   expect run_plan(survey) == CommandResult { exit_code: 1, stdout: table }
 }
 
 test "no minutes of paying out change nothing" with scenarios {
   expect_ferry_answers(before_the_ban("0"))
-}
-
-fn with_wreck(survey: Str, east: Int, north: Int, radius_m: Int) -> Text {
-  wreck = "\{\"name\": \"Wreck\", \"at\": [{east}, {north}], \"radius_m\": {radius_m}}"
-  with_entry(survey, "snags", wreck)
-}
-
-fn with_ten_starts(survey: Str) -> Text {
-  run = `{"first": "2027-02-28 20:55", "last": "2027-02-28 21:04", "every_minutes": 1}`
-  with_list(survey, "times", [run])
 }
 
 test "a wreck is met below a bank that steps out at a slanting section" with scenarios {
@@ -654,16 +631,19 @@ test "a wreck is met below a bank that steps out at a slanting section" with sce
     That sweeps 5.3 hectares, or 316,562 cubic metres.
 
     """
-  west = each(-60, -65)
+  west = each(-60.0, -65.0)
   sections = [
-    even_section([0, 0, 1000, 0]),
-    even_section([0, 5000, 1000, 5000]),
-    even_section([west, 5060, 1000, 5600]),
-    even_section([west, 20_000, 1000, 20_000]),
+    banks_at(0.0).even(),
+    banks_at(5000.0).even(),
+    Banks { left: vec2(west, 5060.0), right: vec2(1000.0, 5600.0) }.even(),
+    banks_at(20_000.0, west).even(),
   ]
 
-  survey = survey_of(sections, [place_text("Ghat", 450, 4000)], 25, 30)
-  expect run_plan(with_wreck(survey, 500, 6040, 15)) == CommandResult { stdout }
+  survey = open_survey.with_river(sections)
+    .with_places([place_at("Ghat", 450, 4000)])
+    .with_crew("haul_minutes", "25")
+    .with_snag("Wreck", 500, 6040, 15)
+  expect run_plan(survey) == CommandResult { stdout }
 }
 
 test "a jog opposite a groyne hides neither a wreck nor the groyne" with scenarios {
@@ -679,19 +659,23 @@ test "a jog opposite a groyne hides neither a wreck nor the groyne" with scenari
   }
 
   stdout.add("None of these drifts can be recommended.\n")
-  east = each(1004, 1006)
+  right = each(1004.0, 1006.0)
   sections = [
-    even_section([0, 0, 1000, 0]),
-    even_section([0, 6000, 1000, 6000]),
-    even_section([300, 6005, east, 6005]),
-    even_section([300, 6010, east, 6010]),
-    even_section([0, 6015, east, 6015]),
-    even_section([0, 20_000, east, 20_000]),
+    banks_at(0.0).even(),
+    banks_at(6000.0).even(),
+    banks_at(6005.0, west: 300.0, east: right).even(),
+    banks_at(6010.0, west: 300.0, east: right).even(),
+    banks_at(6015.0, east: right).even(),
+    banks_at(20_000.0, east: right).even(),
   ]
 
-  places = [place_text("Ghat", 450, 5300), place_text("Inshore", 150, 5300)]
-  survey = with_ten_starts(survey_of(sections, places, 25, 30))
-  expect run_plan(with_wreck(survey, 500, 6300, 15)) == CommandResult { exit_code: 1, stdout }
+  places = [place_at("Ghat", 450, 5300), place_at("Inshore", 150, 5300)]
+  survey = open_survey.with_river(sections)
+    .with_places(places)
+    .with_crew("haul_minutes", "25")
+    .starting_at(["2027-02-28 20:55"], count: 10)
+    .with_snag("Wreck", 500, 6300, 15)
+  expect run_plan(survey) == CommandResult { exit_code: 1, stdout }
 }
 
 test "a wreck is met below a bend whose sections nearly meet on the inner bank" with scenarios {
@@ -703,33 +687,31 @@ test "a wreck is met below a bend whose sections nearly meet on the inner bank" 
     None of these drifts can be recommended.
 
     """
-  further = each(0, 15)
+  further = each(0.0, 15.0)
   sections = [
-    even_section([0, 0, 1000, 0]),
-    even_section([0, 5000, 1000, 5000]),
-    even_section([-20, 5005 + further, 846, 5505 + further]),
-    even_section([-5020, 13_665 + further, -4154, 14_165 + further]),
+    banks_at(0.0).even(),
+    banks_at(5000.0).even(),
+    Banks { left: vec2(-20.0, 5005.0 + further), right: vec2(846.0, 5505.0 + further) }.even(),
+    Banks {
+      left: vec2(-5020.0, 13_665.0 + further),
+      right: vec2(-4154.0, 14_165.0 + further),
+    }.even(),
   ]
 
-  survey = survey_of(sections, [place_text("Ghat", 750, 4800)], 25, 30)
-  expect run_plan(with_wreck(survey, 410, 5880, 40)) == CommandResult { exit_code: 1, stdout }
+  survey = open_survey.with_river(sections)
+    .with_places([place_at("Ghat", 750, 4800)])
+    .with_crew("haul_minutes", "25")
+    .with_snag("Wreck", 410, 5880, 40)
+  expect run_plan(survey) == CommandResult { exit_code: 1, stdout }
 }
 
-fn straight_river() -> List<Text> {
-  [even_section([0, 0, 1000, 0]), even_section([0, 20_000, 1000, 20_000])]
-}
-
-// A ban ends on 31 December, and the crew takes 15 minutes to pay out for these starts next day.
-fn at_new_year(clocks: [Str]) -> Text {
-  ban = `{"name": "Winter ban", "first": "2026-12-01", "last": "2026-12-31"}`
-  turns: List<Text> = [
-    `{"time": "2026-12-31 21:00", "height_m": 2}`,
-    `{"time": "2027-01-01 03:00", "height_m": 0}`,
-  ]
-
-  survey = with_pay_out(survey_of(straight_river(), [place_text("Ghat", 450, 4800)], 10, 30), "15")
-  times = clocks.map(clock => "\{\"first\": \"2027-01-01 {clock}\"}")
-  with_list(with_list(with_entry(survey, "closed", ban), "turns", turns), "times", times)
+// A ban ends on 31 December, and the crew takes 15 minutes to pay out.
+fn new_year_survey() -> SurveyText {
+  high = `{"time": "2026-12-31 21:00", "height_m": 2}`
+  low = `{"time": "2027-01-01 03:00", "height_m": 0}`
+  open_survey.with_ban("Winter ban", "2026-12-01", "2026-12-31")
+    .with_value("turns", "[{high}, {low}]")
+    .with_crew("pay_out_minutes", "15")
 }
 
 test "last year's ban is kept to if paying out would begin on its last day" with scenarios {
@@ -744,12 +726,14 @@ test "last year's ban is kept to if paying out would begin on its last day" with
     Begin paying out at 00:00.
 
     """
-  expect run_plan(at_new_year(["00:14", "00:15"])) == CommandResult { stdout }
+  survey = new_year_survey().starting_at(["2027-01-01 00:14", "2027-01-01 00:15"])
+  expect run_plan(survey) == CommandResult { stdout }
 }
 
 test "last year's ban is a mistake if all paying out is in the new year" with scenarios {
   message = "the closed dates of Winter ban ended in 2026"
-  expect_mistake(at_new_year(["00:15"]), "Ghat", "2027-01-01 00:15", message)
+  survey = new_year_survey().starting_at(["2027-01-01 00:15"])
+  expect_mistake(survey, "Ghat", "2027-01-01 00:15", message)
 }
 
 test "a net is spread across a measured current, and not along it" with scenarios {
@@ -766,9 +750,11 @@ test "a net is spread across a measured current, and not along it" with scenario
     That sweeps 5.5 hectares, or 330,451 cubic metres.
 
     """
-  places = [place_text("Along", 100, 4800, 40), place_text("Across", 100, 4800, 150)]
-  survey = survey_of(straight_river(), places, 10, 10)
-    .replace(`"flood_mps": 1`, `"flood_mps": 1, "ebb_toward": 40, "flood_toward": 220`)
+  slanting = Reading { ..plain_water, ebb_toward: 40.0, flood_toward: 220.0 }
+  places = [place_at("Along", 100, 4800, 40), place_at("Across", 100, 4800, 150)]
+  survey = open_survey.with_places(places)
+    .with_crew("longest_drift_minutes", "10")
+    .with_river(straight_sections(banks => banks.even(slanting)))
   expect run_plan(survey) == CommandResult { stdout }
   along = run_follow(survey, "Along", "2027-02-28 21:00")
   expect along.exit_code == 1 and along.stdout.contains("164, 4877      0%")
@@ -795,18 +781,22 @@ test "a net that passes a groyne in deep water doesn't run aground on a far flat
     That sweeps 5.9 hectares, or 352,002 cubic metres.
 
     """
-  flat = [(0, -2), (150, -2), (200, 20), (1000, 20)]
+  flat: List<(F64, Depth)> = [(0.0, -2.0), (150.0, -2.0), (200.0, 20.0), (1000.0, 20.0)]
   sections = [
-    section_with([0, 0, 1000, 0], flat),
-    section_with([0, 6000, 1000, 6000], flat),
-    even_section([300, 6005, 1000, 6005]),
-    even_section([300, 6010, 1000, 6010]),
-    section_with([0, 6015, 1000, 6015], flat),
-    section_with([0, 20_000, 1000, 20_000], flat),
+    banks_at(0.0).sounded(flat),
+    banks_at(6000.0).sounded(flat),
+    banks_at(6005.0, west: 300.0).even(),
+    banks_at(6010.0, west: 300.0).even(),
+    banks_at(6015.0).sounded(flat),
+    banks_at(20_000.0).sounded(flat),
   ]
 
-  survey = survey_of(sections, [place_text("Ghat", 400, 4800)], 15, 10)
-  expect run_plan(with_ten_starts(survey)) == CommandResult { stdout }
+  survey = open_survey.with_river(sections)
+    .with_places([place_at("Ghat", 400, 4800)])
+    .with_crew("haul_minutes", "15")
+    .with_crew("longest_drift_minutes", "10")
+    .starting_at(["2027-02-28 20:55"], count: 10)
+  expect run_plan(survey) == CommandResult { stdout }
 }
 
 test "of two drifts that print the same cubic metres, the first is the best" with scenarios {
@@ -823,6 +813,7 @@ test "of two drifts that print the same cubic metres, the first is the best" wit
     That sweeps 17.4 hectares, or 1,044,159 cubic metres.
 
     """
-  places = [place_text("Upper", 450, 4800), place_text("Lower", 450, 7000)]
-  expect run_plan(survey_of(straight_river(), places, 10, 30)) == CommandResult { stdout }
+  places = [place_at("Upper", 450, 4800), place_at("Lower", 450, 7000)]
+  survey = open_survey.with_places(places)
+  expect run_plan(survey) == CommandResult { stdout }
 }

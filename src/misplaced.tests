@@ -6,8 +6,7 @@ import ./hazards { Kind }
 import ./helpers/obstacles { Obstacle, gap_between }
 import ./helpers/rivers { Banks, banks_at }
 import ./helpers/surveys { ferry_survey }
-import ./river { Vector, heading }
-import ./survey { Survey }
+import ./river { Reading, Vector, heading }
 
 // A number from `low` to `high`, of any order of magnitude.
 fn any_size(edit rng: random.Rng, low: F64, high: F64) -> F64 {
@@ -72,19 +71,11 @@ fn distance_from_chart(obstacle: Obstacle, sections: [Banks]) -> F64 {
 
 // The river is dry, since the chart counts whether it's wet or not.
 fn mistake_with(obstacle: Obstacle, sections: [Banks], clearance_m: F64) -> Text? {
-  readings = `[{"from_left_m": 0, "depth_m": -20, "ebb_mps": 0, "flood_mps": 0}]`
-  river = sections.map(banks => {
-    Banks { left, right } = banks
-    "\{\"left\": [{left.x}, {left.y}], \"right\": [{right.x}, {right.y}], \"readings\": {readings}}"
-  })
-
-  (_, some(rest)) = ferry_survey.cut_text(`"closed"`) else panic("the survey has closed dates")
-  text = "\{\"river\": [{river.join(", ")}], \"snags\": {obstacle.json_list(:snag)}, "
-    + "\"lanes\": {obstacle.json_list(:lane)}, \"sanctuaries\": {obstacle.json_list(:sanctuary)}, "
-    + "\"closed\"{rest}"
-  crew = "\"clearance_m\": {clearance_m}, \"haul_minutes\""
-  _ = Survey.read(text.replace(`"haul_minutes"`, crew)) catch e { return e.message }
-  none
+  dry = Reading { from_left_m: 0.0, depth_m: -20.0, ebb_mps: 0.0, flood_mps: 0.0 }
+  ferry_survey.with_river(sections.map(banks => banks.section([dry])))
+    .with_only(obstacle)
+    .with_crew("clearance_m", "{clearance_m}")
+    .mistake()
 }
 
 test "a hazard is a mistake just when it's over 100 m more than the clearance from the chart" (

@@ -5,10 +5,7 @@ import ./allowance { Allowance }
 import ./drift { Fishery, PayOutMinutes }
 import ./helpers/basics { at, distance_to_link, is_close }
 import ./helpers/rivers { deep_drift_share, midstream, straight_sections }
-import ./helpers/surveys {
-  canal_survey, ferry_survey, meghna_survey, rewritten, with_allowance, with_entry, with_list,
-  with_pay_out,
-}
+import ./helpers/surveys { SurveyText, canal_survey, ferry_survey, meghna_survey, place_at }
 import ./net { Net }
 import ./river { Reading, River, Vector, heading, vector_of }
 
@@ -21,7 +18,7 @@ fn way_by(time: LocalTime) -> F64 {
 type Offset = Int where 0 <= it <= 180
 
 test "the net is out within a minute of where it would come too near the snag" (offset: Offset) {
-  survey = Survey.read(canal_survey)
+  survey = canal_survey.read()
   start = at("2027-02-28 18:00").plus(offset)
   outcome = try_one(survey, survey.places[0], start).outcome
   trip = outcome.trip else panic("there's room for a drift")
@@ -34,7 +31,7 @@ test "the net is out within a minute of where it would come too near the snag" (
 }
 
 test "each place is tried at each time" {
-  outcomes = try_all(Survey.read(canal_survey))
+  outcomes = try_all(canal_survey.read())
   ferry = Limit.hazard(:snag, "Old ferry")
   nursery = Limit.hazard(:sanctuary, "Nursery")
   lane = Limit.hazard(:lane, "Main")
@@ -70,7 +67,7 @@ test "the best drift in the canal is the one that sweeps the most by hand" (
   slants: [Slant; 2],
   offsets: [Later; 2],
 ) {
-  var survey = Survey.read(canal_survey)
+  var survey = canal_survey.read()
   survey.places.truncate(2)
   for i, slant in slants { survey.places[i].toward = F64(90 + slant) }
   survey.starts = offsets.map(offset => at("2027-02-28 18:00").plus(offset))
@@ -89,7 +86,7 @@ test "the best drift in the canal is the one that sweeps the most by hand" (
 }
 
 test "a net that drags in the shallows covers more ground, but isn't the best" {
-  var survey = Survey.read(canal_survey)
+  var survey = canal_survey.read()
   readings = [(0.0, 0.0), (300.0, 0.0), (350.0, 500.0), (1000.0, 500.0)].map(
     ((from_left_m, depth_m)) => {
       Reading {
@@ -119,8 +116,8 @@ test "in a bending river, a recommended net keeps its clearance from a snag wher
   north: North,
   weight_g: Weight,
 ) {
-  text = meghna_survey.replace("[1150, 7900]", "[{east}, {north}]")
-  survey = Survey.read(text.replace(`"weight_g": 135`, "\"weight_g\": {weight_g}"))
+  written = meghna_survey.replacing("[1150, 7900]", "[{east}, {north}]")
+  survey = written.replacing(`"weight_g": 135`, "\"weight_g\": {weight_g}").read()
   start = at("2027-02-28 11:00")
   outcome = try_one(survey, survey.places[0], start).outcome
 
@@ -163,7 +160,7 @@ test "a net goes where the survey's bearings say, on the ebb and on the flood" (
   var reading = `"flood_mps": 1`
   if ebb_veer != 0 { reading += ", \"ebb_toward\": {ebb_veer.floor_mod(360)}" }
   if flood_veer != 0 { reading += ", \"flood_toward\": {180 + flood_veer}" }
-  survey = Survey.read(ferry_survey.replace(`"flood_mps": 1`, reading))
+  survey = ferry_survey.replacing(`"flood_mps": 1`, reading).read()
   place = Place { name: "midstream", from: [450.0, 10_000.0], toward: 90.0 }
 
   (ebb, flood) = (heading(F64(ebb_veer.floor_mod(360))), heading(F64(180 + flood_veer)))
@@ -181,12 +178,12 @@ test "a net goes where the survey's bearings say, on the ebb and on the flood" (
 }
 
 // The example's river with a short net that's set in, near or well away from its hazards and banks.
-fn short_drifts_from(east: Int, north: Int, toward: Int) -> Text {
-  place = "\{\"name\": \"Ghat\", \"from\": [{east}, {north}], \"toward\": {toward}}"
+fn short_drifts_from(east: Int, north: Int, toward: Int) -> SurveyText {
   panel = `{"length_m": 30, "depth_m": 6, "floats": 10, "float_lift_g": 300, "weights": 15, "weight_g": 120}`
-  with_list(with_list(meghna_survey, "places", [place]), "panels", [panel, panel])
-    .replace(`"haul_minutes": 25`, `"haul_minutes": 5`)
-    .replace(`"longest_drift_minutes": 150`, `"longest_drift_minutes": 25`)
+  meghna_survey.with_places([place_at("Ghat", east, north, toward)])
+    .with_value("panels", "[{panel}, {panel}]")
+    .with_crew("haul_minutes", "5")
+    .with_crew("longest_drift_minutes", "25")
 }
 
 // The model writes each variant out as a survey of its own, with no allowance.
@@ -202,17 +199,17 @@ test "the advice is the worst that any variant would get as a survey of its own"
     (700, 7000, "23:35"),   // before a closed date
   )
 
-  text = short_drifts_from(east + rng.below(60), north + rng.below(200), 240 + rng.below(60))
+  written = short_drifts_from(east + rng.below(60), north + rng.below(200), 240 + rng.below(60))
   start = at("2027-02-28 {clock}").plus(rng.below(20))
   [current, tide, place] = [50, 120, 150].map(most => [0, most, rng.below(most)][rng.below(3)])[..]
     else panic("there are three")
   fields = "\"current_percent\": {current}, \"tide_minutes\": {tide}, \"place_m\": {place}"
-  survey = Survey.read(with_allowance(text, fields))
+  survey = written.with_allowance(fields).read()
   Trial { outcome, snapshots, verdicts } = try_one(survey, survey.places[0], start)
 
   variants = Allowance { current_percent: current, tide_minutes: tide, place_m: place }.variants()
   models = variants.map(variant => {
-    model = Survey.read(rewritten(text, variant))
+    model = written.rewritten(variant).read()
     try_one(model, model.places[0], start)
   })
 
@@ -246,10 +243,9 @@ test "paying out changes no advice, unless it would begin on a closed date" (
   offset: AroundMidnight,
 ) {
   closed = each("2027-02-27", "2027-02-28", "2027-03-01")
-  ban = "\{\"name\": \"Ban\", \"first\": \"{closed}\", \"last\": \"{closed}\"}"
-  text = with_allowance(with_entry(ferry_survey, "closed", ban), `"tide_minutes": 20`)
+  written = ferry_survey.with_ban("Ban", closed, closed).with_allowance(`"tide_minutes": 20`)
   start = at("2027-03-01 00:00").plus(offset)
-  (plain, survey) = (Survey.read(text), Survey.read(with_pay_out(text, "{pay_out}")))
+  (plain, survey) = (written.read(), written.with_crew("pay_out_minutes", "{pay_out}").read())
   without = try_one(plain, plain.places[0], start)
   with_it = try_one(survey, survey.places[0], start)
 

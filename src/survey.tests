@@ -1,15 +1,13 @@
 import ./helpers/basics { at }
-import ./helpers/surveys { canal_survey, ferry_survey, with_entry, with_pay_out }
+import ./helpers/surveys { canal_survey, ferry_survey }
 import ./shapes { Point }
 
 fn mistake_with(right: Str, wrong: Str) -> Text {
-  expect canal_survey.contains(right)
-  _ = Survey.read(canal_survey.replace(right, wrong)) catch e { return e.message }
-  "no mistake"
+  canal_survey.replacing(right, wrong).mistake() else "no mistake"
 }
 
 test "a survey gives its hazards in decimetres, and its starts in order" {
-  survey = Survey.read(canal_survey)
+  survey = canal_survey.read()
   expect survey.hazards.marked.map(hazard => hazard.kind) == [:snag, :lane, :sanctuary]
   expect survey.hazards.marked[0].shape == :disc(Point { x: 2000, y: 80_000 }, 150)
   expect survey.hazards.clearance == 251
@@ -22,7 +20,7 @@ test "a survey gives its hazards in decimetres, and its starts in order" {
 test "a list of hazards or closed dates can't be misspelled or left out" {
   name = each("snags", "lanes", "sanctuaries", "closed")
   expect mistake_with("\"{name}\"", "\"{name}x\"").contains("{name}x")
-  without = canal_survey.lines().filter(line => not line.contains("\"{name}\"")).join("\n")
+  without = canal_survey.text.lines().filter(line => not line.contains("\"{name}\"")).join("\n")
   expect Survey.read(without) fails Mistake { .. }
 }
 
@@ -56,7 +54,7 @@ test "places need their own names, and times need tides" {
 
 test "a list of hazards or closed dates can't be null, or be replaced by a second one" {
   name = each("snags", "lanes", "sanctuaries", "closed")
-  line = canal_survey.lines().first_where(line => line.contains("\"{name}\""))
+  line = canal_survey.text.lines().first_where(line => line.contains("\"{name}\""))
     else panic("the canal has each list")
   expect mistake_with(line, "\"{name}\": null,").contains(name)
   expect mistake_with(line, "{line} \"{name}\": [],").contains(name)
@@ -64,27 +62,25 @@ test "a list of hazards or closed dates can't be null, or be replaced by a secon
 
 test "the crew's figures are read, and one that's misspelled doesn't become its default" {
   crew = `"haul_minutes": 20, "longest_drift_minutes": 120`
-  written = Survey.read(
-    canal_survey.replace(crew, crew + `, "least_spread_percent": 75, "clearance_m": 40.01`)
-  )
+  written =
+    canal_survey.replacing(crew, crew + `, "least_spread_percent": 75, "clearance_m": 40.01`).read()
   expect written.fishery.practice
     == Practice { haul_minutes: 20, longest_drift_minutes: 120, least_spread_percent: 75 }
   expect written.hazards.clearance == 402
-  expect Survey.read(canal_survey.replace(crew, `"haul_minutes": 9`)).fishery.practice
+  expect canal_survey.replacing(crew, `"haul_minutes": 9`).read().fishery.practice
     == Practice { haul_minutes: 9, longest_drift_minutes: 180, least_spread_percent: 60 }
   expect mistake_with(crew, crew + `, "clearance": 90`).contains("clearance")
 }
 
 test "a survey that's cut short is a mistake" {
-  expect Survey.read(canal_survey.first_bytes(each(0, 700, canal_survey.size - 2))) fails Mistake {
-    ..,
-  }
+  size = each(0, 700, canal_survey.text.size - 2)
+  expect Survey.read(canal_survey.text.first_bytes(size)) fails Mistake { .. }
 }
 
 type Offset = Int where 0 <= it <= 360
 
 test "every proposed time is tried once, in order" (runs: [(Offset, Offset, Minutes); 3]) {
-  survey = Survey.read(canal_survey)
+  survey = canal_survey.read()
   earliest = at("2027-02-28 18:00")
   times = runs.map(((first, length, every_minutes)) => Times {
     first: earliest.plus(first),
@@ -117,13 +113,13 @@ test "an unknown field's line is given once" {
 }
 
 test "whichever field is misspelled, the message gives its line and no other" {
-  lines = canal_survey.lines()
+  lines = canal_survey.text.lines()
   for index, line in lines {
     parts = line.split_text(`":`).list()
     for field in 1..parts.size {
       var edited = lines.map(other => "{other}")
       edited[index] = parts[..field].join(`":`) + `x":` + parts[field..].join(`":`)
-      message = mistake_with(canal_survey, edited.join("\n"))
+      message = mistake_with(canal_survey.text, edited.join("\n"))
       expect message.contains("line {index + 1}: ")
       expect message.words().filter(word => word == "line").size == 1
     }
@@ -151,26 +147,24 @@ test "closed dates are a mistake just when they end in a year before the net is 
   after_midnight = min(offsets[0], offsets[1]) - 180
   pay_out = each(0, drawn_pay_out, after_midnight.clamp(0, 120), (after_midnight + 1).clamp(0, 120))
   eve = "{year.zero_pad(4)}-12-31"
-  times = offsets.map(offset => `{"first": "` + "{at("{eve} 21:00").plus(offset)}" + `"}`)
-  var survey = with_pay_out(ferry_survey, "{pay_out}")
-    .replace(`{"first": "2027-02-28 20:00"}`, "TIMES")
-    .replace("2027-02-28", eve)
-    .replace("2027-03-01", "{(year + 1).zero_pad(4)}-01-01")
-    .replace("TIMES", times.join(", "))
+  times = offsets.map(offset => "{at("{eve} 21:00").plus(offset)}")
+  var survey = ferry_survey.with_crew("pay_out_minutes", "{pay_out}")
+    .replacing("2027-02-28", eve)
+    .replacing("2027-03-01", "{(year + 1).zero_pad(4)}-01-01")
+    .starting_at(times.map(time => time[..]))
   earliest_year = if offsets.all(offset => offset - pay_out >= 180) { year + 1 } else { year }
 
   var mistakes = List<Text>()
   for i, (years_on, day) in periods {
     last = "{(year + years_on).zero_pad(4)}-{day.text}"
-    dates = "\"first\": \"{(year - 3).zero_pad(4)}-01-01\", \"last\": \"{last}\""
-    survey = with_entry(survey, "closed", "\{\"name\": \"Ban {i}\", {dates}}")
+    survey = survey.with_ban("Ban {i}", "{(year - 3).zero_pad(4)}-01-01", last)
     if year + years_on < earliest_year {
       mistakes.push("the closed dates of Ban {i} ended in {year + years_on}")
     }
   }
 
-  _ = Survey.read(survey) catch e {
-    expect mistakes.has(e.message)
+  if survey.mistake() is some(message) {
+    expect mistakes.has(message)
     return
   }
 

@@ -1,111 +1,158 @@
-// Surveys for tests, as the field worker would write them.
+// Surveys as the field worker would write them. A test starts from one of the four constants, and
+// varies it with these methods. Each panics if it can't find what it's meant to change.
+import json
 import ../allowance { Variant }
+import ../drift { Place }
+import ../hazards { Kind }
+import ../river { Section }
+import ../survey { Survey }
 import ./basics { at }
+import ./obstacles { Obstacle }
+import ./rivers { straight_sections }
+
+pub data SurveyText { text: Text }
 
 // A straight, deep river with an even current, on which the answers can be worked out by hand.
-pub const canal_survey: Str = embed "../../test/canal.json"
-
-// A river that bends, and whose current varies across it.
-pub const meghna_survey: Str = embed "../../examples/meghna.json"
+pub const canal_survey = SurveyText { text: canal_text }
 
 // The same canal with one snag, one place and one time, and with no bearings.
-pub const ferry_survey: Str = embed "../../test/ferry.json"
+pub const ferry_survey = SurveyText { text: ferry_text }
 
-// The survey with one more entry at the start of one of its lists.
-pub fn with_entry(survey: Str, list: Str, entry: Str) -> Text {
-  opening = "\"{list}\": ["
-  (before, some(after)) = survey.cut_text(opening) else panic("the survey has that list")
-  comma = if after.starts_with("]") { "" } else { ", " }
-  "{before}{opening}{entry}{comma}{after}"
+// The ferry survey's net and tides in 20 m of water, with no snag and one short drift.
+pub const open_survey = ferry_survey.with_river(straight_sections(banks => banks.even()))
+  .with_value("snags", "[]")
+  .with_crew("haul_minutes", "10")
+  .with_crew("longest_drift_minutes", "30")
+  .with_places([place_at("Ghat", 450, 4800)])
+  .starting_at(["2027-02-28 21:00"])
+
+// A river that bends, and whose current varies across it.
+pub const meghna_survey = SurveyText { text: meghna_text }
+
+const canal_text: Str = embed "../../test/canal.json"
+const ferry_text: Str = embed "../../test/ferry.json"
+const meghna_text: Str = embed "../../examples/meghna.json"
+
+pub fn place_at(name: Str, east: Int, north: Int, toward: Int = 90) -> Place {
+  Place { name, from: [F64(east), F64(north)], toward: F64(toward) }
 }
 
-// The example or the ferry survey as it would have been written, had the variant been measured.
-pub fn rewritten(survey: Str, variant: Variant) -> Text {
-  var text = "{survey}"
-  for field in [`"ebb_mps": `, `"flood_mps": `] {
-    text = with_values(text, field, ascii_set(",}"), value => {
-      "{number(value) * (1.0 + F64(variant.faster_percent) / 100.0)}"
+pub fn SurveyText.read(self) -> Survey { Survey.read(@text) }
+
+// Why the survey is refused, or none if it's accepted.
+pub fn SurveyText.mistake(self) -> Text? {
+  _ = @read() catch e { return e.message }
+  none
+}
+
+// Replaces some text wherever it appears.
+pub fn SurveyText.replacing(self, written: Str, wanted: Str) -> SurveyText {
+  if not @text.contains(written) { panic("the survey doesn't have {written}") }
+  SurveyText { text: @text.replace(written, wanted) }
+}
+
+// Gives this JSON to every field that has this name.
+pub fn SurveyText.with_value(self, field: Str, value: Str) -> SurveyText {
+  @changing(field, _ => "{value}")
+}
+
+// Puts one more entry at the start of a list.
+pub fn SurveyText.with_entry(self, list: Str, entry: Str) -> SurveyText {
+  @changing(list, entries => if entries == "[]" { "[{entry}]" } else { "[{entry}, {entries[1..]}" })
+}
+
+pub fn SurveyText.with_snag(self, name: Str, east: Int, north: Int, radius_m: Int) -> SurveyText {
+  snag = "\{\"name\": \"{name}\", \"at\": [{east}, {north}], \"radius_m\": {radius_m}}"
+  @with_entry("snags", snag)
+}
+
+// Takes out every snag, lane and sanctuary, and marks this one.
+pub fn SurveyText.with_only(self, obstacle: Obstacle) -> SurveyText {
+  @with_value("snags", obstacle.json_list(Kind.snag))
+    .with_value("lanes", obstacle.json_list(Kind.lane))
+    .with_value("sanctuaries", obstacle.json_list(Kind.sanctuary))
+}
+
+pub fn SurveyText.with_ban(self, name: Str, first: Str, last: Str) -> SurveyText {
+  @with_entry("closed", "\{\"name\": \"{name}\", \"first\": \"{first}\", \"last\": \"{last}\"}")
+}
+
+pub fn SurveyText.with_river(self, sections: [Section]) -> SurveyText {
+  @with_value("river", json.encode(copy sections))
+}
+
+pub fn SurveyText.with_places(self, places: [Place]) -> SurveyText {
+  @with_value("places", json.encode(copy places))
+}
+
+// Sets one of the crew's figures, whether or not the survey gives it.
+pub fn SurveyText.with_crew(self, field: Str, value: Str) -> SurveyText {
+  if @text.contains("\"{field}\":") { return @with_value(field, value) }
+  @changing("crew", crew => "\{\"{field}\": {value}, {crew[1..]}")
+}
+
+pub fn SurveyText.with_allowance(self, fields: Str) -> SurveyText {
+  @replacing(`"crew":`, "\"allowance\": \{{fields}}, \"crew\":")
+}
+
+// Proposes only these times. With a count, each begins a run of that many starts, a minute apart.
+pub fn SurveyText.starting_at(self, times: [Str], count: Int = 1) -> SurveyText {
+  runs = times.map(first => {
+    if count == 1 { return "\{\"first\": \"{first}\"}" }
+    "\{\"first\": \"{first}\", \"last\": \"{at(first).plus(count - 1)}\", \"every_minutes\": 1}"
+  })
+
+  @with_value("times", "[{runs.join(", ")}]")
+}
+
+// The survey as it would have been written, had the variant been measured. This is the tests' model
+// of a variant, so it mustn't call the program's own code for making one.
+pub fn SurveyText.rewritten(self, variant: Variant) -> SurveyText {
+  var survey = self
+  for field in ["ebb_mps", "flood_mps"] {
+    survey = survey.changing(field, value => {
+      speed = value.to_float() else panic("not a speed")
+      "{speed * (1.0 + F64(variant.faster_percent) / 100.0)}"
     })
   }
 
-  text = with_values(
-    text,
-    `"time": "`,
-    ascii_set("\""),
-    time => "{at(time).plus(variant.later_minutes)}",
-  )
-  with_values(text, `"from": [`, ascii_set("}"), place => {
-    [east, north, toward] = place.replace(`], "toward":`, ",")
-        .split(',')
-        .map(part => number(part))[..]
-      else panic("a place has a position and a bearing")
-    (forward_m, angle) = (F64(variant.forward_m), toward.to_radians())
-    "{east + forward_m * angle.sin()}, {north + forward_m * angle.cos()}], \"toward\": {toward}"
-  })
+  survey
+    .changing("time", time => "\"{at(time.trim_chars("\"")).plus(variant.later_minutes)}\"")
+    .changing("places", written => {
+      var places = json.try_decode<List<Place>>(written) else panic("not places")
+      for edit place in places {
+        (forward_m, angle) = (F64(variant.forward_m), place.toward.to_radians())
+        place.from = [
+          place.from[0] + forward_m * angle.sin(),
+          place.from[1] + forward_m * angle.cos(),
+        ]
+      }
+
+      json.encode(places)
+    })
 }
 
-// Replaces what follows each `opening`, as far as one of the `ends`.
-fn with_values(text: Str, opening: Str, ends: AsciiSet, change: fn(Str) -> Text) -> Text {
-  var parts = text.split_text(opening).map(part => "{part}")
+// Changes the JSON of every field that has this name.
+fn SurveyText.changing(self, field: Str, change: fn(Str) -> Text) -> SurveyText {
+  opening = "\"{field}\":"
+  var parts = @text.split_text(opening).map(part => "{part}")
+  if parts.size == 1 { panic("the survey has no field named {field}") }
   for edit part in parts[1..] {
-    end = part.find_in(ends) else panic("a value ends")
-    part = change(part[..end]) + part[end..]
+    end = end_of_value(part)
+    part = " {change(part[..end].trim())}{part[end..]}"
   }
 
-  parts.join(opening)
+  SurveyText { text: parts.join(opening) }
 }
 
-fn number(text: Str) -> F64 { text.trim().to_float() else panic("not a number") }
-
-// The survey with an allowance that has these fields.
-pub fn with_allowance(survey: Str, fields: Str) -> Text {
-  survey.replace(`"crew":`, "\"allowance\": \{{fields}}, \"crew\":")
-}
-
-// The survey with this value for `pay_out_minutes`.
-pub fn with_pay_out(survey: Str, value: Str) -> Text {
-  survey.replace(`"haul_minutes":`, "\"pay_out_minutes\": {value}, \"haul_minutes\":")
-}
-
-// The survey with these entries in place of those that one of its lists has.
-pub fn with_list(survey: Str, list: Str, entries: [Text]) -> Text {
-  opening = "\"{list}\": ["
-  (before, some(after)) = survey.cut_text(opening) else panic("the survey has that list")
-  var depth = 1, end = 0
-  while depth > 0 {
-    if after[end] == '[' { depth += 1 }
-    if after[end] == ']' { depth -= 1 }
-    end += 1
+// Where the JSON value that begins this text ends. A bracket in a name would mislead it.
+fn end_of_value(text: Str) -> Size {
+  var depth = 0
+  for index, byte in text.bytes {
+    if depth == 0 and byte is ',' | '}' { return index }
+    if byte is '[' | '{' { depth += 1 }
+    if byte is ']' | '}' { depth -= 1 }
   }
 
-  "{before}{opening}{entries.join(", ")}]{after[end..]}"
-}
-
-// A section's text, from [left east, left north, right east, right north]. It's 20 m deep from bank
-// to bank, and its ebb and its flood run at 1 m/s.
-pub fn even_section(banks: [Int; 4]) -> Text {
-  (east, north) = (banks[2] - banks[0], banks[3] - banks[1])
-  section_with(banks, [(0, 20), ((east * east + north * north).isqrt(), 20)])
-}
-
-// The same, but with these depths at these distances from its left bank.
-pub fn section_with(banks: [Int; 4], depths: [(Int, Int)]) -> Text {
-  readings = depths.map(((from_left_m, depth_m)) => {
-    "\{\"from_left_m\": {from_left_m}, \"depth_m\": {depth_m}, \"ebb_mps\": 1, \"flood_mps\": 1}"
-  })
-
-  "\{\"left\": [{banks[0]}, {banks[1]}], \"right\": [{banks[2]}, {banks[3]}], "
-    + "\"readings\": [{readings.join(", ")}]}"
-}
-
-pub fn place_text(name: Str, east: Int, north: Int, toward: Int = 90) -> Text {
-  "\{\"name\": \"{name}\", \"from\": [{east}, {north}], \"toward\": {toward}}"
-}
-
-// The ferry survey's net and tides on another river, with no snag and one start at 21:00.
-pub fn survey_of(sections: [Text], places: [Text], haul_minutes: Int, drift_minutes: Int) -> Text {
-  with_list(with_list(with_list(ferry_survey, "river", sections), "places", places), "snags", [])
-    .replace(`"haul_minutes": 20`, "\"haul_minutes\": {haul_minutes}")
-    .replace(`"longest_drift_minutes": 120`, "\"longest_drift_minutes\": {drift_minutes}")
-    .replace("2027-02-28 20:00", "2027-02-28 21:00")
+  panic("the value never ends")
 }
