@@ -144,7 +144,7 @@ test "a place's name is the same however its letters were typed" with scenarios 
     == CommandResult { exit_code: 2, stderr: "driftnet: two places are named {typed}\n" }
 }
 
-const ferry_plan: Str = """
+pub const ferry_plan: Str = """
   Ghat
   Set               Haul by  Net out  Hectares  Cubic metres  Limit
   2027-02-28 20:00  20:32    20:52        17.7     1,063,736  snag: Old ferry
@@ -232,393 +232,6 @@ test "a flood that runs off the channel carries the net toward a snag" with scen
     .replacing("[150, 5000]", "[150, 15000]")
     .starting_at(["2027-03-01 02:00"])
   expect run_plan(survey) == CommandResult { stdout }
-}
-
-test "a faster current brings the haul forward, but not a closed date" with scenarios {
-  stdout = """
-    Ghat
-    Set               Haul by  Net out  Hectares  Cubic metres  Limit
-    2027-02-28 20:00  20:27    20:47        14.8       890,237  snag: Old ferry [faster current]
-    2027-02-28 23:20  23:39    23:59         3.0       179,553  closed date: Jatka ban
-
-    Best: Set at Ghat at 2027-02-28 20:00, and begin hauling by 20:27 (snag: Old ferry [faster current]).
-    That sweeps 14.8 hectares, or 890,237 cubic metres.
-    Allowance: current 10%, tide 0 min, place 0 m.
-
-    """
-  survey = ferry_survey.with_ban("Jatka ban", "2027-03-01", "2027-04-30")
-    .starting_at(["2027-02-28 20:00", "2027-02-28 23:20"])
-    .with_allowance(`"current_percent": 10`)
-  expect run_plan(survey) == CommandResult { stdout }
-}
-
-test "an early or a late tide may be the limit, and moves the end of the table" with scenarios {
-  stdout = """
-    Ghat
-    Set               Haul by    Net out  Hectares  Cubic metres  Limit
-    2027-02-28 18:10  DON'T SET  -               -             -  outside the tide table [late tide]
-    2027-02-28 19:00  19:42      20:02        16.3       975,642  snag: Old ferry [early tide]
-    2027-02-28 21:00  21:29      21:49        17.2     1,032,006  snag: Old ferry [late tide]
-
-    Best: Set at Ghat at 2027-02-28 21:00, and begin hauling by 21:29 (snag: Old ferry [late tide]).
-    That sweeps 17.2 hectares, or 1,032,006 cubic metres.
-    Allowance: current 0%, tide 15 min, place 0 m.
-
-    """
-  survey = ferry_survey.starting_at(["2027-02-28 18:10", "2027-02-28 19:00", "2027-02-28 21:00"])
-    .with_allowance(`"tide_minutes": 15`)
-  expect run_plan(survey) == CommandResult { stdout }
-}
-
-test "the net is set forward and back along its own bearing" with scenarios {
-  stdout = """
-    Ghat
-    Set               Haul by  Net out  Hectares  Cubic metres  Limit
-    2027-02-28 20:00  20:32    20:52        17.7     1,063,736  snag: Old ferry [net forward]
-
-    Middle
-    Set               Haul by  Net out  Hectares  Cubic metres  Limit
-    2027-02-28 20:00  20:32    20:52        17.7     1,063,736  snag: Old ferry [net back]
-
-    Far side
-    Set               Haul by    Net out  Hectares  Cubic metres  Limit
-    2027-02-28 20:00  DON'T SET  -               -             -  outside the charted water [net forward]
-
-    Lower
-    Set               Haul by  Net out  Hectares  Cubic metres  Limit
-    2027-02-28 20:00  20:48    21:08        27.2     1,630,039  snag: Old ferry [net forward]
-
-    Best: Set at Lower at 2027-02-28 20:00, and begin hauling by 20:48 (snag: Old ferry [net forward]).
-    That sweeps 27.2 hectares, or 1,630,039 cubic metres.
-    Allowance: current 0%, tide 0 min, place 40 m.
-
-    """
-  places = [
-    place_at("Ghat", 40, 5000),
-    place_at("Middle", 260, 5000),
-    place_at("Far side", 880, 5000),
-    place_at("Lower", 360, 4000, 270),
-  ]
-
-  survey = ferry_survey.with_places(places).with_allowance(`"place_m": 40`)
-  expect run_plan(survey) == CommandResult { stdout }
-}
-
-test "the example's river is planned with all three allowances" with scenarios {
-  set_time_limit(120s)
-  stdout = """
-    North ghat
-    Set               Haul by  Net out  Hectares  Cubic metres  Limit
-    2027-02-28 09:00  10:57    11:22        58.3     3,612,552  snag: Sunken launch [faster current, early tide]
-    2027-02-28 13:00  13:48    14:13        67.4     4,177,456  snag: Sunken launch [faster current, late tide]
-    2027-02-28 21:00  23:30    23:55        66.6     4,129,182  longest drift
-    2027-02-28 23:00  23:34    23:59        30.8     1,909,202  closed date: Jatka ban
-
-    Best: Set at North ghat at 2027-02-28 13:00, and begin hauling by 13:48 (snag: Sunken launch [faster current, late tide]).
-    That sweeps 67.4 hectares, or 4,177,456 cubic metres.
-    Allowance: current 10%, tide 15 min, place 20 m.
-
-    """
-  survey = meghna_survey.with_places([place_at("North ghat", 850, 8500, 270)])
-    .starting_at(["2027-02-28 09:00", "2027-02-28 13:00", "2027-02-28 21:00", "2027-02-28 23:00"])
-    .with_allowance(`"current_percent": 10, "tide_minutes": 15, "place_m": 20`)
-  expect run_plan(survey) == CommandResult { stdout }
-}
-
-test "an allowance of nothing changes nothing" with scenarios {
-  allowance = each("", `"current_percent": 0, "tide_minutes": 0, "place_m": 0`)
-  expect_ferry_answers(ferry_survey.with_allowance(allowance))
-}
-
-test "plan exits with 1 if the allowance leaves nothing to recommend" with scenarios {
-  stdout = """
-    Ghat
-    Set               Haul by    Net out  Hectares  Cubic metres  Limit
-    2027-02-28 20:00  DON'T SET  -               -             -  outside the charted water [net back]
-
-    None of these drifts can be recommended.
-    Allowance: current 50%, tide 120 min, place 500 m.
-
-    """
-  allowance = `"current_percent": 50, "tide_minutes": 120, "place_m": 500`
-  survey = ferry_survey.with_allowance(allowance)
-  expect run_plan(survey) == CommandResult { exit_code: 1, stdout }
-}
-
-test "an allowance that's out of range, a fraction or misspelled is a mistake" with scenarios {
-  (field, most) = each(("current_percent", 50), ("tide_minutes", 120), ("place_m", 500))
-  entry = each("\"{field}\": {most + 1}", "\"{field}\": -1", "\"{field}\": 2.5", "\"{field}s\": 1")
-  survey = ferry_survey.with_allowance(entry)
-  for result in [run_plan(survey), run_follow(survey, "Ghat", "2027-02-28 20:00")] {
-    expect result.exit_code == 2 and result.stdout == "" and result.stderr.contains(field)
-  }
-}
-
-test "follow marks the new haul on the net as surveyed, and lists the variants" with scenarios {
-  stdout = """
-    Time   First end   Last end  Spread  Bow   Sunk
-    20:00  150, 5000  250, 5000    100%  0 m  0.0 m
-    20:10  150, 5532  250, 5532    100%  0 m  0.0 m
-    20:20  150, 6085  250, 6085    100%  0 m  0.0 m
-    20:26  150, 6426  250, 6426    100%  0 m  0.0 m  begin hauling
-    20:30  150, 6657  250, 6657    100%  0 m  0.0 m
-    20:40  150, 7242  250, 7242    100%  0 m  0.0 m
-    20:46  150, 7598  250, 7598    100%  0 m  0.0 m  net out
-
-    Variant                     Haul by  Limit
-    as surveyed                 20:32    snag: Old ferry
-    faster current              20:27    snag: Old ferry
-    slower current              20:37    snag: Old ferry
-    early tide                  20:30    snag: Old ferry
-    late tide                   20:34    snag: Old ferry
-    faster current, early tide  20:26    snag: Old ferry
-    faster current, late tide   20:29    snag: Old ferry
-    slower current, early tide  20:36    snag: Old ferry
-    slower current, late tide   20:40    snag: Old ferry
-
-    Set at Ghat at 2027-02-28 20:00, and begin hauling by 20:26 (snag: Old ferry [faster current, early tide]).
-    That sweeps 14.3 hectares, or 855,794 cubic metres.
-    Allowance: current 10%, tide 15 min, place 0 m.
-
-    """
-  allowance = `"current_percent": 10, "tide_minutes": 15`
-  survey = ferry_survey.with_allowance(allowance)
-  expect run_follow(survey, "Ghat", "2027-02-28 20:00") == CommandResult { stdout }
-}
-
-test "follow refuses a drift that one variant can't set" with scenarios {
-  stdout = """
-    Time   First end   Last end  Spread  Bow   Sunk
-    18:10  150, 5000  250, 5000    100%  0 m  0.0 m
-    18:20  150, 5078  250, 5078    100%  0 m  0.0 m
-    18:30  150, 5208  250, 5208    100%  0 m  0.0 m
-
-    Variant      Haul by    Limit
-    as surveyed  19:31      snag: Old ferry
-    early tide   19:18      snag: Old ferry
-    late tide    DON'T SET  outside the tide table
-
-    Don't set at Ghat at 2027-02-28 18:10 (outside the tide table [late tide]).
-    Allowance: current 0%, tide 15 min, place 0 m.
-
-    """
-  survey = ferry_survey.with_allowance(`"tide_minutes": 15`)
-  expect run_follow(survey, "Ghat", "2027-02-28 18:10") == CommandResult { exit_code: 1, stdout }
-}
-
-test "follow lists the variants of a net that can't be set as surveyed" with scenarios {
-  stdout = """
-    Variant      Haul by    Limit
-    as surveyed  DON'T SET  outside the tide table
-    early tide   19:03      snag: Old ferry
-    late tide    DON'T SET  outside the tide table
-
-    Don't set at Ghat at 2027-02-28 17:55 (outside the tide table).
-    Allowance: current 0%, tide 30 min, place 0 m.
-
-    """
-  survey = ferry_survey.with_allowance(`"tide_minutes": 30`)
-  expect run_follow(survey, "Ghat", "2027-02-28 17:55") == CommandResult { exit_code: 1, stdout }
-}
-
-test "a variant's haul has its date after midnight, and its limit sends no codes" with scenarios {
-  survey = ferry_survey
-    .replacing("Old ferry", `Old\u001bferry`)
-    .replacing("[200, 8000]", "[280, 5000]")
-    .with_allowance(`"place_m": 20`)
-    .replacing("[150,", "[130,")
-  stdout = run_follow(survey, "Ghat", "2027-02-28 23:00").stdout
-  expect stdout.ends_with("""
-
-    Variant      Haul by           Limit
-    as surveyed  2027-03-01 01:00  longest drift
-    net forward  DON'T SET         snag: Old\u{fffd}ferry
-    net back     2027-03-01 01:00  longest drift
-
-    Don't set at Ghat at 2027-02-28 23:00 (snag: Old\u{fffd}ferry [net forward]).
-    Allowance: current 0%, tide 0 min, place 20 m.
-
-    """)
-}
-
-test "minutes of paying out that are out of range or a fraction are a mistake" with scenarios {
-  survey = ferry_survey.with_crew("pay_out_minutes", each("121", "-1", "2.5", "null"))
-  for result in [run_plan(survey), run_follow(survey, "Ghat", "2027-02-28 20:00")] {
-    expect result.exit_code == 2 and result.stdout == ""
-    expect result.stderr.contains("pay_out_minutes")
-  }
-}
-
-test "follow refuses in every variant a drift that's paid out on a closed date" with scenarios {
-  survey = ferry_survey.with_ban("Rest day", "2027-02-28", "2027-02-28")
-    .with_crew("pay_out_minutes", "15")
-    .with_allowance(`"tide_minutes": 30`)
-  result = run_follow(survey, "Ghat", "2027-03-01 00:14")
-  expect result.exit_code == 1 and result.stdout.ends_with("""
-
-    Variant      Haul by    Limit
-    as surveyed  DON'T SET  closed date: Rest day
-    early tide   DON'T SET  closed date: Rest day
-    late tide    DON'T SET  closed date: Rest day
-
-    Don't set at Ghat at 2027-03-01 00:14 (closed date: Rest day).
-    Allowance: current 0%, tide 30 min, place 0 m.
-
-    """)
-  expect run_follow(survey, "Ghat", "2027-03-01 00:15").exit_code == 0
-}
-
-// The ferry survey with a ban from 2027-03-01, and these minutes of paying out.
-fn before_the_ban(pay_out: Str) -> SurveyText {
-  ferry_survey.with_ban("Jatka ban", "2027-03-01", "2027-04-30")
-    .with_crew("pay_out_minutes", pay_out)
-}
-
-test "plan says when to begin paying out each drift that's recommended" with scenarios {
-  stdout = """
-    Ghat
-    Set               Pay out  Haul by    Net out  Hectares  Cubic metres  Limit
-    2027-02-28 20:00  19:48    20:32      20:52        17.7     1,063,736  snag: Old ferry
-    2027-02-28 23:20  23:08    23:39      23:59         3.0       179,553  closed date: Jatka ban
-    2027-02-28 23:45  -        DON'T SET  -               -             -  closed date: Jatka ban
-
-    Best: Set at Ghat at 2027-02-28 20:00, and begin hauling by 20:32 (snag: Old ferry).
-    That sweeps 17.7 hectares, or 1,063,736 cubic metres.
-    Begin paying out at 19:48.
-
-    """
-  survey =
-    before_the_ban("12").starting_at(["2027-02-28 20:00", "2027-02-28 23:20", "2027-02-28 23:45"])
-  expect run_plan(survey) == CommandResult { stdout }
-}
-
-test "follow says when to begin paying out, and shows the net from the start" with scenarios {
-  stdout = """
-    Time   First end   Last end  Spread  Bow   Sunk
-    20:00  150, 5000  250, 5000    100%  0 m  0.0 m
-    20:10  150, 5532  250, 5532    100%  0 m  0.0 m
-    20:20  150, 6085  250, 6085    100%  0 m  0.0 m
-    20:30  150, 6657  250, 6657    100%  0 m  0.0 m
-    20:32  150, 6773  250, 6773    100%  0 m  0.0 m  begin hauling
-    20:40  150, 7242  250, 7242    100%  0 m  0.0 m
-    20:50  150, 7836  250, 7836    100%  0 m  0.0 m
-    20:52  150, 7956  250, 7956    100%  0 m  0.0 m  net out
-
-    Set at Ghat at 2027-02-28 20:00, and begin hauling by 20:32 (snag: Old ferry).
-    That sweeps 17.7 hectares, or 1,063,736 cubic metres.
-    Begin paying out at 19:48.
-
-    """
-  expect run_follow(before_the_ban("12"), "Ghat", "2027-02-28 20:00") == CommandResult { stdout }
-}
-
-test "paying out may begin before the tide table does" with scenarios {
-  stdout = """
-    Ghat
-    Set               Pay out  Haul by  Net out  Hectares  Cubic metres  Limit
-    2027-02-28 18:30  16:30    19:29    19:49        17.4     1,041,468  snag: Old ferry [faster current]
-    2027-02-28 20:00  18:00    20:27    20:47        14.8       890,237  snag: Old ferry [faster current]
-
-    Best: Set at Ghat at 2027-02-28 18:30, and begin hauling by 19:29 (snag: Old ferry [faster current]).
-    That sweeps 17.4 hectares, or 1,041,468 cubic metres.
-    Begin paying out at 16:30.
-    Allowance: current 10%, tide 0 min, place 0 m.
-
-    """
-  survey = before_the_ban("120")
-    .starting_at(["2027-02-28 20:00", "2027-02-28 18:30"])
-    .with_allowance(`"current_percent": 10`)
-  expect run_plan(survey) == CommandResult { stdout }
-}
-
-test "follow gives the time to pay out before the allowance, which doesn't vary it" with scenarios {
-  stdout = """
-    Time   First end   Last end  Spread  Bow   Sunk
-    20:00  150, 5000  250, 5000    100%  0 m  0.0 m
-    20:10  150, 5532  250, 5532    100%  0 m  0.0 m
-    20:20  150, 6085  250, 6085    100%  0 m  0.0 m
-    20:27  150, 6484  250, 6484    100%  0 m  0.0 m  begin hauling
-    20:30  150, 6657  250, 6657    100%  0 m  0.0 m
-    20:40  150, 7242  250, 7242    100%  0 m  0.0 m
-    20:47  150, 7657  250, 7657    100%  0 m  0.0 m  net out
-
-    Variant         Haul by  Limit
-    as surveyed     20:32    snag: Old ferry
-    faster current  20:27    snag: Old ferry
-    slower current  20:37    snag: Old ferry
-
-    Set at Ghat at 2027-02-28 20:00, and begin hauling by 20:27 (snag: Old ferry [faster current]).
-    That sweeps 14.8 hectares, or 890,237 cubic metres.
-    Begin paying out at 19:59.
-    Allowance: current 10%, tide 0 min, place 0 m.
-
-    """
-  survey = before_the_ban("1").with_allowance(`"current_percent": 10`)
-  expect run_follow(survey, "Ghat", "2027-02-28 20:00") == CommandResult { stdout }
-}
-
-test "the time to pay out has its date if that's the day before" with scenarios {
-  stdout = """
-    Ghat
-    Set               Pay out           Haul by  Net out  Hectares  Cubic metres  Limit
-    2027-03-01 00:10  2027-02-28 23:55  02:08    02:28        38.3     2,299,211  outside the charted water
-    2027-03-01 00:15  00:00             02:09    02:29        38.5     2,312,031  outside the charted water
-
-    Best: Set at Ghat at 2027-03-01 00:15, and begin hauling by 02:09 (outside the charted water).
-    That sweeps 38.5 hectares, or 2,312,031 cubic metres.
-    Begin paying out at 00:00.
-
-    """
-  survey = ferry_survey.with_crew("pay_out_minutes", "15")
-    .starting_at(["2027-03-01 00:10", "2027-03-01 00:15"])
-  expect run_plan(survey) == CommandResult { stdout }
-  expect run_follow(survey, "Ghat", "2027-03-01 00:10").stdout
-    .ends_with(" cubic metres.\nBegin paying out at 2027-02-28 23:55.\n")
-}
-
-test "plan never has the crew pay out on a closed date" with scenarios {
-  stdout = """
-    Ghat
-    Set               Pay out  Haul by    Net out  Hectares  Cubic metres  Limit
-    2027-03-01 00:10  -        DON'T SET  -               -             -  closed date: Rest day
-    2027-03-01 00:15  00:00    02:09      02:29        38.5     2,312,031  outside the charted water
-
-    Best: Set at Ghat at 2027-03-01 00:15, and begin hauling by 02:09 (outside the charted water).
-    That sweeps 38.5 hectares, or 2,312,031 cubic metres.
-    Begin paying out at 00:00.
-
-    """
-  survey = ferry_survey.with_ban("Rest day", "2027-02-28", "2027-02-28")
-    .with_crew("pay_out_minutes", "15")
-    .starting_at(["2027-03-01 00:10", "2027-03-01 00:15"])
-  expect run_plan(survey) == CommandResult { stdout }
-}
-
-test "a drift that isn't recommended has no time to pay out, but keeps the column" with scenarios {
-  stdout = """
-    Time              First end   Last end  Spread  Bow   Sunk
-    23:45             150, 5000  250, 5000    100%  0 m  0.0 m
-    23:55             150, 5052  250, 5052    100%  0 m  0.0 m
-    2027-03-01 00:05  150, 5052  250, 5052    100%  0 m  0.0 m
-
-    Don't set at Ghat at 2027-02-28 23:45 (closed date: Jatka ban).
-
-    """
-  table = """
-    Ghat
-    Set               Pay out  Haul by    Net out  Hectares  Cubic metres  Limit
-    2027-02-28 23:45  -        DON'T SET  -               -             -  closed date: Jatka ban
-
-    None of these drifts can be recommended.
-
-    """
-  survey = before_the_ban("12").starting_at(["2027-02-28 23:45"])
-  expect run_follow(survey, "Ghat", "2027-02-28 23:45") == CommandResult { exit_code: 1, stdout }
-  expect run_plan(survey) == CommandResult { exit_code: 1, stdout: table }
-}
-
-test "no minutes of paying out change nothing" with scenarios {
-  expect_ferry_answers(before_the_ban("0"))
 }
 
 test "a wreck is met below a bank that steps out at a slanting section" with scenarios {
