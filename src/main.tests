@@ -154,3 +154,20 @@ test "a place's name is the same however its letters were typed" with scenarios 
   expect run_plan(survey.replacing("Far side", typed))
     == CommandResult { exit_code: 2, stderr: "driftnet: two places are named {typed}\n" }
 }
+
+test "follow prints a place's name as the survey has it, and not as it was typed" with scenarios {
+  stdout = """
+    Time   First end   Last end  Spread  Bow   Sunk
+    21:00  450, 4800  550, 4800    100%  0 m  0.0 m
+    21:10  450, 5386  550, 5386    100%  0 m  0.0 m
+    21:20  450, 5968  550, 5968    100%  0 m  0.0 m
+    21:30  450, 6540  550, 6540    100%  0 m  0.0 m  begin hauling
+    21:40  450, 7100  550, 7100    100%  0 m  0.0 m  net out
+
+    Set at পা\u{9dc}া at 2027-02-28 21:00, and begin hauling by 21:30 (longest drift).
+    That sweeps 17.4 hectares, or 1,044,159 cubic metres.
+
+    """
+  survey = open_survey.replacing("Ghat", "পা\u{9dc}া")
+  expect run_follow(survey, "পা\u{9a1}\u{9bc}া", "2027-02-28 21:00") == CommandResult { stdout }
+}

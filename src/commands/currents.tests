@@ -53,6 +53,26 @@ test "a net is spread across a measured current, and not along it" with scenario
   expect across.exit_code == 0 and across.stdout.contains("150, 4713     94%")
 }
 
+// At low water, the current is halfway between the ebb and the flood, and runs right along the net.
+test "the sideways set as the tide turns costs a net no spread" with scenarios {
+  stdout = """
+    Time              First end   Last end  Spread  Bow   Sunk
+    23:50             100, 4800  197, 4826     97%  0 m  0.0 m
+    2027-03-01 00:00  240, 4863  337, 4889     97%  0 m  0.0 m
+    2027-03-01 00:10  393, 4879  490, 4904     97%  0 m  0.0 m  begin hauling
+    2027-03-01 00:20  559, 4846  655, 4872     97%  0 m  0.0 m  net out
+
+    Set at Ghat at 2027-02-28 23:50, and begin hauling by 2027-03-01 00:10 (longest drift).
+    That sweeps 0.5 hectares, or 29,630 cubic metres.
+
+    """
+  water = Reading { ..plain_water, ebb_toward: 0.0, flood_toward: 150.0 }
+  survey = open_survey.with_river(straight_sections(banks => banks.even(water)))
+    .with_crew("longest_drift_minutes", "20")
+    .with_places([place_at("Ghat", 100, 4800, 75)])
+  expect run_follow(survey, "Ghat", "2027-02-28 23:50") == CommandResult { stdout }
+}
+
 test "a wreck is met below a bank that steps out at a slanting section" with scenarios {
   stdout = """
     Ghat

@@ -1,6 +1,6 @@
 // What the commands make of where a snag, a lane or a sanctuary lies.
 import server/scenarios { CommandResult }
-import ../helpers/surveys { ferry_survey, meghna_survey }
+import ../helpers/surveys { ferry_survey, meghna_survey, open_survey }
 import ../main { expect_mistake, ferry_plan, run_plan }
 
 test "a snag whose east and north were swapped is a mistake" with scenarios {
@@ -43,4 +43,12 @@ test "a sanctuary that surrounds the whole chart is accepted, and kept to" with 
     """
   survey = ferry_survey.with_entry("sanctuaries", sanctuary)
   expect run_plan(survey) == CommandResult { exit_code: 1, stdout }
+}
+
+test "an outline that crosses itself is a mistake" with scenarios {
+  bow_tie = `{"name": "Nursery", "outline": [[0, 9000], [500, 9500], [500, 9000], [0, 9500]]}`
+  survey = open_survey.with_entry("sanctuaries", bow_tie)
+  message =
+    "the outline of the sanctuary Nursery crosses itself: list its corners in order around it"
+  expect_mistake(survey, "Ghat", "2027-02-28 21:00", message)
 }

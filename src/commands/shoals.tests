@@ -41,3 +41,39 @@ test "a net that passes a groyne in deep water doesn't run aground on a far flat
     .starting_at(["2027-02-28 20:55"], count: 10)
   expect run_plan(survey) == CommandResult { stdout }
 }
+
+test "a shipping lane stops one net, and a pinnacle that's 2 m wide stops another" with scenarios {
+  stdout = """
+    Ghat
+    Set               Haul by  Net out  Hectares  Cubic metres  Limit
+    2027-02-28 21:00  21:18    21:28        10.5       631,143  shipping lane: Ferry crossing
+
+    Char
+    Set               Haul by  Net out  Hectares  Cubic metres  Limit
+    2027-02-28 21:00  21:10    21:20         5.9       351,649  runs aground
+
+    Best: Set at Ghat at 2027-02-28 21:00, and begin hauling by 21:18 (shipping lane: Ferry crossing).
+    That sweeps 10.5 hectares, or 631,143 cubic metres.
+
+    """
+  pinnacle: List<(F64, Depth)> = [
+    (0.0, 20.0),
+    (754.0, 20.0),
+    (755.0, -5.0),
+    (756.0, 20.0),
+    (1000.0, 20.0),
+  ]
+  sections = [
+    banks_at(0.0).even(),
+    banks_at(5999.0).even(),
+    banks_at(6000.0).sounded(pinnacle),
+    banks_at(6001.0).even(),
+    banks_at(20_000.0).even(),
+  ]
+
+  lane = `{"name": "Ferry crossing", "outline": [[0, 6500], [500, 6500], [500, 6600], [0, 6600]]}`
+  survey = open_survey.with_river(sections)
+    .with_entry("lanes", lane)
+    .with_places([place_at("Ghat", 250, 4800), place_at("Char", 700, 4800)])
+  expect run_plan(survey) == CommandResult { stdout }
+}
