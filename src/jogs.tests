@@ -3,8 +3,8 @@
 import random
 import vectors { vec2 }
 import ./drift { Limit, Place }
-import ./helpers/basics { at }
-import ./helpers/rivers { Banks, brief_fishery_on, fishery_on, midstream }
+import ./helpers/basics { at, is_close }
+import ./helpers/rivers { Banks, banks_at, brief_fishery_on, canal, fishery_on, midstream }
 import ./river { River, Vector, heading }
 
 // The line of a section, and where the banks are on it. The river runs north before it's turned.
@@ -126,4 +126,29 @@ test "a net that's set inshore meets a step, but follows a bank that closes in o
   fishery = fishery_on(chart.river())
   inshore = Place { name: "inshore", from: [150.0, 5000.0], toward: 90.0 }
   expect fishery.follow(inshore, at("2027-01-09 21:00")).ending == ending
+}
+
+type Jut = Int where 30 <= it <= 390
+type Flank = Int where 1 <= it <= 20
+
+test "with no bearings, a net passes a groyne or a creek as if it weren't there" (
+  jut: Jut,
+  flank: Flank,
+) {
+  (left, right) = each((1, 0), (0, 1), (1, 1), (-1, 0), (0, -1))
+  outline = [(0, 0), (5200 - flank, 0), (5200, jut), (5200 + flank, 0), (20_000, 0)]
+  sections = outline.map(((north, inset)) => {
+    banks_at(F64(north), F64(left * inset), F64(1000 - right * inset)).even()
+  })
+
+  drifts = [River.new(sections), canal(20.0, [1.0, 1.0])].map(river => {
+    brief_fishery_on(river, 5).follow(midstream, at("2027-01-09 21:00"))
+  })
+
+  expect drifts[0].ending == :longest
+  for minute, snapshot in drifts[0].snapshots {
+    plain = drifts[1].snapshots[minute].posture
+    expect is_close((snapshot.posture.first_end - plain.first_end).length(), 0.0)
+    expect is_close(snapshot.posture.spread_percent, 100.0)
+  }
 }

@@ -1,11 +1,101 @@
-// Tests that a net is stopped by the shoals that it reaches, and by no others.
+// Tests that a net is stopped by the shoals and the groynes that it reaches, and by no others.
 import random
 import vectors { vec2 }
-import ./drift { Limit }
+import ./drift { Limit, Place }
 import ./helpers/basics { at, distance_to_link, panel, rig_of }
-import ./helpers/rivers { Banks, banks_at, brief_fishery_on, full_ebb, midstream, plain_water }
+import ./helpers/rivers {
+  Banks, banks_at, brief_fishery_on, fishery_on, full_ebb, midstream, plain_water,
+  straight_sections,
+}
 import ./net { Aground, Net }
 import ./river { Bearing, Depth, Reading, River, Section, Vector, heading }
+
+// This current runs due north and south, whatever is in its way.
+const due_north = Reading { ..plain_water, ebb_toward: 0.0, flood_toward: 180.0 }
+
+// The depths across a river that's deep, but for a dry peak that's 2 m wide at its foot.
+fn peaked(east: F64) -> List<(F64, Depth)> {
+  [(0.0, 20.0), (east - 1.0, 20.0), (east, -5.0), (east + 1.0, 20.0), (1000.0, 20.0)]
+}
+
+// A river that's deep and 1000 m wide, except within half a metre of this section.
+fn river_with(odd: Section) -> River {
+  north = odd.left[1]
+  River.new([
+    banks_at(0.0).even(due_north),
+    banks_at(north - 0.5).even(due_north),
+    odd,
+    banks_at(north + 0.5).even(due_north),
+    banks_at(20_000.0).even(due_north),
+  ])
+}
+
+type NarrowThing = groyne | bar | pinnacle
+type East = Int where 401 <= it <= 599
+type Way = Int where 10 <= it <= 150
+
+test "a track stops within a step of something too narrow for any joint to land on" (
+  thing: NarrowThing,
+  east: East,
+  way: Way,
+  is_ebb: Bool,
+) {
+  (start, sign) = if is_ebb { (at("2027-01-09 21:00"), 1) } else { (at("2027-01-10 03:00"), -1) }
+  north = 5000 + sign * way
+  odd = match thing {
+    :groyne => banks_at(F64(north), F64(east)).sounded([(0.0, 20.0), (400.0, 20.0)], due_north)
+    :bar => banks_at(F64(north)).even(Reading { ..due_north, depth_m: -5.0 })
+    :pinnacle => banks_at(F64(north)).sounded(peaked(F64(east)), due_north)
+  }
+
+  drift = fishery_on(river_with(odd)).follow(midstream, start)
+  expect drift.ending == if thing == :groyne { Limit.bank } else { Limit.aground }
+  for point in drift.track.frames[drift.track.frames.size - 1] {
+    expect 0 <= (north * 10 - point.y) * sign <= 50
+  }
+}
+
+test "a net can't be set across a narrow ridge or a groyne, but can drift beside one" {
+  start = at("2027-01-09 21:00")
+  ridged =
+    fishery_on(River.new(straight_sections(banks => banks.sounded(peaked(455.0), due_north))))
+  expect ridged.follow(midstream, start) fails Limit.aground
+  groyne = banks_at(5105.0, 455.0).sounded([(0.0, 20.0), (400.0, 20.0)], due_north)
+  groyned = fishery_on(river_with(groyne))
+  expect groyned.follow(Place { ..midstream, toward: 0.0 }, start) fails Limit.off_chart
+
+  beside = Place { ..midstream, from: [456.0, 5000.0] }
+  expect ridged.follow(beside, start).ending == :longest
+  expect groyned.follow(beside, start).ending == :longest
+}
+
+test "a slanting net leaves behind a pinnacle that's only inside the patch around all of it" {
+  fishery = fishery_on(river_with(banks_at(5020.0).sounded(peaked(520.0), due_north)))
+  expect fishery.follow(Place { ..midstream, toward: 45.0 }, at("2027-01-09 21:00")).ending
+    == :longest
+}
+
+test "a link that's carried sideways stops before the tip of a groyne" {
+  westward = Reading { ..due_north, ebb_toward: 270.0 }
+  sections = [
+    banks_at(0.0).even(westward),
+    banks_at(5104.5).even(westward),
+    banks_at(5105.0, 382.0).sounded([(0.0, 20.0), (600.0, 20.0)], westward),
+    banks_at(5105.5).even(westward),
+    banks_at(20_000.0).even(westward),
+  ]
+
+  drift = fishery_on(River.new(sections))
+    .follow(Place { ..midstream, toward: 0.0 }, at("2027-01-09 21:00"))
+  expect drift.ending == :bank and drift.track.frames.size == 4
+}
+
+test "a net can't be set between a dry sandbank and the shore" {
+  sandbank: List<(F64, Depth)> = [(400.0, -4.0), (700.0, 10.0)]
+  fishery = fishery_on(River.new(straight_sections(banks => banks.sounded(sandbank, due_north))))
+  inshore = Place { ..midstream, from: [5.0, 5000.0], toward: 40.0 }
+  expect fishery.follow(inshore, at("2027-01-09 18:00")) fails Limit.aground
+}
 
 type Jut = Int where -300 <= it <= 300 and it.abs() >= 30
 type Flank = Int where 1 <= it <= 20
