@@ -4,11 +4,12 @@ import json { Json }
 import ./allowance { Variant }
 import ./calendar { LocalTime }
 import ./hazards { Frame, Kind, Track }
-import ./net { Aground, Net, Swept, is_laid, is_on_chart }
+import ./net { Net, Swept, is_laid, is_on_chart }
 import ./posture { Posture }
 import ./rig { Rig }
 import ./river { Bearing, Edge, Position, River, Vector, heading, vector_of }
 import ./shapes { Point }
+import ./soundings { Aground }
 import ./tide { TideTable, is_tabled }
 
 pub const steps_per_minute = 12

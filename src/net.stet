@@ -2,14 +2,10 @@
 import vectors { Vec3 }
 import ./line
 import ./rig { Rig }
-import ./river { Edge, Patch, River, Spot, Vector, Water, is_charted }
+import ./river { Edge, River, Spot, Vector, is_charted }
+import ./soundings { check_passage, water_afloat }
 import ./strip { Hang, Strip }
 import ./tide { Tide }
-
-// In less water than this, the net and its boat are aground.
-const least_depth_m = 0.5
-
-pub data Aground {}
 
 pub data Joint {
   number: ProofOnly<Size>,  // its place in the line when the net was set
@@ -88,57 +84,6 @@ pub fn Net.set(rig: Rig, from: Vector, toward: Vector, river: River, tide: Tide)
 
   check_passage(joints, joints, river, tide)
   Net { rig, joints, tide, lengths: rig.links.map(link => link.length_m), drags }
-}
-
-fn water_afloat(river: River, spot: Spot, tide: Tide) -> Water {
-  water = river.water_at(spot, tide)
-  if water.depth_m < least_depth_m { fail Aground {} }
-  water
-}
-
-// Fails with Aground or Edge.bank unless there's water under all that the net passes over. A groyne
-// or a ridge can be narrow enough to lie between two joints, or between two steps.
-fn check_passage(before: [Joint], after: [Joint], river: River, tide: Tide) {
-  var whole = Patch.at(before[0].spot)
-  for link in 1..before.size { whole.include(patch_passed(before, after, link, river)) }
-
-  // The water is usually deep all around the net, which saves sounding under each link.
-  if river.least_depth_m(whole, tide) >= least_depth_m { return }
-  for link in 1..before.size {
-    patch = patch_passed(before, after, link, river)
-    if river.least_depth_m(patch, tide) >= least_depth_m { continue }
-
-    // The outline takes in both diagonals, as the patch does.
-    (a, b) = (before[link].position, after[link].position)
-    (c, d) = (after[link - 1].position, before[link - 1].position)
-    if river.has_shoal([a, b, c, d, a, c, b, d], patch, least_depth_m, tide) { fail Aground {} }
-  }
-}
-
-// The patch around what's passed by the link that ends at this joint.
-fn patch_passed(before: [Joint], after: [Joint], end: Size, river: River) -> Patch {
-  (a, b, c, d) = (before[end], after[end], after[end - 1], before[end - 1])
-  var patch = Patch.at(a.spot)
-  patch.include(Patch.at(b.spot))
-  patch.include(Patch.at(c.spot))
-  patch.include(Patch.at(d.spot))
-  if a.spot.reach == b.spot.reach == c.spot.reach == d.spot.reach { return patch }
-
-  include_crossings(edit patch, a, b, river)
-  include_crossings(edit patch, b, c, river)
-  include_crossings(edit patch, c, d, river)
-  include_crossings(edit patch, d, a, river)
-
-  // A link that twists passes over water that's outside those four sides.
-  include_crossings(edit patch, a, c, river)
-  include_crossings(edit patch, d, b, river)
-  patch
-}
-
-fn include_crossings(edit patch: Patch, from: Joint, to: Joint, river: River) {
-  for reach in min(from.spot.reach, to.spot.reach)..max(from.spot.reach, to.spot.reach) {
-    patch.include(river.crossing(reach + 1, from.position, to.position))
-  }
 }
 
 // Carries the net along for a few seconds, given the tide halfway through them. Fails with Aground

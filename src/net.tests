@@ -2,6 +2,7 @@ import vectors { vec2 }
 import ./helpers/basics { is_close, panel, rig_of }
 import ./helpers/rivers { canal, full_ebb }
 import ./rig { Panel }
+import ./soundings { Aground }
 
 fn set_across(panels: [Panel], river: River) -> Net {
   Net.set(rig_of(panels), vec2(400.0, 1000.0), vec2(1.0, 0.0), river, full_ebb)

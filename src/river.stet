@@ -9,9 +9,6 @@ import ./tide { Tide }
 // A net that's this near a section is measured against the reaches on both sides of it.
 const turning_m = 10.0
 
-// A shoal may stop a net that's up to this far from it.
-const sounding_m = 5.0
-
 // The water is slack when the ebb and the flood are equally strong, but for the rounding of floats.
 const slack_mps = 1e-9
 
@@ -58,10 +55,15 @@ Current is vector
 Sample is vector
 
 // A section, with samples at fractions of its width that rise from 0 to 1.
-data Profile { left: Vector, right: Vector, fractions: List<F64>, samples: List<Sample> }
+pub type Profile {
+  pub readonly left: Vector,
+  pub readonly right: Vector,
+  pub readonly fractions: List<F64>,
+  samples: List<Sample>,
+}
 
 // Reach i lies between profiles i and i + 1.
-pub type River { profiles: List<Profile>, reaches: List<Reach> }
+pub type River { pub readonly profiles: List<Profile>, pub readonly reaches: List<Reach> }
 
 // `along` and `across` go from 0 to 1: down the reach, and from its left bank to its right. In a
 // step, `across` is the fraction of the upper section that's abreast, and may be beyond its ends.
@@ -112,7 +114,7 @@ fn is_convex_reach(upper: Section, lower: Section) -> Bool {
 }
 
 // Positive if the point is to the left of the line from a to b.
-fn leftness(a: Vector, b: Vector, point: Vector) -> F64 { (b - a).cross(point - a) }
+pub fn leftness(a: Vector, b: Vector, point: Vector) -> F64 { (b - a).cross(point - a) }
 
 fn profile_of(section: Section, index: Size) -> Profile {
   if section.readings.is_empty() {
@@ -208,7 +210,7 @@ pub fn River.follow(self, last_reach: Size, point: Vector) -> Spot {
 }
 
 // Positive if the point is on the seaward side of a profile's line.
-fn River.seaward_of(self, profile: Size, point: Vector) -> F64 {
+pub fn River.seaward_of(self, profile: Size, point: Vector) -> F64 {
   leftness(@profiles[profile].left, @profiles[profile].right, point)
 }
 
@@ -220,7 +222,7 @@ fn River.is_between_banks(self, reach: Size, point: Vector) -> Bool {
 
 // A line that slides down the reach, with its ends on the banks, passes over the point just once.
 // The quadratic says how far it has slid by then, in a form that also holds for parallel sections.
-fn River.spot_in(self, reach: Size, point: Vector) -> Spot {
+pub fn River.spot_in(self, reach: Size, point: Vector) -> Spot {
   upper = @profiles[reach]
   lower = @profiles[reach + 1]
   span = upper.right - upper.left
@@ -287,6 +289,12 @@ fn River.sample_at(self, spot: Spot) -> Sample {
   upper + (lower - upper) * spot.along
 }
 
+// The charted depths where one line of the water enters a reach, and where it leaves.
+pub inline fn River.depths_in_line(self, reach: Size, across: F64) -> (F64, F64) {
+  (upper, lower) = @samples_in_line(reach, across)
+  (upper.depth_m, lower.depth_m)
+}
+
 // The samples where one line of the water enters a reach, and where it leaves.
 inline fn River.samples_in_line(self, reach: Size, across: F64) -> (Sample, Sample) {
   (
@@ -300,132 +308,4 @@ fn Profile.sample_at(self, across: F64) -> Sample {
   next = 1 + @fractions[1..@fractions.size - 1].partition_point(fraction => fraction <= across)
   share = (across - @fractions[next - 1]) / (@fractions[next] - @fractions[next - 1])
   @samples[next - 1] + (@samples[next] - @samples[next - 1]) * share.clamp(0.0, 1.0)
-}
-
-// A part of the river. It goes from `first` to `last`, counted in reaches from the top of the
-// chart, and from `left` to `right` as a Spot's `across` does.
-pub data Patch { first: F64, last: F64, left: F64, right: F64 }
-
-pub fn Patch.at(spot: Spot) -> Patch {
-  reaches = F64(spot.reach) + spot.along
-  Patch { first: reaches, last: reaches, left: spot.across, right: spot.across }
-}
-
-pub fn Patch.include(edit self, other: Patch) {
-  if other.first < @first { @first = other.first }
-  if other.last > @last { @last = other.last }
-  if other.left < @left { @left = other.left }
-  if other.right > @right { @right = other.right }
-}
-
-// Where the straight line between two points crosses the section at the top of a reach, as seen
-// from both sides. Fails with Edge.bank if it misses the section, which it can only do over land.
-pub fn River.crossing(self, reach: Size, from: Vector, to: Vector) -> Patch {
-  (before, after) = (@seaward_of(reach, from), @seaward_of(reach, to))
-  way = if before == 0.0 { 0.0 } else { before / (before - after) }
-  span = @profiles[reach].right - @profiles[reach].left
-  across = (from.mix(to, way) - @profiles[reach].left).dot(span) / span.length_squared()
-  if not (0.0 <= way <= 1.0 and 0.0 <= across <= 1.0) { fail Edge.bank }
-  above = @reaches[reach - 1].on_upper(across)
-  Patch { first: F64(reach), last: F64(reach), left: min(across, above), right: max(across, above) }
-}
-
-// The least depth in a patch.
-pub fn River.least_depth_m(self, patch: Patch, tide: Tide) -> F64 {
-  var least = F64.infinity()
-  for reach in @reach_at(patch.first)..=@reach_at(patch.last) {
-    least = min(least, @least_depth_in(reach, patch, tide))
-  }
-
-  least
-}
-
-fn River.reach_at(self, reaches: F64) -> Int { reaches.to_int_clamped(0, @reaches.size - 1) }
-
-// The depth changes evenly down the reach and between readings, so it's least at an edge of the
-// patch or in line with a reading.
-fn River.least_depth_in(self, reach: Size, patch: Patch, tide: Tide) -> F64 {
-  var least =
-    min(@least_in_line(reach, patch, patch.left), @least_in_line(reach, patch, patch.right))
-  for across in @profiles[reach].fractions_between(patch.left, patch.right) {
-    least = min(least, @least_in_line(reach, patch, across))
-  }
-
-  lines = @reaches[reach]
-  (left, right) = (lines.on_lower(patch.left), lines.on_lower(patch.right))
-  for across in @profiles[reach + 1].fractions_between(left, right) {
-    least = min(least, @least_in_line(reach, patch, lines.on_upper(across)))
-  }
-
-  least + tide.height_m
-}
-
-fn River.least_in_line(self, reach: Size, patch: Patch, across: F64) -> F64 {
-  (upper, lower) = @samples_in_line(reach, across)
-  fall_m = lower.depth_m - upper.depth_m
-  end = if fall_m > 0.0 { patch.first } else { patch.last }
-  upper.depth_m + fall_m * (end - F64(reach)).clamp(0.0, 1.0)
-}
-
-fn Profile.fractions_between(self, left: F64, right: F64) -> [F64] {
-  rest = @fractions[@fractions.partition_point(fraction => fraction <= left)..]
-  rest[..rest.partition_point(fraction => fraction < right)]
-}
-
-// Whether the water is under `depth_m` deep anywhere in an outline, which the patch has to hold. It
-// may also be true if that's only so within `sounding_m` of the outline.
-pub fn River.has_shoal(self, outline: [Vector], patch: Patch, depth_m: F64, tide: Tide) -> Bool {
-  for reach in @reach_at(patch.first)..=@reach_at(patch.last) {
-    if @has_shoal_in(Slice { reach, first: 0.0, last: 1.0 }, outline, depth_m, tide) { return true }
-  }
-
-  false
-}
-
-// All of a reach's width, from one `along` to another.
-data Slice { reach: Size, first: F64, last: F64 }
-
-// Where the banks turn, the patch around an outline can reach far from it. The patch around a thin
-// slice of it can't, so a slice that may have a shoal is halved until it's thin.
-fn River.has_shoal_in(self, slice: Slice, outline: [Vector], depth_m: F64, tide: Tide) -> Bool {
-  Slice { reach, first, last } = slice
-  (top_left, top_right) = @line_across(reach, first)
-  (foot_left, foot_right) = @line_across(reach, last)
-  below_top = part_where(outline, corner => leftness(top_left, top_right, corner))
-  part = part_where(below_top, corner => -leftness(foot_left, foot_right, corner))
-  if part.is_empty() { return false }
-
-  var patch = Patch.at(@spot_in(reach, part[0]))
-  for corner in part[1..] { patch.include(Patch.at(@spot_in(reach, corner))) }
-  if @least_depth_in(reach, patch, tide) >= depth_m { return false }
-  if max((foot_left - top_left).length(), (foot_right - top_right).length()) <= sounding_m {
-    return true
-  }
-
-  middle = (first + last) / 2.0
-  @has_shoal_in(Slice { ..slice, last: middle }, part, depth_m, tide)
-    or @has_shoal_in(Slice { ..slice, first: middle }, part, depth_m, tide)
-}
-
-// The ends of the line that has slid this far down a reach. Unlike `mix`, this is exact at both
-// sections, so nothing can fall between two reaches.
-fn River.line_across(self, reach: Size, along: F64) -> (Vector, Vector) {
-  (upper, lower) = (@profiles[reach], @profiles[reach + 1])
-  (
-    upper.left * (1.0 - along) + lower.left * along,
-    upper.right * (1.0 - along) + lower.right * along,
-  )
-}
-
-// The part of an outline that's on a line or to one side of it, where `side` is positive.
-fn part_where(outline: [Vector], side: fn(Vector) -> F64) -> List<Vector> {
-  var part = List<Vector>()
-  for i, from in outline {
-    to = outline[(i + 1) % outline.size]
-    (before, after) = (side(from), side(to))
-    if before >= 0.0 { part.push(from) }
-    if before * after < 0.0 { part.push(from.mix(to, before / (before - after))) }
-  }
-
-  part
 }

@@ -81,42 +81,6 @@ test "sections that are too few, out of order or badly measured are refused" {
   expect River.new([good, banks_at(9.0).section(readings)]) fails Mistake { .. }
 }
 
-test "no spot in a patch is shallower than its least depth" (
-  depths: [[u8; 3]; 4],
-  corners: [(u8, u8); 2],
-) {
-  var sections = List<Section>()
-  for i, row in depths {
-    readings = [0, 1, 2].map(j => reading(F64(100 + 300 * j + 40 * i), F64(row[j]) - 20.0, 1.0))
-    sections.push(banks_at(256.0 / 3.0 * F64(i)).section(readings))
-  }
-
-  river = River.new(sections)
-  points = corners.map(((east, north)) => vec2(F64(east) * 3.9, F64(north)))
-  var patch = Patch.at(river.follow(0, points[0]))
-  expect is_close(
-    river.least_depth_m(patch, raised_ebb),
-    river.water_at(river.follow(0, points[0]), raised_ebb).depth_m,
-  )
-
-  patch.include(Patch.at(river.follow(0, points[1])))
-  least = river.least_depth_m(patch, raised_ebb)
-  for across in 0..=10 {
-    for along in 0..=10 {
-      east = points[0].mix(points[1], F64(across) / 10.0).x
-      north = points[0].mix(points[1], F64(along) / 10.0).y
-      expect least <= river.water_at(river.follow(0, vec2(east, north)), raised_ebb).depth_m + 1e-6
-    }
-  }
-}
-
-test "a line that passes either end of a section has crossed a bank" {
-  expect deepening().crossing(1, vec2(100.0, 990.0), vec2(500.0, 1030.0))
-    == Patch { first: 1.0, last: 1.0, left: 0.2, right: 0.2 }
-  east = each(-1.0, 1001.0)
-  expect deepening().crossing(1, vec2(east, 990.0), vec2(east, 1010.0)) fails Edge.bank
-}
-
 test "however a river winds, a current with no bearing keeps its speed and its side" (
   shifts: [(i8, i8, u8, i8); 4],
   along: Percent,

@@ -2,13 +2,13 @@
 import random
 import vectors { vec2 }
 import ./drift { Limit, Place }
-import ./helpers/basics { at, distance_to_link, panel, rig_of }
+import ./helpers/basics { at, distance_to_link, is_close, panel, rig_of }
 import ./helpers/rivers {
-  Banks, banks_at, brief_fishery_on, fishery_on, full_ebb, midstream, plain_water,
+  Banks, banks_at, brief_fishery_on, fishery_on, full_ebb, midstream, plain_water, raised_ebb,
   straight_sections,
 }
-import ./net { Aground, Net }
-import ./river { Bearing, Depth, Reading, River, Section, Vector, heading }
+import ./net { Net }
+import ./river { Bearing, Depth, Reading, Section, heading }
 
 // This current runs due north and south, whatever is in its way.
 const due_north = Reading { ..plain_water, ebb_toward: 0.0, flood_toward: 180.0 }
@@ -220,4 +220,46 @@ fn check_soundings(seed: u64) {
       }
     }
   }
+}
+
+test "no spot in a patch is shallower than its least depth" (
+  depths: [[u8; 3]; 4],
+  corners: [(u8, u8); 2],
+) {
+  var sections = List<Section>()
+  for i, row in depths {
+    readings = [0, 1, 2].map(j => Reading {
+      ..plain_water,
+      from_left_m: F64(100 + 300 * j + 40 * i),
+      depth_m: F64(row[j]) - 20.0,
+    })
+
+    sections.push(banks_at(256.0 / 3.0 * F64(i)).section(readings))
+  }
+
+  river = River.new(sections)
+  points = corners.map(((east, north)) => vec2(F64(east) * 3.9, F64(north)))
+  var patch = Patch.at(river.follow(0, points[0]))
+  expect is_close(
+    patch.least_depth_m(river, raised_ebb),
+    river.water_at(river.follow(0, points[0]), raised_ebb).depth_m,
+  )
+
+  patch.include(Patch.at(river.follow(0, points[1])))
+  least = patch.least_depth_m(river, raised_ebb)
+  for across in 0..=10 {
+    for along in 0..=10 {
+      east = points[0].mix(points[1], F64(across) / 10.0).x
+      north = points[0].mix(points[1], F64(along) / 10.0).y
+      expect least <= river.water_at(river.follow(0, vec2(east, north)), raised_ebb).depth_m + 1e-6
+    }
+  }
+}
+
+test "a line that passes either end of a section has crossed a bank" {
+  river = River.new([banks_at(0.0).even(), banks_at(1000.0).even()])
+  expect crossing(1, vec2(100.0, 990.0), vec2(500.0, 1030.0), river)
+    == Patch { first: 1.0, last: 1.0, left: 0.2, right: 0.2 }
+  east = each(-1.0, 1001.0)
+  expect crossing(1, vec2(east, 990.0), vec2(east, 1010.0), river) fails Edge.bank
 }
