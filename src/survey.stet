@@ -226,26 +226,27 @@ fn validate_positions(hazards: Hazards, sections: [Section]) {
   }
 
   gap = hazards.clearance + leeway
-  reaches = List.filled_by(sections.size - 1, i => Reach(sections[i], sections[i + 1], gap))
+  footprints = List.filled_by(sections.size - 1, i => Footprint(sections[i], sections[i + 1], gap))
   for hazard in hazards.marked {
     Hazard { kind, name, shape } = hazard
-    if not reaches.any(
-      reach => shape.touches(reach.around) and shape.comes_within(gap, reach.ring)
+    if not footprints.any(
+      footprint => shape.touches(footprint.around) and shape.comes_within(gap, footprint.ring)
     ) {
       fail Mistake { message: "the {kind.noun} {name} is too far from the chart" }
     }
   }
 }
 
-// The chart between two sections. Most hazards miss the rectangle around it, which saves measuring.
-data Reach { ring: Ring, around: Bounds }
+// What one reach covers on the grid. Most hazards miss the rectangle around it, which saves
+// measuring.
+data Footprint { ring: Ring, around: Bounds }
 
-fn Reach.new(upper: Section, lower: Section, margin: Size) -> Reach {
+fn Footprint.new(upper: Section, lower: Section, margin: Size) -> Footprint {
   claim outlines(result.ring, upper, lower)
 
   first = on_grid(upper.left)
   ring: Ring = [first, on_grid(lower.left), on_grid(lower.right), on_grid(upper.right), first]
-  Reach { ring, around: Bounds.around_ring(ring, margin) }
+  Footprint { ring, around: Bounds.around_ring(ring, margin) }
 }
 
 fn on_grid(position: Position) -> Point {
