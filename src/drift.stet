@@ -27,6 +27,9 @@ pub data Practice {
   pay_out_minutes: PayOutMinutes = 0,
 }
 
+// When the net first goes into the water, for a drift that starts at this time.
+pub fn Practice.pay_out_at(self, start: LocalTime) -> LocalTime { start.plus(-@pay_out_minutes) }
+
 pub data Fishery {
   river: River,
   tides: TideTable,

@@ -103,7 +103,7 @@ pub fn advise(drift: Drift, practice: Practice, hazards: Hazards, closures: [Clo
     limit: clear.limit,
   }
 
-  if next_closing(closures, drift.start.plus(-practice.pay_out_minutes)) is some(closing) {
+  if next_closing(closures, practice.pay_out_at(drift.start)) is some(closing) {
     // The net has to be paid out, fished and hauled in by the last open minute.
     minutes = closing.in_minutes - 1 - practice.pay_out_minutes - practice.haul_minutes
     latest.bring_forward(minutes, :closed(closing.name))

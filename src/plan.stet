@@ -194,7 +194,7 @@ pub fn try_one(survey: Survey, place: Place, start: LocalTime) -> Trial {
       if is_variant_of(other, survey.allowance) { allows(minutes, other, survey, place, start) }
     }
 
-    pay_out_at = start.plus(-survey.fishery.practice.pay_out_minutes)
+    pay_out_at = survey.fishery.practice.pay_out_at(start)
     haul_at = start.plus(minutes)
     swept = surveyed.snapshots[minutes].swept
     trip = Trip { pay_out_at, haul_at, out_at: haul_at.plus(haul_minutes), swept }

@@ -118,7 +118,7 @@ pub fn Survey.read(text: Str) -> Survey {
   }
 
   validate_positions(survey.hazards, file.river)
-  validate_years(file.closed, file.times, file.crew.pay_out_minutes)
+  validate_years(file.closed, file.times, practice)
   survey
 }
 
@@ -307,9 +307,9 @@ fn starts_of(times: [Times], tides: TideTable) -> List<LocalTime> {
 }
 
 // Closed dates from an earlier year close nothing, and were probably left over from its survey.
-fn validate_years(closures: [Closure], times: [Times], pay_out_minutes: PayOutMinutes) {
+fn validate_years(closures: [Closure], times: [Times], practice: Practice) {
   earliest = times.min_by(run => run.first.minutes) else panic("a survey has times")
-  year = earliest.first.plus(-pay_out_minutes).date().year
+  year = practice.pay_out_at(earliest.first).date().year
   for closure in closures {
     if closure.last.year < year {
       fail Mistake { message: "the closed dates of {closure.name} ended in {closure.last.year}" }
