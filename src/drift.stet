@@ -30,6 +30,8 @@ pub data Practice {
 // When the net first goes into the water, for a drift that starts at this time.
 pub fn Practice.pay_out_at(self, start: LocalTime) -> LocalTime { start.plus(-@pay_out_minutes) }
 
+pub fn Practice.takes_time_to_pay_out(self) -> Bool { @pay_out_minutes > 0 }
+
 pub data Fishery {
   river: River,
   tides: TideTable,

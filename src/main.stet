@@ -18,20 +18,23 @@ type Command =
 Command is cli.Cli
 
 // Each report is made from the right outcomes for the survey that was read.
-claim before report.of_plan(outcomes, practice) {
+claim before report.of_plan(outcomes, practice, allowance) {
   last Survey.read returned survey
     and plan.answers_all(outcomes, survey)
     and practice == survey.fishery.practice
+    and allowance == survey.allowance
 }
 
-claim before report.of_trial(trial) {
+claim before report.of_trial(trial, practice, allowance) {
   last Survey.read returned survey
     and any place in survey.places { plan.is_trial_of(trial, survey, place, trial.outcome.start) }
+    and practice == survey.fishery.practice
+    and allowance == survey.allowance
 }
 
 // Returns true if a drift is recommended.
 fn run(command: Command) -> Bool {
-  claim before report.of_trial(trial) {
+  claim before report.of_trial(trial, _, _) {
     command is :follow(_, name, start)
       and nfc(trial.outcome.place) == nfc(name)
       and trial.outcome.start == start
@@ -41,9 +44,7 @@ fn run(command: Command) -> Bool {
     :plan(file) => {
       survey = read_survey(file)
       outcomes = plan.try_all(survey)
-      print(
-        report.of_plan(outcomes, survey.fishery.practice) + report.of_allowance(survey.allowance)
-      )
+      print(report.of_plan(outcomes, survey.fishery.practice, survey.allowance))
       plan.find_best(outcomes) is not none
     }
     :follow(file, name, start) => {
@@ -51,7 +52,7 @@ fn run(command: Command) -> Bool {
       place = survey.places.first_where(place => nfc(place.name) == nfc(name))
         else fail Mistake { message: "the survey has no place named {name}" }
       trial = plan.try_one(survey, place, start)
-      print(report.of_trial(trial) + report.of_allowance(survey.allowance))
+      print(report.of_trial(trial, survey.fishery.practice, survey.allowance))
       trial.outcome.trip is not none
     }
   }

@@ -9,11 +9,20 @@ import ./plan { Outcome, Trial, Trip, find_best, sweeps_most }
 import ./river { Vector }
 
 const minutes_between_rows = 10
-const pay_out_column = 1
+
+table Column   | heading: Str   | align: Align {
+  set          | "Set"          | :left
+  pay_out      | "Pay out"      | :left
+  haul_by      | "Haul by"      | :left
+  net_out      | "Net out"      | :left
+  hectares     | "Hectares"     | :right
+  cubic_metres | "Cubic metres" | :right
+  limit        | "Limit"        | :left
+}
 
 // A table for each place, and then the best trip of all.
-pub fn of_plan(outcomes: [Outcome], practice: Practice) -> Text {
-  claim before advice_of(best) {
+pub fn of_plan(outcomes: [Outcome], practice: Practice, allowance: Allowance) -> Text {
+  claim before advice_of(best, _) {
     any index, outcome in outcomes { identical(outcome, best) and sweeps_most(outcomes, index) }
   }
 
@@ -24,44 +33,40 @@ pub fn of_plan(outcomes: [Outcome], practice: Practice) -> Text {
     report.add("\n")
   }
 
-  best = find_best(outcomes) else return report + "None of these drifts can be recommended.\n"
-  report + "Best: {advice_of(outcomes[best])}"
+  report.add(match find_best(outcomes) {
+    some(best) => "Best: {advice_of(outcomes[best], practice)}"
+    none => "None of these drifts can be recommended.\n"
+  })
+
+  report + allowance_line(allowance)
 }
 
 fn table_of_outcomes(outcomes: [Outcome], practice: Practice) -> Text {
-  var rows: List<List<Text>> = [
-    ["Set", "Pay out", "Haul by", "Net out", "Hectares", "Cubic metres", "Limit"],
-  ]
-  var alignments: List<Align> = [:left, :left, :left, :left, :right, :right]
-  for outcome in outcomes { rows.push(row_of(outcome)) }
-  if practice.pay_out_minutes == 0 {
-    for edit row in rows { _ = row.remove(pay_out_column) }
-    _ = alignments.remove(pay_out_column)
-  }
-
-  format_table(rows, alignments)
+  columns = Column.all.filter(column => column != :pay_out or practice.takes_time_to_pay_out())
+  var rows: List<List<Text>> = [columns.map(column => "{column.heading}")]
+  for outcome in outcomes { rows.push(columns.map(column => cell_of(outcome, column))) }
+  format_table(rows, columns.map(column => column.align))
 }
 
-fn row_of(outcome: Outcome) -> List<Text> {
-  trip =
-    outcome.trip else return ["{outcome.start}", "-", "DON'T SET", "-", "-", "-", limit_of(outcome)]
-  [
-    "{outcome.start}",
-    trip.pay_out_at.seen_from(outcome.start),
-    trip.haul_at.seen_from(outcome.start),
-    trip.out_at.seen_from(outcome.start),
-    hectares(trip.swept),
-    cubic_metres(trip.swept),
-    limit_of(outcome),
-  ]
+fn cell_of(outcome: Outcome, column: Column) -> Text {
+  Outcome { start, trip, .. } = outcome
+  match column {
+    :set => "{start}"
+    :pay_out => trip.map(made => made.pay_out_at.seen_from(start)) else "-"
+    :haul_by => trip.map(made => made.haul_at.seen_from(start)) else "DON'T SET"
+    :net_out => trip.map(made => made.out_at.seen_from(start)) else "-"
+    :hectares => trip.map(made => hectares(made.swept)) else "-"
+    :cubic_metres => trip.map(made => cubic_metres(made.swept)) else "-"
+    :limit => limit_of(outcome)
+  }
 }
 
 // The net as surveyed if it can be set, the variants if there are several, and then the advice.
-pub fn of_trial(trial: Trial) -> Text {
+pub fn of_trial(trial: Trial, practice: Practice, allowance: Allowance) -> Text {
   var report = ""
   if not trial.snapshots.is_empty() { report.add("{table_of_postures(trial)}\n") }
   if trial.verdicts.size > 1 { report.add("{table_of_variants(trial)}\n") }
-  report + advice_of(trial.outcome)
+  report + advice_of(trial.outcome, practice) + allowance_line(allowance)
 }
 
 // How the net lies every few minutes, when the haul begins and when it ends.
@@ -111,17 +116,17 @@ fn table_of_variants(trial: Trial) -> Text {
 
 fn coordinates(position: Vector) -> Text { "{position.x.to_fixed(0)}, {position.y.to_fixed(0)}" }
 
-fn advice_of(outcome: Outcome) -> Text {
+fn advice_of(outcome: Outcome, practice: Practice) -> Text {
   start = "{replace_control_chars(outcome.place)} at {outcome.start}"
   limit = replace_control_chars(limit_of(outcome))
   trip = outcome.trip else return "Don't set at {start} ({limit}).\n"
   "Set at {start}, and begin hauling by {trip.haul_at.seen_from(outcome.start)} ({limit}).\n"
     + "That sweeps {hectares(trip.swept)} hectares, or {cubic_metres(trip.swept)} cubic metres.\n"
-    + pay_out_line(trip, outcome.start)
+    + pay_out_line(trip, outcome.start, practice)
 }
 
-fn pay_out_line(trip: Trip, start: LocalTime) -> Text {
-  if trip.pay_out_at == start { return "" }
+fn pay_out_line(trip: Trip, start: LocalTime, practice: Practice) -> Text {
+  if not practice.takes_time_to_pay_out() { return "" }
   "Begin paying out at {trip.pay_out_at.seen_from(start)}.\n"
 }
 
@@ -132,7 +137,7 @@ fn limit_of(outcome: Outcome) -> Text {
 }
 
 // The last line of both reports, which is left out if the survey allows for nothing.
-pub fn of_allowance(allowance: Allowance) -> Text {
+fn allowance_line(allowance: Allowance) -> Text {
   if allowance == Allowance {} { return "" }
   Allowance { current_percent, tide_minutes, place_m } = allowance
   "Allowance: current {current_percent}%, tide {tide_minutes} min, place {place_m} m.\n"

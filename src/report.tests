@@ -3,6 +3,8 @@ import ./drift { Snapshot }
 import ./helpers/basics { at }
 import ./posture { Posture }
 
+const practice = Practice { haul_minutes: 1, longest_drift_minutes: 1, least_spread_percent: 60 }
+
 test "each measure of the net is in its own column" {
   posture = Posture {
     first_end: vec2(1.0, 2.0),
@@ -15,7 +17,7 @@ test "each measure of the net is in its own column" {
 
   outcome = Outcome { place: "Ghat", start: at("2027-02-28 18:00"), trip: none, limit: :bunched }
   snapshots: List<Snapshot> = [Snapshot { posture, swept: Swept {} }]
-  expect of_trial(Trial { outcome, snapshots, verdicts: [] }) == """
+  expect of_trial(Trial { outcome, snapshots, verdicts: [] }, practice, Allowance {}) == """
     Time   First end  Last end  Spread  Bow   Sunk
     18:00       1, 2      3, 4     55%  6 m  7.5 m
 
@@ -49,8 +51,7 @@ test "the best drift is the first that prints the most cubic metres" (quarters: 
     outcomes.push(Outcome { place: "Ghat {i}", start, trip, limit: :longest })
   }
 
-  practice = Practice { haul_minutes: 1, longest_drift_minutes: 1, least_spread_percent: 60 }
-  report = of_plan(outcomes, practice)
+  report = of_plan(outcomes, practice, Allowance {})
   printed = report.lines().filter(line => line.starts_with("2027")).map(row => {
     row.words().list()[5].replace(",", "").to_int() else -1  // A refused drift has a dash.
   })
