@@ -1,4 +1,11 @@
 // Tries each proposed place and time in every variant, and picks the best.
+//
+// Trying one place at one time gives a Trial, which `follow` prints. It holds:
+// - a Verdict for each variant, which is the advice that this variant would get by itself.
+// - the Outcome, which goes by the strictest of those verdicts, and is one row of `plan`'s table.
+//   If the drift is recommended, that holds a Trip, with the crew's times and the water swept.
+part proofs/plan
+
 import parallel
 import ./allowance { Allowance, Variant, as_surveyed, is_variant_of }
 import ./calendar { LocalTime }
@@ -20,6 +27,124 @@ pub data Outcome {
   limit: Limit,
   variant: Variant = as_surveyed,
 }
+
+// One variant's own answer.
+pub data Verdict { variant: Variant, advice: Advice }
+
+// An outcome, the net as surveyed at each minute until it's out, and each variant's verdict in
+// order. For a drift that isn't recommended, the snapshots cover the shortest one that was tried.
+pub data Trial { outcome: Outcome, snapshots: List<Snapshot>, verdicts: List<Verdict> }
+
+pub fn try_all(survey: Survey) -> List<Outcome> {
+  claim answers_all(result, survey)
+
+  Survey { places, starts, .. } = survey
+  parallel.filled_by(places.size * starts.size, index => {
+    try_one(survey, places[index / starts.size], starts[index % starts.size]).outcome
+  })
+}
+
+pub fn try_one(survey: Survey, place: Place, start: LocalTime) -> Trial {
+  claim answers(result.outcome, survey, place, start)
+  claim is_trial_of(result, survey, place, start) by {
+    unfold is_trial_of(result, survey, place, start)
+  }
+
+  variants = survey.allowance.variants()
+  surveyed = try_in(as_surveyed, survey, place, start)
+  verdicts = parallel.map(variants, variant => {
+    if variant == as_surveyed {
+      surveyed.verdict
+    } else {
+      try_in(variant, survey, place, start).verdict
+    }
+  })
+
+  prove are_verdicts_on(verdicts, survey, place, start)
+
+  strictest = verdicts.find_min_by(verdict => verdict.advice.minutes())
+    else panic("the drift as surveyed is a variant")
+  Verdict { variant, advice } = verdicts[strictest]
+  prove every verdict in verdicts {
+    every minutes in 1..=verdict.advice.minutes() {
+      allows(minutes, verdict.variant, survey, place, start)
+    }
+  }
+
+  prove is_first_to_stop(variant, advice.minutes(), survey, place, start)
+  haul_minutes = survey.fishery.practice.haul_minutes
+  var trip: Trip? = none
+  if advice is :haul_after(minutes, _) {
+    prove every other: Variant {
+      if is_variant_of(other, survey.allowance) { allows(minutes, other, survey, place, start) }
+    }
+
+    pay_out_at = survey.fishery.practice.pay_out_at(start)
+    haul_at = start.plus(minutes)
+    swept = surveyed.snapshots[minutes].swept
+    trip = Trip { pay_out_at, haul_at, out_at: haul_at.plus(haul_minutes), swept }
+    prove trip is some(made) and is_safe(made, survey, place, start)
+    prove trip is some(made) and is_as_surveyed(made, survey, place, start)
+  }
+
+  out_at = trip?.out_at else start.plus(1 + haul_minutes)
+  Trial {
+    outcome: Outcome { place: place.name, start, trip, limit: advice.limit(), variant },
+    snapshots: surveyed.snapshots.first_items(out_at.minutes - start.minutes + 1),
+    verdicts,
+  }
+}
+
+// One variant's verdict, and its net at each minute for as long as it was followed.
+data Attempt { verdict: Verdict, snapshots: List<Snapshot> }
+
+fn try_in(variant: Variant, survey: Survey, place: Place, start: LocalTime) -> Attempt {
+  claim result.verdict.variant == variant and is_right(result.verdict, survey, place, start)
+  claim if drift_in(variant, survey.fishery, place, start) is some(drift) {
+    identical(result.snapshots, drift.snapshots)
+  }
+
+  drift = follow_in(variant, survey.fishery, place, start) catch limit {
+    return Attempt { verdict: Verdict { variant, advice: :do_not_set(limit) }, snapshots: [] }
+  }
+
+  advice = advise(drift, survey.fishery.practice, survey.hazards, survey.closures)
+  Attempt { verdict: Verdict { variant, advice }, snapshots: drift.snapshots }
+}
+
+// The drift as surveyed doesn't need a copy of the chart.
+fn follow_in(variant: Variant, fishery: Fishery, place: Place, start: LocalTime) -> Drift {
+  if variant == as_surveyed { return fishery.follow(place, start) }
+  fishery.varied(variant).follow(place, start)
+}
+
+// The position of the trip that sweeps the most whole cubic metres, or of the first such trip.
+pub fn find_best(outcomes: [Outcome]) -> Size? {
+  claim if result is some(index) { sweeps_most(outcomes, index) }
+  claim (result is none) == outcomes.all(outcome => outcome.trip is none)
+
+  var best: Size? = none, most = 0.0
+  for index, outcome in outcomes {
+    invariant if best is some(chosen) {
+      sweeps_most(outcomes[..index], chosen)
+        and outcomes[chosen].trip is some(trip)
+        and identical(trip.swept.volume_m3.round(), most)
+    } else {
+      outcomes[..index].all(earlier => earlier.trip is none)
+    }
+
+    trip = outcome.trip else continue
+    volume = trip.swept.volume_m3.round()
+    if best is none or volume > most {
+      best = index
+      most = volume
+    }
+  }
+
+  best
+}
+
+// The rest of this file is only for claims. It says what makes an answer right.
 
 // Whether an outcome is the right one for setting the net at this place and time.
 pub spec fn answers(outcome: Outcome, survey: Survey, place: Place, start: LocalTime) -> Bool {
@@ -58,7 +183,7 @@ pub spec fn is_as_surveyed(trip: Trip, survey: Survey, place: Place, start: Loca
     and identical(trip.swept, snapshot.swept)
 }
 
-// The drift in one variant, or none if its net can't be set. This is only for claims.
+// The drift in one variant, or none if its net can't be set.
 fn drift_in(variant: Variant, fishery: Fishery, place: Place, start: LocalTime) -> Drift? {
   follow_in(variant, fishery, place, start) catch _ { none }
 }
@@ -116,18 +241,6 @@ pub spec fn answers_all(outcomes: [Outcome], survey: Survey) -> Bool {
   }
 }
 
-pub fn try_all(survey: Survey) -> List<Outcome> {
-  claim answers_all(result, survey)
-
-  Survey { places, starts, .. } = survey
-  parallel.filled_by(places.size * starts.size, index => {
-    try_one(survey, places[index / starts.size], starts[index % starts.size]).outcome
-  })
-}
-
-// One variant's own answer.
-pub data Verdict { variant: Variant, advice: Advice }
-
 // Whether the verdict gives the latest haul that its variant allows, and what stops a later one.
 pub spec fn is_right(verdict: Verdict, survey: Survey, place: Place, start: LocalTime) -> Bool {
   Verdict { variant, advice } = verdict
@@ -148,150 +261,11 @@ pub spec fn are_verdicts_on(
   }
 }
 
-// An outcome, the net as surveyed at each minute until it's out, and each variant's verdict in
-// order. For a drift that isn't recommended, the snapshots cover the shortest one that was tried.
-pub data Trial { outcome: Outcome, snapshots: List<Snapshot>, verdicts: List<Verdict> }
-
 // This is opaque so that main's proofs can pass it on without looking inside.
 pub spec fn is_trial_of(trial: Trial, survey: Survey, place: Place, start: LocalTime) -> Bool {
   opaque
   answers(trial.outcome, survey, place, start)
     and are_verdicts_on(trial.verdicts, survey, place, start)
-}
-
-pub fn try_one(survey: Survey, place: Place, start: LocalTime) -> Trial {
-  claim answers(result.outcome, survey, place, start)
-  claim is_trial_of(result, survey, place, start) by {
-    unfold is_trial_of(result, survey, place, start)
-  }
-
-  variants = survey.allowance.variants()
-  surveyed = try_in(as_surveyed, survey, place, start)
-  verdicts = parallel.map(variants, variant => {
-    if variant == as_surveyed {
-      surveyed.verdict
-    } else {
-      try_in(variant, survey, place, start).verdict
-    }
-  })
-
-  prove are_verdicts_on(verdicts, survey, place, start)
-
-  strictest = verdicts.find_min_by(verdict => verdict.advice.minutes())
-    else panic("the drift as surveyed is a variant")
-  Verdict { variant, advice } = verdicts[strictest]
-  prove every verdict in verdicts {
-    every minutes in 1..=verdict.advice.minutes() {
-      allows(minutes, verdict.variant, survey, place, start)
-    }
-  }
-
-  prove is_first_to_stop(variant, advice.minutes(), survey, place, start)
-  haul_minutes = survey.fishery.practice.haul_minutes
-  var trip: Trip? = none
-  if advice is :haul_after(minutes, _) {
-    prove every other: Variant {
-      if is_variant_of(other, survey.allowance) { allows(minutes, other, survey, place, start) }
-    }
-
-    pay_out_at = survey.fishery.practice.pay_out_at(start)
-    haul_at = start.plus(minutes)
-    swept = surveyed.snapshots[minutes].swept
-    trip = Trip { pay_out_at, haul_at, out_at: haul_at.plus(haul_minutes), swept }
-    prove trip is some(made) and is_safe(made, survey, place, start)
-    prove trip is some(made) and is_as_surveyed(made, survey, place, start)
-  }
-
-  out_at = trip?.out_at else start.plus(1 + haul_minutes)
-  Trial {
-    outcome: Outcome { place: place.name, start, trip, limit: advice.limit(), variant },
-    snapshots: surveyed.snapshots.first_items(out_at.minutes - start.minutes + 1),
-    verdicts,
-  }
-}
-
-// An allowance never makes a haul later, and never gets a drift recommended that isn't without it.
-pub proof fn allowance_never_adds_time(
-  with_it: Outcome,
-  without: Outcome,
-  survey: Survey,
-  place: Place,
-  start: LocalTime,
-) {
-  require answers(with_it, survey, place, start)
-  require answers(without, Survey { ..survey, allowance: Allowance {} }, place, start)
-  claim if with_it.trip is some(trip) {
-    without.trip is some(plain) and trip.haul_at.minutes <= plain.haul_at.minutes
-  }
-}
-
-// Whether all of the paying out for this start is on open dates.
-pub spec fn may_pay_out(survey: Survey, start: LocalTime) -> Bool {
-  is_open(survey.closures, start.minutes - survey.fishery.practice.pay_out_minutes, start.minutes)
-}
-
-// Paying out doesn't change a recommended drift's haul or the water that it sweeps, and only a
-// closed date lets it rule a drift out.
-pub proof fn paying_out_changes_no_trip(
-  with_it: Outcome,
-  without: Outcome,
-  survey: Survey,
-  instant: Fishery,
-  place: Place,
-  start: LocalTime,
-) {
-  require differ_only_in_pay_out(survey.fishery, instant) and instant.practice.pay_out_minutes == 0
-  require answers(with_it, survey, place, start)
-  require answers(without, Survey { ..survey, fishery: instant }, place, start)
-  claim if with_it.trip is some(trip) {
-    without.trip is some(plain)
-      and trip.haul_at == plain.haul_at
-      and identical(trip.swept, plain.swept)
-  }
-
-  claim if without.trip is not none and with_it.trip is none { not may_pay_out(survey, start) }
-
-  same_hauls(with_it.variant, survey, instant, place, start)
-  same_hauls(without.variant, survey, instant, place, start)
-}
-
-// If the crew may pay out, each variant allows the hauls that it would if that took no time.
-proof fn same_hauls(
-  variant: Variant,
-  survey: Survey,
-  instant: Fishery,
-  place: Place,
-  start: LocalTime,
-) {
-  require differ_only_in_pay_out(survey.fishery, instant) and instant.practice.pay_out_minutes == 0
-  claim every minutes: Int {
-    allows(minutes, variant, survey, place, start)
-      == (allows(minutes, variant, Survey { ..survey, fishery: instant }, place, start)
-        and may_pay_out(survey, start))
-  }
-}
-
-// One variant's verdict, and its net at each minute for as long as it was followed.
-data Attempt { verdict: Verdict, snapshots: List<Snapshot> }
-
-fn try_in(variant: Variant, survey: Survey, place: Place, start: LocalTime) -> Attempt {
-  claim result.verdict.variant == variant and is_right(result.verdict, survey, place, start)
-  claim if drift_in(variant, survey.fishery, place, start) is some(drift) {
-    identical(result.snapshots, drift.snapshots)
-  }
-
-  drift = follow_in(variant, survey.fishery, place, start) catch limit {
-    return Attempt { verdict: Verdict { variant, advice: :do_not_set(limit) }, snapshots: [] }
-  }
-
-  advice = advise(drift, survey.fishery.practice, survey.hazards, survey.closures)
-  Attempt { verdict: Verdict { variant, advice }, snapshots: drift.snapshots }
-}
-
-// The drift as surveyed doesn't need a copy of the chart.
-fn follow_in(variant: Variant, fishery: Fishery, place: Place, start: LocalTime) -> Drift {
-  if variant == as_surveyed { return fishery.follow(place, start) }
-  fishery.varied(variant).follow(place, start)
 }
 
 // Whether the chosen outcome has a trip that none outdoes, and that no earlier one equals, in the
@@ -305,30 +279,4 @@ pub spec fn sweeps_most(outcomes: [Outcome], chosen: Int) -> Bool {
         volume <= most and (index >= chosen or volume < most)
       }
     }
-}
-
-// The position of the trip that sweeps the most whole cubic metres, or of the first such trip.
-pub fn find_best(outcomes: [Outcome]) -> Size? {
-  claim if result is some(index) { sweeps_most(outcomes, index) }
-  claim (result is none) == outcomes.all(outcome => outcome.trip is none)
-
-  var best: Size? = none, most = 0.0
-  for index, outcome in outcomes {
-    invariant if best is some(chosen) {
-      sweeps_most(outcomes[..index], chosen)
-        and outcomes[chosen].trip is some(trip)
-        and identical(trip.swept.volume_m3.round(), most)
-    } else {
-      outcomes[..index].all(earlier => earlier.trip is none)
-    }
-
-    trip = outcome.trip else continue
-    volume = trip.swept.volume_m3.round()
-    if best is none or volume > most {
-      best = index
-      most = volume
-    }
-  }
-
-  best
 }
