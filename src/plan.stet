@@ -9,7 +9,9 @@ part proofs/plan
 import parallel
 import ./allowance { Allowance, Variant, as_surveyed, is_variant_of }
 import ./calendar { LocalTime }
-import ./drift { Drift, Fishery, Limit, Place, Snapshot, differ_only_in_pay_out, steps_per_minute }
+import ./drift {
+  Drift, Fishery, Limit, Place, Practice, Snapshot, differ_only_in_pay_out, steps_per_minute,
+}
 import ./hauling { Advice, advise, is_open, may_haul_after, rules_out }
 import ./hazards { is_clear_for }
 import ./net { Swept }
@@ -50,66 +52,59 @@ pub fn try_one(survey: Survey, place: Place, start: LocalTime) -> Trial {
     unfold is_trial_of(result, survey, place, start)
   }
 
-  variants = survey.allowance.variants()
-  surveyed = try_in(as_surveyed, survey, place, start)
-  verdicts = parallel.map(variants, variant => {
-    if variant == as_surveyed {
-      surveyed.verdict
-    } else {
-      try_in(variant, survey, place, start).verdict
-    }
+  (surveyed, snapshots) = try_in(as_surveyed, survey, place, start)
+  verdicts = parallel.map(survey.allowance.variants(), variant => {
+    if variant == as_surveyed { surveyed } else { try_in(variant, survey, place, start).0 }
   })
 
-  prove are_verdicts_on(verdicts, survey, place, start)
-
-  strictest = verdicts.find_min_by(verdict => verdict.advice.minutes())
+  strictest_index = verdicts.find_min_by(verdict => verdict.advice.minutes())
     else panic("the drift as surveyed is a variant")
-  Verdict { variant, advice } = verdicts[strictest]
-  prove every verdict in verdicts {
-    every minutes in 1..=verdict.advice.minutes() {
-      allows(minutes, verdict.variant, survey, place, start)
-    }
+  proof strictest_decides(verdicts, strictest_index, survey, place, start)
+  Verdict { variant, advice } = verdicts[strictest_index]
+
+  practice = survey.fishery.practice
+  trip: Trip? = match advice {
+    :haul_after(minutes, _) => Trip(start, minutes, practice, snapshots[minutes].swept)
+    :do_not_set(_) => none
   }
 
-  prove is_first_to_stop(variant, advice.minutes(), survey, place, start)
-  haul_minutes = survey.fishery.practice.haul_minutes
-  var trip: Trip? = none
-  if advice is :haul_after(minutes, _) {
-    prove every other: Variant {
-      if is_variant_of(other, survey.allowance) { allows(minutes, other, survey, place, start) }
-    }
-
-    pay_out_at = survey.fishery.practice.pay_out_at(start)
-    haul_at = start.plus(minutes)
-    swept = surveyed.snapshots[minutes].swept
-    trip = Trip { pay_out_at, haul_at, out_at: haul_at.plus(haul_minutes), swept }
-    prove trip is some(made) and is_safe(made, survey, place, start)
-    prove trip is some(made) and is_as_surveyed(made, survey, place, start)
-  }
-
-  out_at = trip?.out_at else start.plus(1 + haul_minutes)
+  // A drift that isn't recommended is shown for the shortest that there could be, and its haul.
+  minutes_shown = max(advice.minutes(), 1) + practice.haul_minutes
   Trial {
     outcome: Outcome { place: place.name, start, trip, limit: advice.limit(), variant },
-    snapshots: surveyed.snapshots.first_items(out_at.minutes - start.minutes + 1),
+    snapshots: snapshots.first_items(minutes_shown + 1),
     verdicts,
   }
 }
 
-// One variant's verdict, and its net at each minute for as long as it was followed.
-data Attempt { verdict: Verdict, snapshots: List<Snapshot> }
+fn Trip.new(start: LocalTime, fishing_minutes: Size, practice: Practice, swept: Swept) -> Trip {
+  haul_at = start.plus(fishing_minutes)
+  Trip {
+    pay_out_at: practice.pay_out_at(start),
+    haul_at,
+    out_at: haul_at.plus(practice.haul_minutes),
+    swept,
+  }
+}
 
-fn try_in(variant: Variant, survey: Survey, place: Place, start: LocalTime) -> Attempt {
-  claim result.verdict.variant == variant and is_right(result.verdict, survey, place, start)
+// One variant's verdict, and its net at each minute for as long as it was followed.
+fn try_in(
+  variant: Variant,
+  survey: Survey,
+  place: Place,
+  start: LocalTime,
+) -> (Verdict, List<Snapshot>) {
+  claim result.0.variant == variant and is_right(result.0, survey, place, start)
   claim if drift_in(variant, survey.fishery, place, start) is some(drift) {
-    identical(result.snapshots, drift.snapshots)
+    identical(result.1, drift.snapshots)
   }
 
   drift = follow_in(variant, survey.fishery, place, start) catch limit {
-    return Attempt { verdict: Verdict { variant, advice: :do_not_set(limit) }, snapshots: [] }
+    return (Verdict { variant, advice: :do_not_set(limit) }, [])
   }
 
   advice = advise(drift, survey.fishery.practice, survey.hazards, survey.closures)
-  Attempt { verdict: Verdict { variant, advice }, snapshots: drift.snapshots }
+  (Verdict { variant, advice }, drift.snapshots)
 }
 
 // The drift as surveyed doesn't need a copy of the chart.

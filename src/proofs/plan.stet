@@ -1,6 +1,36 @@
-// What follows from an outcome's being right: an allowance never adds time, and paying out changes
-// no trip.
+// Why the strictest verdict speaks for every variant. Then, what follows from an outcome's being
+// right: an allowance never adds time, and paying out changes no trip.
 part of plan
+
+// Every variant allows the haul of the first verdict with the fewest minutes, and each one before
+// it allows a later haul.
+proof fn strictest_decides(
+  verdicts: [Verdict],
+  index: Size,
+  survey: Survey,
+  place: Place,
+  start: LocalTime,
+) {
+  require are_verdicts_on(verdicts, survey, place, start) and index < verdicts.size
+
+  spec fewest = verdicts[index].advice.minutes()
+
+  require every verdict in verdicts { fewest <= verdict.advice.minutes() }
+  require every earlier in 0..index { fewest < verdicts[earlier].advice.minutes() }
+
+  claim is_first_to_stop(verdicts[index].variant, fewest, survey, place, start)
+  claim every other: Variant {
+    if fewest >= 1 and is_variant_of(other, survey.allowance) {
+      allows(fewest, other, survey, place, start)
+    }
+  }
+
+  prove every verdict in verdicts {
+    every minutes in 1..=verdict.advice.minutes() {
+      allows(minutes, verdict.variant, survey, place, start)
+    }
+  }
+}
 
 // An allowance never makes a haul later, and never gets a drift recommended that isn't without it.
 pub proof fn allowance_never_adds_time(
