@@ -34,8 +34,6 @@
 - With a lag in the current, the tide table also has to cover the time that much earlier, or later if the lag is negative.
 
 ### Mistakes in a survey
-- A proposed time before or after the whole tide table is a mistake.
-- The year of a closed period isn't compared with today's date, or with the time that's given to `follow`.
 - Each place needs its own name. Capitals count, but whether a letter such as ড় was typed as one character or two doesn't.
 - An outline that crosses, touches or doubles back on itself is a mistake, and so is an unknown field.
 - Numbers have generous ranges, which catch slips and are named in the message. For example, a drift and a haul may each take up to 24 hours, and every panel has at least one float and one weight.
